@@ -1,0 +1,65 @@
+// An account of every minute since a ticket came in. It only ever grows at its end, so a later
+// change to the hours or the priority can't rewrite it.
+import json { Json }
+import ./columns { Column }
+import ./minutes { Minute }
+
+// Why some minutes were counted or excused. Every case but the first is an excuse.
+pub type Reason = counted(Column) | paused(Column) | replied | closed | holiday(name: Text)
+pub Reason is Json
+
+pub data Stretch is Json { key from: Minute, to: Minute, reason: Reason } where from < to
+
+pub fn Stretch.minutes(self) -> Int { @to - @from }
+
+pub fn Stretch.counted(self) -> Int {
+  if @reason is :counted(_) { @minutes() } else { 0 }
+}
+
+pub fn Stretch.excused(self) -> Int {
+  if @reason is :counted(_) { 0 } else { @minutes() }
+}
+
+pub type Ledger {
+  pub readonly from: Minute,
+  pub readonly to: Minute,
+  pub readonly stretches: List<Stretch>,
+  pub readonly counted: Int,
+  pub readonly excused: Int,
+}
+  // The totals are those of the stretches, and add up exactly to the time that has passed.
+  claim @counted == @stretches.sum(it => it.counted()) and @counted >= 0
+  claim @excused == @stretches.sum(it => it.excused()) and @excused >= 0
+  claim @counted + @excused == @to - @from
+  // The stretches leave no gap, and cover no minute twice.
+  claim if @stretches.is_empty() {
+    @from == @to
+  } else {
+    @stretches[0].from == @from and @stretches[@stretches.size - 1].to == @to
+  }
+  claim every i in 1..@stretches.size { @stretches[i - 1].to == @stretches[i].from }
+
+pub Ledger is Json
+
+pub fn Ledger.new(from: Minute) -> Ledger {
+  Ledger { from, to: from, stretches: [], counted: 0, excused: 0 }
+}
+
+// Accounts for the minutes up to `to`. They join the last stretch if its reason is the same.
+pub fn Ledger.extend(edit self, to: Minute, reason: Reason) {
+  require @to < to
+  claim @from == old @from and @to == to
+  claim @counted == old @counted + (if reason is :counted(_) { to - old @to } else { 0 })
+
+  added = Stretch { from: @to, to, reason }
+  last = @stretches.size - 1
+  if last >= 0 and @stretches[last].reason == reason {
+    @stretches[last] = Stretch { ..added, from: @stretches[last].from }
+  } else {
+    @stretches.push(added)
+  }
+
+  @counted += added.counted()
+  @excused += added.excused()
+  @to = to
+}

@@ -1,0 +1,97 @@
+// The clock on one promise, such as a first reply within four working hours. (The name Clock is
+// taken by the port that tells the time.)
+import json { Json }
+import ./calendar { Calendar, Status, counts_in_parts, working_minutes }
+import ./columns { Column }
+import ./ledger { Ledger, Reason }
+import ./minutes { Minute, hour }
+
+pub const longest_promise = 999 * hour
+
+// The working minutes that a promise allows.
+pub type Allowance = Int where 1 <= it <= longest_promise
+
+// When a promise was missed, and what it allowed at the time.
+pub data Miss is Json { at: Minute, allowed: Allowance }
+
+pub type Timer {
+  pub readonly ledger: Ledger,
+  pub readonly allowed: Allowance,
+  pub readonly miss: Miss?,
+}
+  // A customer never waits longer than was promised without that going on record.
+  claim @ledger.counted <= @allowed or @miss is not none
+
+pub Timer is Json
+
+pub fn Timer.new(from: Minute, allowed: Allowance) -> Timer {
+  Timer { ledger: Ledger(from), allowed, miss: none }
+}
+
+// The working minutes that are left, which are below zero once the clock has run over.
+pub fn Timer.left(self) -> Int { @allowed - @ledger.counted }
+
+// When the last promised minute will be used if the clock runs on, provided that's by `limit`.
+pub fn Timer.expiry(self, calendar: Calendar, limit: Minute) -> Minute? {
+  require @ledger.to <= limit
+
+  if @left() < 0 { return none }
+  calendar.after_working(@ledger.to, @left(), limit)
+}
+
+fn reason_while_running(status: Status, column: Column) -> Reason {
+  match status {
+    :open => :counted(column)
+    :closed => :closed
+    :holiday(name) => :holiday(name)
+  }
+}
+
+// Lets the clock run until `to`. The promise is missed if it runs past its expiry.
+pub fn Timer.run(edit self, to: Minute, column: Column, calendar: Calendar) {
+  require @ledger.to < to
+  claim @ledger.from == old @ledger.from and @ledger.to == to and @allowed == old @allowed
+  claim @ledger.counted == old @ledger.counted + working_minutes(calendar, old @ledger.to, to)
+  claim if old @miss is not none { @miss == old @miss }
+
+  // Nobody is blamed before they've had every working minute that they were promised.
+  claim if old @miss is none and @miss is some(miss) {
+    miss.at < to and working_minutes(calendar, old @ledger.to, miss.at) == old @left()
+  }
+
+  if @miss is none and @expiry(calendar, to) is some(at) and at < to {
+    @miss = Miss { at, allowed: @allowed }
+  }
+
+  count_working_time(edit @ledger, to, column, calendar)
+}
+
+fn count_working_time(edit ledger: Ledger, to: Minute, column: Column, calendar: Calendar) {
+  require ledger.to <= to
+  claim ledger.from == old ledger.from and ledger.to == to
+  claim ledger.counted == old ledger.counted + working_minutes(calendar, old ledger.to, to)
+
+  while ledger.to < to {
+    invariant ledger.from == old ledger.from and old ledger.to <= ledger.to <= to
+    invariant ledger.counted
+      == old ledger.counted + working_minutes(calendar, old ledger.to, ledger.to)
+
+    until = calendar.steady_until(ledger.to, to)
+    proof counts_in_parts(calendar, old ledger.to, ledger.to, until)
+    ledger.extend(until, reason_while_running(calendar.status_at(ledger.to), column))
+  }
+}
+
+// Lets time pass until `to` with the clock stopped.
+pub fn Timer.rest(edit self, to: Minute, excuse: Reason) {
+  require @ledger.to < to and excuse is not :counted(_)
+
+  @ledger.extend(to, excuse)
+}
+
+// Changes the promise. The minutes that were counted still count, so a shorter promise may be
+// missed at once.
+pub fn Timer.allow(edit self, allowed: Allowance) {
+  @allowed = allowed
+  if @miss is none and @ledger.counted > allowed { @miss = Miss { at: @ledger.to, allowed } }
+}
