@@ -1,0 +1,42 @@
+// What the team promises for a ticket of each priority.
+import json { Json }
+import ./minutes { hour }
+import ./timer { Allowance }
+
+pub table Priority | title: Str {
+  urgent           | "Urgent"
+  high             | "High"
+  normal           | "Normal"
+  low              | "Low"
+}
+
+pub Priority is Json
+
+pub table Goal | title: Str {
+  reply        | "First reply"
+  solution     | "Solution"
+}
+
+pub data Promise is Json { reply: Allowance, solution: Allowance }
+
+pub fn Promise.allowance(self, goal: Goal) -> Allowance {
+  match goal {
+    :reply => @reply
+    :solution => @solution
+  }
+}
+
+pub data Promises is Json { by_priority: List<Promise> } where by_priority.size == 4
+
+pub fn Promises.get(self, priority: Priority) -> Promise { @by_priority[Int(priority)] }
+
+pub fn usual_promises() -> Promises {
+  Promises {
+    by_priority: [
+      Promise { reply: 1 * hour, solution: 4 * hour },
+      Promise { reply: 2 * hour, solution: 8 * hour },
+      Promise { reply: 4 * hour, solution: 16 * hour },
+      Promise { reply: 8 * hour, solution: 40 * hour },
+    ],
+  }
+}

@@ -1,0 +1,183 @@
+// A ticket, its two clocks, and what an agent can do to it.
+import json { Json }
+import ./calendar { Calendar, working_minutes }
+import ./columns { Column }
+import ./minutes { Minute }
+import ./promises { Goal, Priority, Promises }
+import ./timer { Timer }
+
+pub data Details is Json { subject: Text, customer: Text }
+
+pub type Action = move(Column) | reply | prioritize(Priority) | note(Text) | rename(Details)
+
+pub type Happening =
+  | received(Priority)
+  | moved(Column)
+  | reopened(Column)
+  | replied
+  | prioritized(Priority)
+  | noted(Text)
+
+pub Happening is Json
+
+pub data Entry is Json { at: Minute, what: Happening }
+
+pub type Ticket {
+  pub readonly key id: Int,
+  pub readonly details: Details,
+  pub readonly priority: Priority,
+  pub readonly column: Column,
+  pub readonly replied_at: Minute?,
+  pub readonly reply: Timer,
+  pub readonly solution: Timer,
+  pub readonly history: List<Entry>,
+}
+  // Both clocks account for the same span of time.
+  claim @reply.ledger.from == @solution.ledger.from and @reply.ledger.to == @solution.ledger.to
+  claim @column.runs_clocks or @replied_at is not none
+
+pub Ticket is Json
+
+pub fn Ticket.new(
+  id: Int,
+  details: Details,
+  priority: Priority,
+  promises: Promises,
+  at: Minute,
+) -> Ticket {
+  promise = promises.get(priority)
+  Ticket {
+    id,
+    details,
+    priority,
+    column: :new,
+    replied_at: none,
+    reply: Timer(at, promise.reply),
+    solution: Timer(at, promise.solution),
+    history: [Entry { at, what: :received(priority) }],
+  }
+}
+
+pub fn Ticket.received_at(self) -> Minute { @solution.ledger.from }
+
+// The minute that the clocks have been brought up to, at which an action takes effect.
+pub fn Ticket.as_of(self) -> Minute { @solution.ledger.to }
+
+pub fn Ticket.age(self) -> Int { @as_of() - @received_at() }
+
+pub fn Ticket.timer(self, goal: Goal) -> read Timer {
+  match goal {
+    :reply => @reply
+    :solution => @solution
+  }
+}
+
+pub type ClockState = running | paused | finished
+
+pub fn Ticket.state(self, goal: Goal) -> ClockState {
+  match goal {
+    :reply => if @replied_at is none { :running } else { :finished }
+    :solution if @column == :solved => :finished
+    :solution => if @column.runs_clocks { :running } else { :paused }
+  }
+}
+
+// When the first reply was sent, or when a ticket that's solved was last solved.
+pub fn Ticket.finished_at(self, goal: Goal) -> Minute? {
+  if goal == :reply { return @replied_at }
+  if @column != :solved { return none }
+  @history.last_where(entry => entry.what == :moved(:solved))?.at
+}
+
+pub fn Ticket.was_reopened(self) -> Bool { @history.any(entry => entry.what is :reopened(_)) }
+
+// Whether this is the same ticket as `earlier`, with each of its misses still exactly as recorded.
+pub fn Ticket.keeps_record_of(self, earlier: Ticket) -> Bool {
+  @id == earlier.id
+    and (earlier.reply.miss is none or @reply.miss == earlier.reply.miss)
+    and (earlier.solution.miss is none or @solution.miss == earlier.solution.miss)
+}
+
+// Accounts for the time up to `now`. If the device's clock has gone back, this does nothing.
+pub fn Ticket.catch_up(edit self, now: Minute, calendar: Calendar) {
+  spec worked = working_minutes(calendar, old @as_of(), now)
+  spec age = max(now, old @as_of()) - old @received_at()
+  claim @reply.ledger.counted + @reply.ledger.excused == age
+  claim @solution.ledger.counted + @solution.ledger.excused == age
+
+  // The columns are named here, so that a slip in their table can't go unnoticed.
+  claim @solution.ledger.counted - old @solution.ledger.counted
+    == (if old @column is :customer | :solved { 0 } else { worked })
+  claim @reply.ledger.counted - old @reply.ledger.counted
+    == (if old @replied_at is none { worked } else { 0 })
+
+  // A slow customer can't make the team miss a promise.
+  claim if old @column is :customer | :solved {
+    @reply.miss == old @reply.miss and @solution.miss == old @solution.miss
+  }
+
+  claim @keeps_record_of(old self)
+
+  if now <= @as_of() { return }
+
+  if @replied_at is none { @reply.run(now, @column, calendar) } else { @reply.rest(now, :replied) }
+
+  if @column.runs_clocks {
+    @solution.run(now, @column, calendar)
+  } else {
+    @solution.rest(now, :paused(@column))
+  }
+}
+
+// The ticket as it will be at `now`, if nobody touches it before then.
+pub fn Ticket.at(self, now: Minute, calendar: Calendar) -> Ticket {
+  var later = self
+  later.catch_up(now, calendar)
+  later
+}
+
+pub fn Ticket.act(edit self, action: Action, promises: Promises) {
+  // No action rewrites the past.
+  claim identical(@reply.ledger, old @reply.ledger)
+    and identical(@solution.ledger, old @solution.ledger)
+
+  // A move leaves each clock as it stood, so reopening a ticket resumes it.
+  claim if action is :move(to) {
+    @column == to and identical(@reply, old @reply) and identical(@solution, old @solution)
+  }
+
+  claim @keeps_record_of(old self)
+
+  match action {
+    :move(to) => @move(to)
+    :reply => @mark_replied()
+    :prioritize(priority) => @prioritize(priority, promises)
+    :note(text) => @log(:noted(text))
+    :rename(details) => @details = details
+  }
+}
+
+fn Ticket.log(edit self, what: Happening) { @history.push(Entry { at: @as_of(), what }) }
+
+fn Ticket.move(edit self, to: Column) {
+  if to == @column { return }
+  if not to.runs_clocks { @mark_replied() }
+  @log(if @column == :solved { :reopened(to) } else { :moved(to) })
+  @column = to
+}
+
+fn Ticket.mark_replied(edit self) {
+  if @replied_at is not none { return }
+  @replied_at = @as_of()
+  @log(:replied)
+}
+
+// A clock that has finished is still judged by the promise that it ran under.
+fn Ticket.prioritize(edit self, priority: Priority, promises: Promises) {
+  if priority == @priority or @column == :solved { return }
+  promise = promises.get(priority)
+  if @replied_at is none { @reply.allow(promise.reply) }
+  @solution.allow(promise.solution)
+  @priority = priority
+  @log(:prioritized(priority))
+}
