@@ -1,0 +1,85 @@
+// Everything that's saved, and the one way to change it.
+import json { Json }
+import ./calendar { Calendar, DayHours, Holiday, Hours }
+import ./minutes { Day, Minute, Zone }
+import ./promises { Priority, Promises, usual_promises }
+import ./ticket { Action, Details, Ticket }
+
+const first_id = 101
+
+pub type Desk {
+  pub readonly zone_name: Text,
+  pub readonly hours: Hours,
+  pub readonly promises: Promises,
+  pub readonly tickets: List<Ticket>,
+}
+
+pub Desk is Json
+
+pub type Change =
+  | add_ticket(details: Details, priority: Priority, received_at: Minute)
+  | act(id: Int, action: Action)
+  | take_back(before: Ticket, after: Ticket)
+  | set_week(week: List<DayHours>, zone_name: Text)
+  | add_holiday(Holiday)
+  | remove_holiday(Day)
+  | set_promises(Promises)
+
+pub fn Desk.new(zone_name: Text, hours: Hours) -> Desk {
+  Desk { zone_name, hours, promises: usual_promises(), tickets: [] }
+}
+
+pub fn Desk.next_id(self) -> Int { first_id + @tickets.size }
+
+// Whether every ticket of `earlier` is still here, along with any promise that it missed.
+spec fn keeps_records(tickets: [Ticket], earlier: [Ticket]) -> Bool {
+  earlier.size <= tickets.size
+    and every i in 0..earlier.size { tickets[i].keeps_record_of(earlier[i]) }
+}
+
+// Makes a change at `now`, and returns false if it's refused. The clocks are first brought up to
+// that minute, so new hours or holidays only apply from then on.
+pub fn Desk.apply(edit self, change: Change, now: Minute, zone: Zone) -> Bool {
+  // No change of any kind loses a ticket, or erases or alters a missed promise.
+  claim keeps_records(@tickets, old @tickets)
+
+  calendar = Calendar { hours: @hours, zone }
+  catch_up(edit @tickets, now, calendar)
+
+  match change {
+    :add_ticket(details, priority, received_at) =>
+      @tickets.push(Ticket(@next_id(), details, priority, @promises, min(received_at, now)))
+    :act(id, action) => {
+      index = @tickets.find_where(ticket => ticket.id == id) else return false
+      @tickets[index].act(action, @promises)
+    }
+    :take_back(before, after) =>
+      return @take_back(before.at(now, calendar), after.at(now, calendar))
+    :set_week(week, zone_name) => {
+      @hours.week = week
+      @zone_name = zone_name
+    }
+    :add_holiday(holiday) => {
+      if @hours.holiday_on(holiday.day) is not none { return false }
+      @hours.holidays.push(holiday)
+    }
+    :remove_holiday(day) => @hours.holidays.retain(holiday => holiday.day != day)
+    :set_promises(promises) => @promises = promises
+  }
+
+  true
+}
+
+fn catch_up(edit tickets: List<Ticket>, now: Minute, calendar: Calendar) {
+  claim keeps_records(tickets, old tickets)
+
+  for edit ticket in tickets { ticket.catch_up(now, calendar) }
+}
+
+// Undoes a slip, unless the ticket has been changed since or that would erase a miss.
+fn Desk.take_back(edit self, before: Ticket, after: Ticket) -> Bool {
+  index = @tickets.find(after) else return false
+  if not before.keeps_record_of(@tickets[index]) { return false }
+  @tickets[index] = before
+  true
+}

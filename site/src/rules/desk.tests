@@ -1,0 +1,67 @@
+import ./calendar { nine_to_five }
+import ./helpers { monday, utc }
+import ./promises { Promise }
+
+fn Desk.at_hour(edit self, hours: Int, change: Change) -> ignorable Bool {
+  @apply(change, utc(monday, hours), Zone {})
+}
+
+fn printer(hours: Int) -> Change {
+  :add_ticket(Details { subject: "Printer", customer: "Ann" }, :normal, utc(monday, hours))
+}
+
+fn desk_with_a_ticket() -> Desk {
+  var desk = Desk("UTC", nine_to_five())
+  desk.at_hour(9, printer(9))
+  desk
+}
+
+test "a holiday that's declared at noon and dropped at two excuses just those hours" {
+  var desk = desk_with_a_ticket()
+  expect desk.at_hour(12, :add_holiday(Holiday { day: monday, name: "Snow" }))
+  expect not desk.at_hour(13, :add_holiday(Holiday { day: monday, name: "More snow" }))
+  desk.at_hour(14, :remove_holiday(monday))
+  desk.at_hour(15, :act(101, :reply))
+  ledger = desk.tickets[0].solution.ledger
+  expect (ledger.counted, ledger.excused) == (240, 120)
+}
+
+test "new promises apply to new tickets, and not to those already made" {
+  var desk = desk_with_a_ticket()
+  brisk = Promises { by_priority: List.filled(4, Promise { reply: 5, solution: 10 }) }
+  desk.at_hour(10, :set_promises(brisk))
+  desk.at_hour(10, printer(10))
+  expect desk.tickets.map(it => (it.id, Int(it.reply.allowed))) == [(101, 240), (102, 5)]
+}
+
+test "a move that's taken back excuses no time" {
+  var desk = desk_with_a_ticket()
+  before = copy desk.tickets[0]
+  desk.at_hour(10, :act(101, :move(:solved)))
+  expect desk.at_hour(11, :take_back(before, copy desk.tickets[0]))
+  expect desk.tickets[0].replied_at is none and desk.tickets[0].reply.ledger.counted == 120
+}
+
+test "taking back is refused if it would erase a miss" {
+  var desk = desk_with_a_ticket()
+  before = copy desk.tickets[0]
+  desk.at_hour(11, :act(101, :prioritize(:urgent)))
+  expect not desk.at_hour(11, :take_back(before, copy desk.tickets[0]))
+}
+
+test "taking back is refused if it would lose later work" {
+  var desk = desk_with_a_ticket()
+  before = copy desk.tickets[0]
+  desk.at_hour(10, :act(101, :move(:working)))
+  after = copy desk.tickets[0]
+  desk.at_hour(10, :act(101, :note("Ordered toner")))
+  expect not desk.at_hour(10, :take_back(before, after))
+}
+
+test "a desk reads back as it was saved, unless its minutes don't add up" {
+  var desk = desk_with_a_ticket()
+  desk.at_hour(18, :act(101, :move(:customer)))
+  saved = json.encode(desk)
+  expect json.try_decode<Desk>(saved) == desk
+  expect json.try_decode<Desk>(saved.replace(`"excused":60`, `"excused":61`)) is none
+}
