@@ -1,0 +1,84 @@
+// The two desks that the browser keeps, and the time.
+import json { Json }
+import locale
+import storage
+import ./rules/calendar { Calendar, nine_to_five }
+import ./rules/desk { Change, Desk }
+import ./rules/minutes { Minute, day_length }
+import ./rules/sample { sample_desk }
+import ./rules/ticket { Ticket }
+import ./wall_clock { WallClock, minute_of, read_zone }
+
+// How far ahead the page looks for an expiry or an opening.
+const horizon_days = 2 * 365
+pub const max_backdating_days = 30
+
+pub table Mode | title: Str {
+  practice     | "Practice desk"
+  own          | "My desk"
+}
+
+pub Mode is Json
+
+data Practice is Json { desk: Desk, minutes_skipped: Size = 0 }
+
+fn empty_desk() -> Desk { Desk(locale.zone_name() else "UTC", nine_to_five()) }
+
+live saved_mode = storage.slot("mode", Mode.practice)
+live own = storage.slot("desk", empty_desk(), area: :unsent)
+live practice = storage.slot("practice", Practice { desk: empty_desk() })
+
+var real_minute = minute_of(Clock.now())
+
+pub live mode = @saved_mode.value
+pub live is_practice = @mode == :practice
+pub live current = if @is_practice { @practice.value.desk } else { @own.value }
+
+pub live now: Minute =
+  @real_minute + (if @is_practice { @practice.value.minutes_skipped } else { 0 })
+
+pub live horizon: Minute = @now + horizon_days * day_length
+
+// These are whole days, so that the zone is read once a day and not once a minute.
+live first_day =
+  min(@now, @current.tickets.map(it => it.received_at()).min() else @now) / day_length
+
+live last_day = @horizon / day_length
+live zone = read_zone(@current.zone_name, @first_day - max_backdating_days - 1, @last_day)
+
+pub live opening = Calendar { hours: @current.hours, zone: @zone }
+pub live wall = WallClock { zone: @zone, today: @zone.day_at(@now) }
+pub live tickets = @current.tickets.map(it => it.at(@now, @opening))
+
+task keep_time {
+  if @practice.found is none { reset_practice() }
+  loop {
+    await sleep(1m - Duration.from_ms(Clock.now().ms() % 60_000))
+    read_the_time()
+  }
+}
+
+fn read_the_time() { @real_minute = minute_of(Clock.now()) }
+
+pub fn find(id: Int) -> Ticket? { @tickets.first_where(it => it.id == id) }
+
+// Returns false if the change is refused.
+pub fn apply(change: Change) -> ignorable Bool {
+  // A device that has just woken may not have ticked yet.
+  read_the_time()
+  (at, desk_zone) = (@now, @zone)
+  if @is_practice {
+    @practice.change(it => it.desk.apply(change, at, desk_zone))
+  } else {
+    @own.change(it => it.apply(change, at, desk_zone))
+  }
+}
+
+pub fn switch_to(chosen: Mode) { @saved_mode.set(chosen) }
+
+pub fn reset_practice() {
+  name = empty_desk().zone_name
+  today = @real_minute / day_length
+  recent = read_zone(name, today - max_backdating_days, today + 1)
+  @practice.set(Practice { desk: sample_desk(name, recent, @real_minute) })
+}

@@ -1,0 +1,29 @@
+.board {
+  position: relative;
+  display: grid;
+  grid-template-columns: repeat(5, minmax(14.25rem, 1fr));
+  gap: 0.625rem;
+  overflow-x: auto;
+}
+
+.lane { display: flex; flex-direction: column; border-radius: 12px; background: var(--lane) }
+#lane-customer, #lane-solved { background: none; border: 1px dashed var(--track) }
+
+.lane > header { display: grid; grid-template-columns: 1fr auto; padding: 0.7rem 0.8rem 0.2rem }
+h2 { margin: 0; font: 650 0.9rem/1.5 var(--font-sans) }
+.count { color: var(--muted-foreground) }
+.lane > header p { grid-column: 1 / -1; margin: 0; font-size: 0.75rem; color: var(--muted-foreground) }
+
+.cards { flex: 1; display: flex; flex-direction: column; gap: 0.5rem; min-height: 14rem; padding: 0.5rem }
+
+.cards > :global(li) {
+  position: relative;
+  padding: 0.65rem 0.7rem;
+  border: 1px solid var(--border);
+  border-radius: 9px;
+  background: var(--card);
+  box-shadow: 0 1px 2px #0000000d;
+}
+
+/* This is the handle, by which a card is moved with the keys or by tapping. */
+.cards > :global(li > button) { position: absolute; top: 0.3rem; right: 0.1rem }

@@ -1,0 +1,61 @@
+import icons { Icon }
+import ../rules/promises { Goal, Priority }
+import ../rules/queue { pressing_goal }
+import ../rules/ticket { ClockState, Ticket }
+import ../state
+import ../wording { reading, tone }
+
+pub view Card(ticket: Ticket) {
+  goal = pressing_goal(ticket)
+  other: Goal = if goal == :reply { :solution } else { :reply }
+  timer = ticket.timer(goal)
+
+  <article class="ticket tone-{tone(ticket, goal).name}" id="ticket-{ticket.id}">
+    <h3>{ticket.details.subject}</h3>
+    <p class="who">"#{ticket.id} · {ticket.details.customer}"</p>
+    <p class="pressing">
+      <span><StateIcon clock={ticket.state(goal)}/>"{goal.title} "</span>
+      <strong>{reading(ticket, goal)}</strong>
+    </p>
+    <div class="meter">
+      <div style.width="{min(100, timer.ledger.counted * 100 / timer.allowed)}%"></div>
+    </div>
+    <p class="due">{due(ticket, goal)}</p>
+    <p class="other">
+      <span><StateIcon clock={ticket.state(other)}/>"{other.title} "</span>
+      <span>{reading(ticket, other)}</span>
+    </p>
+    <p class="badges"><PriorityBadge priority={ticket.priority}/><Marks ticket={ticket}/></p>
+  </article>
+}
+
+fn due(ticket: Ticket, goal: Goal) -> Text {
+  timer = ticket.timer(goal)
+  if ticket.finished_at(goal) is some(at) { return "Solved {state.wall.brief(at)}" }
+  if ticket.state(goal) == :paused { return "Paused until they answer" }
+  if timer.left() <= 0 and timer.miss is some(miss) { return "Expired {state.wall.brief(miss.at)}" }
+  expiry = timer.expiry(state.opening, state.horizon) else return "No expiry in sight"
+  "Expires {state.wall.brief(expiry)}"
+}
+
+pub view StateIcon(clock: ClockState) {
+  match clock {
+    :running => <Icon name={icons.timer}/>
+    :paused => <Icon name={icons.pause}/>
+    :finished => <Icon name={icons.check}/>
+  }
+}
+
+pub view PriorityBadge(priority: Priority) {
+  <span class="badge priority-{priority.name}">{priority.title}</span>
+}
+
+// What stays on a ticket's record.
+pub view Marks(ticket: Ticket) {
+  if ticket.was_reopened() { <span class="badge">"Reopened"</span> }
+  for goal in Goal.all {
+    if ticket.timer(goal).miss is not none {
+      <span class="badge danger">"Missed {goal.name}"</span>
+    }
+  }
+}
