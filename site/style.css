@@ -14,7 +14,7 @@
   --holiday: light-dark(#e6b84c, #a8832b);
 }
 
-body { background: var(--paper) }
+html, body { background: var(--paper) }
 
 .tone-calm, .tone-kept { --tone: var(--calm) }
 .tone-soon { --tone: var(--soon) }

@@ -1,9 +1,14 @@
 import icons { Icon }
+import widgets/dialog
 import widgets/toasts
 import ./state { Mode }
 import ./views/board { Board }
+import ./views/clock_bar { ClockBar }
+import ./views/new_ticket { NewTicket }
 
 view Page() {
+  var is_adding = false
+
   <div class="app">
     <header class="masthead">
       <h1><Icon name={icons.hourglass}/>"In Good Time"</h1>
@@ -14,8 +19,13 @@ view Page() {
           </button>
         }
       </div>
+      <button class="primary" on.click={@is_adding = true}>
+        <Icon name={icons.plus}/>"New ticket"
+      </button>
     </header>
-    <main key={state.mode}><Board/></main>
+    <main key={state.mode}><ClockBar/><Board/></main>
+    if @is_adding { <NewTicket on.close={@is_adding = false}/> }
+    <dialog.ConfirmDialog/>
     <toasts.ToastList/>
   </div>
 }

@@ -58,7 +58,7 @@ task keep_time {
   }
 }
 
-fn read_the_time() { @real_minute = minute_of(Clock.now()) }
+pub fn read_the_time() { @real_minute = minute_of(Clock.now()) }
 
 pub fn find(id: Int) -> Ticket? { @tickets.first_where(it => it.id == id) }
 
@@ -75,6 +75,8 @@ pub fn apply(change: Change) -> ignorable Bool {
 }
 
 pub fn switch_to(chosen: Mode) { @saved_mode.set(chosen) }
+
+pub fn skip(amount: Size) { @practice.change(it => it.minutes_skipped += amount) }
 
 pub fn reset_practice() {
   name = empty_desk().zone_name

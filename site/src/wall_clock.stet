@@ -7,7 +7,7 @@ import ./rules/minutes { Day, Minute, Offset, Shift, Zone, day_length, hour }
 const minute_ms = 60_000
 const week = 7 * day_length
 
-pub fn minute_of(moment: Moment) -> Minute { moment.ms().floor_div(minute_ms) }
+pub fn minute_of(moment: Moment) -> Int { moment.ms().floor_div(minute_ms) }
 
 pub fn date_of(day: Day) -> Date { Date.from_day_number(day) }
 

@@ -8,6 +8,12 @@ import ./timer { Timer }
 
 pub data Details is Json { subject: Text, customer: Text }
 
+pub fn Details.is_complete(self) -> Bool { not @subject.is_blank() and not @customer.is_blank() }
+
+pub fn Details.trimmed(self) -> Details {
+  Details { subject: @subject.trim(), customer: @customer.trim() }
+}
+
 pub type Action = move(Column) | reply | prioritize(Priority) | note(Text) | rename(Details)
 
 pub type Happening =

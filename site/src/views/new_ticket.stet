@@ -1,0 +1,62 @@
+import widgets/dialog
+import widgets/toasts
+import ../rules/minutes { day_length }
+import ../rules/promises { Priority }
+import ../rules/ticket { Details }
+import ../state { max_backdating_days }
+import ../wall_clock { minute_of, span }
+
+pub view NewTicket(on.close) {
+  var details = Details { subject: "", customer: "" }
+  var priority = Priority.normal
+  var received: Moment? = none
+  var problem = ""
+
+  fn add() {
+    state.read_the_time()
+    received_at = @received.map(minute_of) else state.now
+    if not 0 <= state.now - received_at <= max_backdating_days * day_length {
+      @problem = "Choose a time within the last {max_backdating_days} days, or leave it blank."
+      return
+    }
+
+    id = state.current.next_id()
+    state.apply(:add_ticket(@details.trimmed(), @priority, received_at))
+    toasts.show("#{id} is in New.")
+    on.close()
+  }
+
+  promise = state.current.promises.get(@priority)
+
+  // A stray click outside doesn't close this, since that would lose what has been typed.
+  <dialog.AlertDialog aria-label="Add a ticket" on.close={on.close()}>
+    <h2>"Add a ticket"</h2>
+    <form on.submit={add()}>
+      <DetailFields details={edit @details}/>
+      <label>
+        "Priority"
+        <select id="new-priority" value={edit @priority}>
+          for choice in Priority.all { <option value={choice.name}>{choice.title}</option> }
+        </select>
+        <small>
+          "A first reply in {span(promise.reply)} and a solution in {span(promise.solution)} of working time."
+        </small>
+      </label>
+      <label>
+        "Received earlier?"
+        <input id="received" type="datetime-local" value={edit @received} on.input={@problem = ""}/>
+        <small>"In this device's time. Leave it blank to start the clocks now."</small>
+      </label>
+      if not @problem.is_empty() { <p class="alert danger" role="alert">{@problem}</p> }
+      <footer>
+        <button type="button" on.click={on.close()}>"Cancel"</button>
+        <button class="primary" disabled={not @details.is_complete()}>"Start the clocks"</button>
+      </footer>
+    </form>
+  </dialog.AlertDialog>
+}
+
+pub view DetailFields(edit details: Details) {
+  <label>"Subject" <input autofocus required value={edit @details.subject}/></label>
+  <label>"Customer" <input required value={edit @details.customer}/></label>
+}

@@ -1,0 +1,51 @@
+import test_tabs { css, open_tab, wait }
+import ./helpers { add_ticket, fill_ticket, open_own_desk }
+
+with test_tabs
+
+test "a new ticket takes its place by time left, and is there after a reload" {
+  tab = open_own_desk()
+  add_ticket(tab, "Printer")
+  wait(10m)
+  add_ticket(tab, " Fire ", "Urgent")
+  tab.reload()
+  expect tab.texts(css("#lane-new h3")) == ["Fire", "Printer"]
+  expect tab.texts(css(".due")) == ["Expires today 10:10 AM", "Expires today 1:00 PM"]
+}
+
+test "a ticket from Friday afternoon has used only its working minutes" {
+  tab = open_own_desk()
+  fill_ticket(tab, "Printer")
+  tab.type(css("#received"), "2027-02-26T15:30")
+  tab.click("Start the clocks")
+  expect tab.texts(css(".pressing")) == ["First reply 2h 30m left"]
+}
+
+test "a time in the future or long ago is refused" {
+  tab = open_own_desk()
+  fill_ticket(tab, "Printer")
+  for typed in ["2027-03-01T09:01", "2027-01-01T09:00", "1927-03-01T09:00", "9999-12-31T23:59"] {
+    tab.type(css("#received"), typed)
+    tab.click("Start the clocks")
+    expect tab.has_text(css("dialog .alert"), "last 30 days") and tab.count(css(".ticket")) == 0
+  }
+}
+
+test "a blank subject can't be sent, and a form that's canceled adds nothing" {
+  tab = open_own_desk()
+  fill_ticket(tab, "  ")
+  expect tab.is_disabled("Start the clocks")
+  tab.click("Cancel")
+  tab.click("New ticket")
+  expect tab.value("Customer") == "" and tab.count(css(".ticket")) == 0
+}
+
+test "two tabs that are both adding a ticket keep each other's" {
+  first = open_own_desk()
+  second = open_tab("/")
+  fill_ticket(first, "Printer")
+  add_ticket(second, "Scanner")
+  first.click("Start the clocks")
+  expect second.texts(css(".who")) == ["#101 · Ann", "#102 · Ann"]
+  expect first.texts(css(".ticket h3")) == ["Scanner", "Printer"]
+}
