@@ -21,6 +21,7 @@ html, body { background: var(--paper) }
 .tone-late { --tone: var(--late) }
 .tone-paused { --tone: var(--paused) }
 
+.badge { font-size: 0.72rem }
 .badge.priority-urgent { background: var(--foreground); color: var(--background) }
 .badge.priority-high { box-shadow: inset 0 0 0 1px var(--foreground); color: var(--foreground) }
 

@@ -29,7 +29,9 @@ pub fn cards_in(column: Column, tickets: [Ticket]) -> List<Ticket> {
 
   var cards = tickets.filter(ticket => ticket.column == column)
   if column == :solved {
-    cards.sort_by(ticket => -(ticket.finished_at(:solution) else ticket.received_at()))
+    cards.sort_by(
+      ticket => (-(ticket.finished_at(:solution) else ticket.received_at()), -ticket.id)
+    )
   } else {
     cards.sort_by(time_left)
   }

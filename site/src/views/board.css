@@ -27,3 +27,11 @@ h2 { margin: 0; font: 650 0.9rem/1.5 var(--font-sans) }
 
 /* This is the handle, by which a card is moved with the keys or by tapping. */
 .cards > :global(li > button) { position: absolute; top: 0.3rem; right: 0.1rem }
+
+.above { display: flex; flex-wrap: wrap; align-items: center; gap: 0.4rem 1rem; margin-block: 0.7rem; font-size: 0.85rem }
+.above p { margin: 0 0 0 auto; color: var(--muted-foreground) }
+.above input { width: 14.6rem }
+.summary { display: flex; flex-wrap: wrap; gap: 0 1rem; margin: 0; padding: 0; list-style: none }
+.summary li { margin: 0 }
+.summary b { color: var(--tone); font-size: 1.05rem }
+.lane > button { margin: 0 0.5rem 0.5rem }

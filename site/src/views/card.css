@@ -1,7 +1,7 @@
 .ticket { flex: 1; min-width: 0; font-size: 0.8125rem; font-variant-numeric: tabular-nums }
 .ticket > * { margin: 0 }
 
-h3 { font: 600 0.9rem/1.3 var(--font-sans); padding-inline-end: 1.1rem; overflow-wrap: anywhere }
+h3 { font: 600 0.9rem/1.3 var(--font-sans); padding-inline-end: 1.1rem; overflow-wrap: anywhere; text-wrap: wrap }
 
 .who, .due, .other { color: var(--muted-foreground); font-size: 0.75rem }
 .who { overflow: hidden; text-overflow: ellipsis; white-space: nowrap }
@@ -16,3 +16,4 @@ h3 { font: 600 0.9rem/1.3 var(--font-sans); padding-inline-end: 1.1rem; overflow
 .meter div { height: 100%; background: var(--tone); transition: width 0.3s }
 
 .badges { display: flex; flex-wrap: wrap; gap: 0.25rem; margin-top: 0.5rem }
+.badges .reply { margin-inline-start: auto; font-size: 0.75rem }

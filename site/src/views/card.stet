@@ -1,4 +1,5 @@
 import icons { Icon }
+import ../agent
 import ../rules/promises { Goal, Priority }
 import ../rules/queue { pressing_goal }
 import ../rules/ticket { ClockState, Ticket }
@@ -25,7 +26,19 @@ pub view Card(ticket: Ticket) {
       <span><StateIcon clock={ticket.state(other)}/>"{other.title} "</span>
       <span>{reading(ticket, other)}</span>
     </p>
-    <p class="badges"><PriorityBadge priority={ticket.priority}/><Marks ticket={ticket}/></p>
+    <p class="badges">
+      <PriorityBadge priority={ticket.priority}/>
+      <Marks ticket={ticket}/>
+      if ticket.replied_at is none {
+        <button
+          class="link reply"
+          aria-label="Log reply to #{ticket.id}"
+          on.click={agent.log_reply(ticket)}
+        >
+          "Log reply"
+        </button>
+      }
+    </p>
   </article>
 }
 

@@ -1,0 +1,83 @@
+import test_tabs { BrowserTab, css, open_tab, wait }
+import ./helpers { add_ticket, open_own_desk }
+
+with test_tabs
+
+fn move_by_keys(tab: BrowserTab, subject: Str, keys: [Str]) {
+  tab.press_in("Move {subject}", "space")
+  for key in keys { tab.press(key) }
+}
+
+test "logging a reply stops that clock, and the card sinks" {
+  tab = open_tab("/")
+  tab.click("Log reply to #108")
+  wait(5m)
+  expect tab.texts(css("#lane-new strong")) == ["43m left", "7h 20m left", "12h 30m left"]
+  expect tab.texts(css("#ticket-108 .other")) == ["First reply took 3h 25m"]
+}
+
+test "a slip into Solved can be undone, along with the reply that it implied" {
+  tab = open_tab("/")
+  tab.drag(css("#ticket-108"), css("#lane-solved .cards"))
+  expect tab.has_text(css(".toast"), "#108 is solved. That counts as its first reply.")
+  tab.click("+15m")
+  tab.click("Undo")
+  expect tab.texts(css("#lane-new #ticket-108 .pressing")) == ["First reply 20m left"]
+}
+
+test "Undo doesn't erase what another tab has done since" {
+  first = open_tab("/")
+  second = open_tab("/")
+  first.click("Log reply to #108")
+  second.drag(css("#ticket-108"), css("#lane-solved .cards"))
+  first.click("Undo")
+  expect first.has_text(css(".toast"), "can't be undone")
+    and first.is_visible(css("#lane-solved #ticket-108"))
+}
+
+test "Undo isn't offered on the other desk" {
+  tab = open_tab("/")
+  tab.click("Log reply to #108")
+  expect tab.is_visible("Undo")
+  tab.click("My desk")
+  expect not tab.is_visible("Undo")
+}
+
+test "the keys move a card, Escape puts it back, and it can't jump the queue" {
+  tab = open_tab("/")
+  move_by_keys(tab, "Card payments are failing", ["right", "escape"])
+  move_by_keys(tab, "Card payments are failing", ["up", "space"])
+  expect tab.texts(css("#lane-new strong")) == ["35m left", "48m left", "7h 25m left"]
+  move_by_keys(tab, "Card payments are failing", ["right", "space"])
+  expect tab.texts(css("#lane-working h3"))[0] == "Card payments are failing"
+}
+
+test "a search finds a subject, a customer or a number" {
+  tab = open_tab("/")
+  for typed in ["DISCOUNT", " kestrel ", "#108"] {
+    tab.type("Find a ticket", typed)
+    expect tab.texts(css(".ticket h3")) == ["Discount code is refused"]
+  }
+}
+
+test "the summary counts running tickets that are late or nearly so" {
+  tab = open_tab("/")
+  expect tab.texts(css(".summary li")) == ["1 out of time", "2 with an hour or less", "2 paused"]
+  tab.click("+1h")
+  tab.click("+15m")
+  expect tab.texts(css(".summary li")) == ["3 out of time", "1 with an hour or less", "2 paused"]
+}
+
+test "older solved tickets are folded away" {
+  tab = open_own_desk()
+  tab.resize(1280, 1600)
+  for id in 101..=106 {
+    add_ticket(tab, "Case {id}")
+    tab.drag(css("#ticket-{id}"), css("#lane-solved .cards"))
+  }
+
+  expect tab.count(css(".ticket")) == 5 and tab.texts(css("#lane-solved .count")) == ["6"]
+  expect tab.texts(css(".ticket h3"))[0] == "Case 106"
+  tab.click("Show older")
+  expect tab.count(css(".ticket")) == 6
+}
