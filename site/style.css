@@ -42,3 +42,10 @@ html, body { background: var(--paper) }
 .masthead h1 { display: flex; align-items: center; gap: 0.4rem; margin: 0; font-size: 1.4rem }
 .masthead h1 svg { color: var(--calm) }
 .masthead .segmented { margin-inline-start: auto }
+
+.shade-counted { background-color: var(--calm) }
+.shade-closed { background-color: var(--track) }
+.shade-holiday { background-color: var(--holiday) }
+.shade-customer { background-color: var(--paused) }
+.shade-done { background-color: color-mix(in srgb, var(--calm) 18%, var(--card)) }
+.swatch { display: inline-block; width: 0.75rem; height: 0.75rem; margin-inline-end: 0.4rem; border-radius: 3px; vertical-align: -0.08rem }

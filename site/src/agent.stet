@@ -1,8 +1,16 @@
 // What an agent does to a ticket from anywhere on the page, and the chance to take it back.
+import widgets/dialog
 import widgets/toasts
 import ./rules/columns { Column }
+import ./rules/promises { Priority }
 import ./rules/ticket { Action, Ticket }
 import ./state
+
+var opened_id: Int? = none
+pub live opened = state.tickets.first_where(ticket => ticket.id == @opened_id)
+
+pub fn open(id: Int) { @opened_id = id }
+pub fn close() { @opened_id = none }
 
 pub fn move(ticket: Ticket, to: Column) {
   if to != ticket.column { act_with_undo(ticket, :move(to), describe_move(ticket, to)) }
@@ -10,6 +18,26 @@ pub fn move(ticket: Ticket, to: Column) {
 
 pub fn log_reply(ticket: Ticket) {
   act_with_undo(ticket, :reply, "#{ticket.id} has had its first reply.")
+}
+
+pub action prioritize(ticket: Ticket, priority: Priority) {
+  skip if running
+
+  var trial = copy ticket
+  trial.act(:prioritize(priority), state.current.promises)
+  if not ticket.keeps_record_of(trial) {
+    detail = "#{ticket.id} has already used more time than {priority.title} allows. The miss will stay on record, even if you change the priority back."
+    is_sure = await dialog.confirm(
+      "This misses a promise at once",
+      detail: detail,
+      accept: "Change it anyway",
+      is_destructive: true,
+    )
+    if not is_sure { return }
+  }
+
+  act_with_undo.stop()
+  state.apply(:act(ticket.id, :prioritize(priority)))
 }
 
 fn describe_move(ticket: Ticket, to: Column) -> Text {
@@ -35,9 +63,11 @@ action act_with_undo(before: Ticket, deed: Action, message: Text) {
   }
 }
 
-// An offer to undo belongs to the desk that it was made on.
-task withdraw_undo {
+// The two desks share ticket numbers, so nothing that was begun on one may finish on the other.
+task leave_desk {
   restart on state.mode
 
   act_with_undo.stop()
+  prioritize.stop()
+  close()
 }

@@ -1,10 +1,12 @@
 import icons { Icon }
 import widgets/dialog
 import widgets/toasts
+import ./agent
 import ./state { Mode }
 import ./views/board { Board }
 import ./views/clock_bar { ClockBar }
 import ./views/new_ticket { NewTicket }
+import ./views/ticket_dialog { TicketDialog }
 
 view Page() {
   var is_adding = false
@@ -25,6 +27,7 @@ view Page() {
     </header>
     <main key={state.mode}><ClockBar/><Board/></main>
     if @is_adding { <NewTicket on.close={@is_adding = false}/> }
+    if agent.opened is some(ticket) { <TicketDialog key={ticket.id} ticket={ticket}/> }
     <dialog.ConfirmDialog/>
     <toasts.ToastList/>
   </div>

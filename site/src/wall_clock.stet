@@ -84,3 +84,9 @@ pub fn WallClock.brief(self, at: Minute) -> Text {
     else => @stamp(at)
   }
 }
+
+// As in "Tue, Mar 2, 9:30 AM – 5:00 PM".
+pub fn WallClock.period(self, from: Minute, to: Minute) -> Text {
+  end = if @zone.day_at(from) == @zone.day_at(to) { @time(to) } else { @stamp(to) }
+  "{@stamp(from)} – {end}"
+}

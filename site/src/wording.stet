@@ -1,4 +1,5 @@
 // What the page says about a clock.
+import ./rules/ledger { Reason }
 import ./rules/promises { Goal }
 import ./rules/ticket { Ticket }
 import ./wall_clock { span }
@@ -23,4 +24,30 @@ pub fn reading(ticket: Ticket, goal: Goal) -> Text {
   timer = ticket.timer(goal)
   if ticket.state(goal) == :finished { return "took {span(timer.ledger.counted)}" }
   if timer.left() < 0 { "{span(-timer.left())} over" } else { "{span(timer.left())} left" }
+}
+
+pub fn explain(reason: Reason) -> Text {
+  match reason {
+    :counted(column) | :paused(column) => column.title
+    :replied => "Already replied"
+    :closed => "Outside opening hours"
+    :holiday(name) => "Holiday: {name}"
+  }
+}
+
+// How a stretch is colored.
+pub table Shade | title: Str {
+  counted       | "Counted"
+  closed        | "Closed"
+  holiday       | "Holiday"
+  customer      | "With the customer"
+  done          | "Replied or solved"
+}
+
+pub table shade(reason: Reason) -> Shade {
+  :counted(_)        => :counted
+  :closed            => :closed
+  :holiday(_)        => :holiday
+  :paused(:customer) => :customer
+  else               => :done
 }

@@ -31,11 +31,19 @@ pub fn Timer.new(from: Minute, allowed: Allowance) -> Timer {
 // The working minutes that are left, which are below zero once the clock has run over.
 pub fn Timer.left(self) -> Int { @allowed - @ledger.counted }
 
+// A missed promise can have time again, if its priority has been lowered since.
+pub fn Timer.has_run_out(self) -> Bool { @miss is not none and @left() <= 0 }
+
 // When the last promised minute will be used if the clock runs on, provided that's by `limit`.
 pub fn Timer.expiry(self, calendar: Calendar, limit: Minute) -> Minute? {
-  require @ledger.to <= limit
+  claim (result is none)
+    == (@left() < 0 or limit < @ledger.to or working_minutes(calendar, @ledger.to, limit) < @left())
+  claim if result is some(at) {
+    @ledger.counted + working_minutes(calendar, @ledger.to, at) == @allowed
+      and (at == @ledger.to or calendar.status_at(at - 1) is :open)
+  }
 
-  if @left() < 0 { return none }
+  if @left() < 0 or limit < @ledger.to { return none }
   calendar.after_working(@ledger.to, @left(), limit)
 }
 

@@ -11,8 +11,15 @@ pub view Card(ticket: Ticket) {
   other: Goal = if goal == :reply { :solution } else { :reply }
   timer = ticket.timer(goal)
 
-  <article class="ticket tone-{tone(ticket, goal).name}" id="ticket-{ticket.id}">
-    <h3>{ticket.details.subject}</h3>
+  <article
+    class="ticket tone-{tone(ticket, goal).name}"
+    id="ticket-{ticket.id}"
+    on.click={agent.open(ticket.id)}
+  >
+    // The whole card opens on a click, and this button lets the keyboard do the same.
+    <h3>
+      <button class="plain" on.click={agent.open(ticket.id)}>{ticket.details.subject}</button>
+    </h3>
     <p class="who">"#{ticket.id} · {ticket.details.customer}"</p>
     <p class="pressing">
       <span><StateIcon clock={ticket.state(goal)}/>"{goal.title} "</span>
@@ -33,7 +40,10 @@ pub view Card(ticket: Ticket) {
         <button
           class="link reply"
           aria-label="Log reply to #{ticket.id}"
-          on.click={agent.log_reply(ticket)}
+          on.click={
+            event.stop_propagation()
+            agent.log_reply(ticket)
+          }
         >
           "Log reply"
         </button>
@@ -46,7 +56,10 @@ fn due(ticket: Ticket, goal: Goal) -> Text {
   timer = ticket.timer(goal)
   if ticket.finished_at(goal) is some(at) { return "Solved {state.wall.brief(at)}" }
   if ticket.state(goal) == :paused { return "Paused until they answer" }
-  if timer.left() <= 0 and timer.miss is some(miss) { return "Expired {state.wall.brief(miss.at)}" }
+  if timer.has_run_out() and timer.miss is some(miss) {
+    return "Expired {state.wall.brief(miss.at)}"
+  }
+
   expiry = timer.expiry(state.opening, state.horizon) else return "No expiry in sight"
   "Expires {state.wall.brief(expiry)}"
 }

@@ -1,0 +1,67 @@
+import icons { Icon }
+import widgets/dialog
+import ../agent
+import ../rules/columns { Column }
+import ../rules/promises { Goal, Priority }
+import ../rules/ticket { Ticket }
+import ../state
+import ./account { Account }
+import ./card { Marks }
+
+pub view TicketDialog(ticket: Ticket) {
+  <dialog.Sheet
+    side={:right}
+    class="ticket-dialog"
+    aria-label="Ticket {ticket.id}"
+    on.close={agent.close()}
+  >
+    <Heading ticket={ticket}/>
+    <Controls ticket={ticket}/>
+    <div class="accounts">
+      for goal in Goal.all { <Account ticket={ticket} goal={goal}/> }
+    </div>
+  </dialog.Sheet>
+}
+
+view Heading(ticket: Ticket) {
+  <header class="heading">
+    <hgroup>
+      <h2>{ticket.details.subject}</h2>
+      <p>
+        <span>
+          "#{ticket.id} · {ticket.details.customer} · received {state.wall.stamp(ticket.received_at())}"
+        </span>
+        <Marks ticket={ticket}/>
+      </p>
+    </hgroup>
+    <button class="ghost icon" aria-label="Close" autofocus on.click={agent.close()}>
+      <Icon name={icons.x}/>
+    </button>
+  </header>
+}
+
+view Controls(ticket: Ticket) {
+  <div class="choices">
+    <div class="segmented" role="group" aria-label="Column">
+      for column in Column.all {
+        <button aria-pressed={ticket.column == column} on.click={agent.move(ticket, column)}>
+          {column.title}
+        </button>
+      }
+    </div>
+    <div class="segmented" role="group" aria-label="Priority">
+      for priority in Priority.all {
+        <button
+          aria-pressed={ticket.priority == priority}
+          disabled={ticket.column == :solved}
+          on.click={agent.prioritize(ticket, priority)}
+        >
+          {priority.title}
+        </button>
+      }
+    </div>
+    if ticket.replied_at is none {
+      <button class="primary" on.click={agent.log_reply(ticket)}>"Log reply"</button>
+    }
+  </div>
+}

@@ -1,0 +1,70 @@
+import test_tabs { css, open_tab, role, wait }
+import ./helpers { add_ticket, open_own_desk }
+
+with test_tabs
+
+test "a reopened ticket shows every stretch, and they add up to its age" {
+  tab = open_tab("/")
+  tab.click("Invoices show the old address")
+  expect tab.texts(css("#account-solution tbody tr:has(small)")) == [
+    "New Wed, Feb 24, 12:00 PM – 1:00 PM 1h",
+    "Working Wed, Feb 24, 1:00 PM – 5:00 PM 4h",
+    "Outside opening hours Wed, Feb 24, 5:00 PM – Thu, Feb 25, 9:00 AM 16h",
+    "Working Thu, Feb 25, 9:00 AM – 11:40 AM 2h 40m",
+    "Solved Thu, Feb 25, 11:40 AM – Fri, Feb 26, 11:30 AM 23h 50m",
+    "Working Fri, Feb 26, 11:30 AM – 5:00 PM 5h 30m",
+    "Outside opening hours Fri, Feb 26, 5:00 PM – Mon, Mar 1, 9:00 AM 64h",
+  ]
+  expect tab.texts(css("#account-reply td:nth-child(2)")) == ["1h", "50m", ""]
+  expect tab.texts(css(".sum")) == [
+    "1h 50m counted + 115h 10m excused = 117h old",
+    "13h 10m counted + 103h 50m excused = 117h old",
+  ]
+  expect tab.texts(css(".outlook"))
+    == ["Replied on Wed, Feb 24, 1:50 PM, as promised.", "Expires on Mon, Mar 1, 11:50 AM."]
+}
+
+test "a pause and a reopening each put the expiry off by the time that they took" {
+  tab = open_own_desk()
+  add_ticket(tab, "Printer", "Urgent")
+  tab.click("Printer")
+  wait(10m)
+  tab.click(role(:button, "Waiting on the customer"))
+  wait(20m)
+  expect tab.texts(css(".outlook"))[1]
+    == "Paused. If resumed now, it would expire on Mon, Mar 1, 1:20 PM."
+  tab.click(role(:button, "Solved"))
+  expect tab.is_disabled("Low")
+  wait(5m)
+  tab.click(role(:button, "Waiting on a colleague"))
+  wait(7m)
+  expect tab.texts(css(".outlook"))[1] == "Expires on Mon, Mar 1, 1:25 PM."
+  expect tab.texts(css(".sum"))[1] == "17m counted + 25m excused = 42m old"
+}
+
+test "a priority that would miss a promise asks first, and the miss then stays" {
+  tab = open_tab("/")
+  tab.click("Discount code is refused")
+  tab.click("Urgent")
+  tab.click("Cancel")
+  expect tab.count(css(".miss")) == 0
+  tab.click("Urgent")
+  tab.click("Change it anyway")
+  tab.click("Low")
+  expect tab.texts(css(".miss")) == ["The 1h promise was missed on Mon, Mar 1, 9:00 AM."]
+  expect tab.texts(css(".account strong")) == ["4h 35m left", "36h 35m left"]
+  tab.click(role(:button, "Solved"))
+  tab.reload()
+  expect tab.texts(css("#lane-solved #ticket-108 .badge")) == ["Low", "Missed reply"]
+}
+
+test "a click anywhere on a card opens it, but a drag or a logged reply doesn't" {
+  tab = open_tab("/")
+  tab.drag("Discount code is refused", css("#lane-working .cards"))
+  tab.click("Log reply to #112")
+  expect tab.is_visible(css("#lane-working #ticket-108")) and not tab.is_visible(role(:dialog))
+  tab.click(css("#ticket-105 .due"))
+  expect tab.is_visible(role(:dialog, "Ticket 105"))
+  tab.press("escape")
+  expect not tab.is_visible(role(:dialog))
+}
