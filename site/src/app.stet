@@ -1,6 +1,7 @@
 import icons { Icon }
 import widgets/dialog
 import widgets/toasts
+import widgets/tooltips
 import ./agent
 import ./state { Mode }
 import ./views/board { Board }
@@ -30,5 +31,6 @@ view Page() {
     if agent.opened is some(ticket) { <TicketDialog key={ticket.id} ticket={ticket}/> }
     <dialog.ConfirmDialog/>
     <toasts.ToastList/>
+    <tooltips.Tooltips/>
   </div>
 }

@@ -5,6 +5,7 @@ import storage
 import ./rules/calendar { Calendar, nine_to_five }
 import ./rules/desk { Change, Desk }
 import ./rules/minutes { Minute, day_length }
+import ./rules/promises { Goal }
 import ./rules/sample { sample_desk }
 import ./rules/ticket { Ticket }
 import ./wall_clock { WallClock, minute_of, read_zone }
@@ -61,6 +62,13 @@ task keep_time {
 pub fn read_the_time() { @real_minute = minute_of(Clock.now()) }
 
 pub fn find(id: Int) -> Ticket? { @tickets.first_where(it => it.id == id) }
+
+// When a running clock will run out, unless it already has.
+pub fn coming_expiry(ticket: Ticket, goal: Goal) -> Minute? {
+  timer = ticket.timer(goal)
+  if ticket.state(goal) != :running or timer.has_run_out() { return none }
+  timer.expiry(@opening, @horizon)
+}
 
 // Returns false if the change is refused.
 pub fn apply(change: Change) -> ignorable Bool {

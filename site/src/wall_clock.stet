@@ -90,3 +90,9 @@ pub fn WallClock.period(self, from: Minute, to: Minute) -> Text {
   end = if @zone.day_at(from) == @zone.day_at(to) { @time(to) } else { @stamp(to) }
   "{@stamp(from)} – {end}"
 }
+
+// This is only for drawing, since it can be an hour out where the clocks change at midnight.
+pub fn WallClock.start_of(self, day: Day) -> Minute {
+  midnight = day * day_length
+  midnight - @zone.offset_at(midnight - @zone.offset_at(midnight))
+}

@@ -76,8 +76,8 @@ fn row_for(stretch: Stretch) -> Row {
 view Stretches(ledger: Ledger, label: Str) {
   live columns = [
     data_table.column("why", "Stretch", sortable: false, cell_class: "wrap"),
-    data_table.column("counted", "Counted", sortable: false, numeric: true),
-    data_table.column("excused", "Excused", sortable: false, numeric: true),
+    data_table.column("counted", "Counted", sortable: false, width: 80, numeric: true),
+    data_table.column("excused", "Excused", sortable: false, width: 88, numeric: true),
   ]
   live rows = ledger.stretches.map(it => row_for(it))
   live table = data_table.table(@rows, row => "{row.from}", @columns, is_paged: false)

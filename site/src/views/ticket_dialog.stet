@@ -7,23 +7,34 @@ import ../rules/ticket { Ticket }
 import ../state
 import ./account { Account }
 import ./card { Marks }
+import ./history { History }
+import ./new_ticket { DetailFields }
+import ./timeline { Timeline }
 
 pub view TicketDialog(ticket: Ticket) {
+  var is_editing = false
+
   <dialog.Sheet
     side={:right}
     class="ticket-dialog"
     aria-label="Ticket {ticket.id}"
     on.close={agent.close()}
   >
-    <Heading ticket={ticket}/>
+    if @is_editing {
+      <DetailsForm ticket={ticket} on.done={@is_editing = false}/>
+    } else {
+      <Heading ticket={ticket} on.correct={@is_editing = true}/>
+    }
     <Controls ticket={ticket}/>
+    <Timeline ticket={ticket}/>
     <div class="accounts">
       for goal in Goal.all { <Account ticket={ticket} goal={goal}/> }
     </div>
+    <History ticket={ticket}/>
   </dialog.Sheet>
 }
 
-view Heading(ticket: Ticket) {
+view Heading(ticket: Ticket, on.correct) {
   <header class="heading">
     <hgroup>
       <h2>{ticket.details.subject}</h2>
@@ -34,10 +45,35 @@ view Heading(ticket: Ticket) {
         <Marks ticket={ticket}/>
       </p>
     </hgroup>
+    <button
+      class="ghost icon"
+      aria-label="Edit details"
+      data-tip="Edit details"
+      on.click={on.correct()}
+    >
+      <Icon name={icons.pencil}/>
+    </button>
     <button class="ghost icon" aria-label="Close" autofocus on.click={agent.close()}>
       <Icon name={icons.x}/>
     </button>
   </header>
+}
+
+view DetailsForm(ticket: Ticket, on.done) {
+  var details = ticket.details
+
+  fn save() {
+    state.apply(:act(ticket.id, :rename(@details.trimmed())))
+    on.done()
+  }
+
+  <form on.submit={save()}>
+    <DetailFields details={edit @details}/>
+    <footer>
+      <button type="button" on.click={on.done()}>"Cancel"</button>
+      <button class="primary" disabled={not @details.is_complete()}>"Save"</button>
+    </footer>
+  </form>
 }
 
 view Controls(ticket: Ticket) {

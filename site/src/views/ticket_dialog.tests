@@ -68,3 +68,47 @@ test "a click anywhere on a card opens it, but a drag or a logged reply doesn't"
   tab.press("escape")
   expect not tab.is_visible(role(:dialog))
 }
+
+test "the history lists what was done, and a half-written note waits on its own ticket" {
+  tab = open_tab("/")
+  tab.click("Card payments are failing")
+  tab.type("Note", "Rang the bank")
+  tab.click("Close")
+  tab.click("Discount code is refused")
+  expect tab.value("Note") == "" and tab.is_disabled("Add note")
+  tab.click("Close")
+  for button in [
+    "Card payments are failing",
+    "Add note",
+    "High",
+    "Log reply",
+    "Solved",
+    "Working",
+  ] {
+    tab.click(role(:button, button))
+  }
+
+  expect tab.value("Note") == ""
+  expect tab.texts(css(".history li")) == [
+    "Fri, Feb 26, 4:48 PM Received with urgent priority",
+    "Mon, Mar 1, 9:00 AM “Rang the bank”",
+    "Mon, Mar 1, 9:00 AM Priority changed to high",
+    "Mon, Mar 1, 9:00 AM First reply sent",
+    "Mon, Mar 1, 9:00 AM Moved to Solved",
+    "Mon, Mar 1, 9:00 AM Reopened in Working",
+  ]
+}
+
+test "a subject can be corrected, and an edit that's canceled is forgotten" {
+  tab = open_own_desk()
+  add_ticket(tab, "Pirnter")
+  tab.click("Pirnter")
+  tab.click("Edit details")
+  tab.type("Customer", "Bo")
+  tab.click("Cancel")
+  tab.click("Edit details")
+  tab.type("Subject", "Printer")
+  tab.click("Save")
+  tab.click("Close")
+  expect tab.texts(css(".ticket h3, .who")) == ["Printer", "#101 · Ann"]
+}

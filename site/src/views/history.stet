@@ -1,0 +1,47 @@
+import ../rules/ticket { Happening, Ticket }
+import ../state
+
+// Unfinished notes by ticket, which outlast closing the ticket to look at another.
+var drafts = Map<(state.Mode, Int), Text>()
+
+fn describe(what: Happening) -> Text {
+  match what {
+    :received(priority) => "Received with {priority.name} priority"
+    :moved(column) => "Moved to {column.title}"
+    :reopened(column) => "Reopened in {column.title}"
+    :replied => "First reply sent"
+    :prioritized(priority) => "Priority changed to {priority.name}"
+    :noted(text) => "“{text}”"
+  }
+}
+
+pub view History(ticket: Ticket) {
+  live draft = @drafts.get((state.mode, ticket.id)) else ""
+
+  fn set_draft(text: Str) { @drafts[(state.mode, ticket.id)] = text }
+
+  fn add_note() {
+    if state.apply(:act(ticket.id, :note(@draft.trim()))) { set_draft("") }
+  }
+
+  <section class="history">
+    <h3>"History"</h3>
+    <ol>
+      for index, entry in ticket.history key index {
+        <li>
+          <span class="muted">"{state.wall.stamp(entry.at)} "</span>
+          <span>{describe(entry.what)}</span>
+        </li>
+      }
+    </ol>
+    <form on.submit={add_note()}>
+      <input
+        aria-label="Note"
+        placeholder="Leave a note"
+        value={@draft}
+        on.input={set_draft(value)}
+      />
+      <button disabled={@draft.is_blank()}>"Add note"</button>
+    </form>
+  </section>
+}
