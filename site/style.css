@@ -49,3 +49,6 @@ html, body { background: var(--paper) }
 .shade-customer { background-color: var(--paused) }
 .shade-done { background-color: color-mix(in srgb, var(--calm) 18%, var(--card)) }
 .swatch { display: inline-block; width: 0.75rem; height: 0.75rem; margin-inline-end: 0.4rem; border-radius: 3px; vertical-align: -0.08rem }
+
+.masthead [role="tablist"] { margin: 0; border: 0; box-shadow: none }
+main [role="tabpanel"] { margin: 0; padding: 0 }

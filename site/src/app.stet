@@ -1,5 +1,6 @@
 import icons { Icon }
 import widgets/dialog
+import widgets/tabs
 import widgets/toasts
 import widgets/tooltips
 import ./agent
@@ -7,30 +8,57 @@ import ./state { Mode }
 import ./views/board { Board }
 import ./views/clock_bar { ClockBar }
 import ./views/new_ticket { NewTicket }
+import ./views/settings { Settings }
 import ./views/ticket_dialog { TicketDialog }
 
-view Page() {
-  var is_adding = false
+table Screen | title: Str {
+  board      | "Board"
+  settings   | "Hours & promises"
+}
 
+var screen = Screen.board
+var is_adding = false
+
+view Page() {
   <div class="app">
-    <header class="masthead">
-      <h1><Icon name={icons.hourglass}/>"In Good Time"</h1>
-      <div class="segmented" role="group" aria-label="Desk">
-        for mode in Mode.all {
-          <button aria-pressed={state.mode == mode} on.click={state.switch_to(mode)}>
-            {mode.title}
-          </button>
-        }
-      </div>
-      <button class="primary" on.click={@is_adding = true}>
-        <Icon name={icons.plus}/>"New ticket"
-      </button>
-    </header>
-    <main key={state.mode}><ClockBar/><Board/></main>
+    <Masthead/>
+    <main key={state.mode}>
+      <ClockBar/>
+      <tabs.Panel id="screens">
+        if @screen == :board { <Board/> }
+        // This is only hidden, so that a glance at the board doesn't lose a half-filled form.
+        <div hidden={@screen != :settings}><Settings/></div>
+      </tabs.Panel>
+    </main>
     if @is_adding { <NewTicket on.close={@is_adding = false}/> }
     if agent.opened is some(ticket) { <TicketDialog key={ticket.id} ticket={ticket}/> }
     <dialog.ConfirmDialog/>
     <toasts.ToastList/>
     <tooltips.Tooltips/>
   </div>
+}
+
+view Masthead() {
+  <header class="masthead">
+    <h1><Icon name={icons.hourglass}/>"In Good Time"</h1>
+    <tabs.Tabs
+      id="screens"
+      aria-label="Screens"
+      items={Screen.all}
+      selected={@screen}
+      on.select={@screen = value}
+    >
+      view label(choice) { {choice.title} }
+    </tabs.Tabs>
+    <div class="segmented" role="group" aria-label="Desk">
+      for mode in Mode.all {
+        <button aria-pressed={state.mode == mode} on.click={state.switch_to(mode)}>
+          {mode.title}
+        </button>
+      }
+    </div>
+    <button class="primary" on.click={@is_adding = true}>
+      <Icon name={icons.plus}/>"New ticket"
+    </button>
+  </header>
 }

@@ -1,0 +1,55 @@
+import icons { Icon }
+import locale
+import time { Date }
+import ../rules/calendar { Holiday }
+import ../state
+import ../wall_clock { date_of }
+
+pub view Holidays() {
+  var date: Date? = none
+  var name = ""
+
+  live coming =
+    state.current.hours.holidays.filter(it => it.day >= state.wall.today).sorted_by(it => it.day)
+  live problem = if @date is some(chosen) { problem_with(chosen) } else { none }
+
+  fn add() {
+    chosen = @date else return
+    state.apply(:add_holiday(Holiday { day: chosen.day_number(), name: @name.trim() }))
+    @date = none
+    @name = ""
+  }
+
+  <div class="stack">
+    if @coming.is_empty() { <p class="empty">"No holidays are coming up."</p> }
+    <ul class="list" tabindex="-1">
+      for holiday in @coming {
+        <li>
+          <div>"{holiday.name} "<small>{locale.date(date_of(holiday.day), :full)}</small></div>
+          <button
+            class="ghost icon"
+            aria-label="Remove {holiday.name}"
+            on.click={state.apply(:remove_holiday(holiday.day))}
+          >
+            <Icon name={icons.x}/>
+          </button>
+        </li>
+      }
+    </ul>
+    <form on.submit={add()}>
+      <label>"Date" <input type="date" value={edit @date}/></label>
+      <label>"Name" <input value={edit @name}/></label>
+      if @problem is some(text) { <p class="alert danger" role="alert">{text}</p> }
+      <footer>
+        <button disabled={@date is none or @name.is_blank() or @problem is not none}>
+          "Add holiday"
+        </button>
+      </footer>
+    </form>
+  </div>
+}
+
+fn problem_with(date: Date) -> Text? {
+  if date.day_number() < state.wall.today { return "That day has passed, and its minutes stand." }
+  "That day is already {try state.current.hours.holiday_on(date.day_number())}."
+}

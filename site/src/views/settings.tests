@@ -1,0 +1,106 @@
+import test_tabs { BrowserTab, css, open_blank_tab, open_tab }
+import ./helpers { add_ticket }
+
+with test_tabs
+
+const settings = "Hours & promises"
+
+fn open_settings() -> BrowserTab {
+  tab = open_tab("/")
+  tab.click(settings)
+  tab
+}
+
+// Ticket 107 begins with 13 hours left.
+fn read_107(tab: BrowserTab) -> List<Text> {
+  tab.click("Board")
+  tab.texts(css("#ticket-107 :is(strong, .due)"))
+}
+
+test "new hours move an expiry, and leave the counted minutes alone" {
+  tab = open_settings()
+  tab.type("Monday closes", "00:00")
+  tab.click("Open on Friday")
+  tab.click("Save hours")
+  expect read_107(tab) == ["13h left", "Expires today 10:00 PM"]
+}
+
+test "hours that aren't saved change nothing, and wait in the form" {
+  tab = open_settings()
+  tab.type("Monday closes", "12:00")
+  expect read_107(tab) == ["13h left", "Expires tomorrow 2:00 PM"]
+  tab.click(settings)
+  expect tab.is_visible("Not saved yet") and tab.is_enabled("Save hours")
+}
+
+test "a backward day or an unknown zone can't be saved" {
+  tab = open_settings()
+  tab.type("Tuesday closes", "08:00")
+  expect tab.is_disabled("Save hours") and tab.has_text(css(".alert"), "Tuesday has to close")
+  tab.click("Open on Tuesday")
+  expect tab.is_enabled("Save hours")
+  tab.type("Time zone", "Mars/Olympus")
+  expect tab.is_disabled("Save hours")
+}
+
+test "a desk that never opens has no expiries" {
+  tab = open_settings()
+  for day in ["Monday", "Tuesday", "Wednesday", "Thursday", "Friday"] { tab.click("Open on {day}") }
+  tab.click("Save hours")
+  expect read_107(tab) == ["13h left", "No expiry in sight"]
+}
+
+test "the desk keeps the time of its own zone" {
+  tab = open_settings()
+  tab.type("Time zone", "Asia/Kathmandu")
+  tab.click("Save hours")
+  expect tab.texts(css(".now")) == ["Mon, Mar 1, 2:45 PM"]
+  expect read_107(tab) == ["13h left", "Expires Wed 11:45 AM"]
+}
+
+test "the weekend when the clocks go forward is an hour shorter" {
+  tab = open_blank_tab()
+  tab.set_time_zone("America/New_York")
+  tab.visit("/")
+  for _ in 0..11 { tab.click("+1 day") }
+  add_ticket(tab, "Printer")
+  for _ in 0..4 { tab.click("+1 day") }
+  tab.click("Printer")
+  expect tab.texts(css("#account-solution tr:has(small)"))[2]
+    == "Outside opening hours Fri, Mar 12, 5:00 PM – Mon, Mar 15, 9:00 AM 63h"
+
+  // Each skip is 24 hours, so the ticket came in at 4:00 on Friday and it's now 5:00 on Tuesday.
+  expect tab.texts(css(".sum"))[1] == "16h counted + 80h excused = 96h old"
+}
+
+test "a holiday puts an expiry off, until it's removed" {
+  tab = open_settings()
+  tab.type("Name", "Fair")
+  for (date, refusal) in [("2027-02-28", "has passed"), ("2027-03-04", "already Team day")] {
+    tab.type("Date", date)
+    expect tab.is_disabled("Add holiday") and tab.has_text(css(".alert"), refusal)
+  }
+
+  tab.type("Date", "2027-03-02")
+  tab.click("Add holiday")
+  expect tab.texts(css("#holidays li"))
+    == ["Fair Tuesday, March 2, 2027", "Team day Thursday, March 4, 2027"]
+  expect read_107(tab) == ["13h left", "Expires Wed 2:00 PM"]
+  tab.click(settings)
+  tab.click("Remove Fair")
+  expect read_107(tab) == ["13h left", "Expires tomorrow 2:00 PM"]
+}
+
+test "new promises go to new tickets only" {
+  tab = open_settings()
+  for mistake in ["", "0", "soon", "-1", "17", "1000"] {
+    tab.type("Normal first reply", mistake)
+    expect tab.is_disabled("Save promises")
+  }
+
+  tab.type("Normal first reply", "0.25")
+  tab.click("Save promises")
+  add_ticket(tab, "Printer")
+  tab.click("Board")
+  expect tab.texts(css("#lane-new strong")) == ["15m left", "35m left", "48m left", "7h 25m left"]
+}
