@@ -8,11 +8,13 @@ import ./state { Mode }
 import ./views/board { Board }
 import ./views/clock_bar { ClockBar }
 import ./views/new_ticket { NewTicket }
+import ./views/report { Report }
 import ./views/settings { Settings }
 import ./views/ticket_dialog { TicketDialog }
 
 table Screen | title: Str {
   board      | "Board"
+  record     | "Record"
   settings   | "Hours & promises"
 }
 
@@ -26,6 +28,7 @@ view Page() {
       <ClockBar/>
       <tabs.Panel id="screens">
         if @screen == :board { <Board/> }
+        if @screen == :record { <Report/> }
         // This is only hidden, so that a glance at the board doesn't lose a half-filled form.
         <div hidden={@screen != :settings}><Settings/></div>
       </tabs.Panel>

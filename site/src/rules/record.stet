@@ -1,0 +1,39 @@
+// How the team has done against its promises.
+import ./promises { Goal }
+import ./ticket { Ticket }
+
+pub table Outcome | title: Str {
+  missed          | "Missed"
+  owed            | "Still owed"
+  kept            | "Kept"
+}
+
+pub fn outcome(ticket: Ticket, goal: Goal) -> Outcome {
+  spec timer = ticket.timer(goal)
+  claim (result == :missed) == (timer.miss is not none)
+
+  // A promise that ran over is never reported as kept, or as still in time.
+  claim result == :missed or timer.ledger.counted <= timer.allowed
+
+  if ticket.timer(goal).miss is not none { return :missed }
+  if ticket.state(goal) == :finished { :kept } else { :owed }
+}
+
+pub data Tally { kept: Int, missed: Int, owed: Int }
+
+pub fn tally(tickets: [Ticket], goal: Goal) -> Tally {
+  outcomes = tickets.map(ticket => outcome(ticket, goal))
+  Tally {
+    kept: outcomes.count(it => it == :kept),
+    missed: outcomes.count(it => it == :missed),
+    owed: outcomes.count(it => it == :owed),
+  }
+}
+
+// This rounds down, so that a single miss is enough to lose 100%.
+pub fn Tally.percent_kept(self) -> Int? {
+  decided = @kept + @missed
+  if decided == 0 { none } else { @kept * 100 / decided }
+}
+
+expect Tally { kept: 999, missed: 1, owed: 5 }.percent_kept() == 99

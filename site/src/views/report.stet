@@ -1,0 +1,121 @@
+// The record of every promise, whether kept or missed.
+import browser
+import csv
+import fields { Fields }
+import icons { Icon }
+import extra/data_table { DataTable }
+import ../agent
+import ../rules/promises { Goal }
+import ../rules/record { Outcome, outcome, tally }
+import ../rules/ticket { Ticket }
+import ../state
+import ../wall_clock { span }
+
+data Row {
+  number: Int,
+  subject: Text,
+  customer: Text,
+  priority: Text,
+  column: Text,
+  reply: Text,
+  reply_minutes: Int,
+  solution: Text,
+  solution_minutes: Int,
+}
+
+Row is Fields
+Row is csv.Csv
+
+fn row_for(ticket: Ticket) -> Row {
+  Row {
+    number: ticket.id,
+    subject: ticket.details.subject,
+    customer: ticket.details.customer,
+    priority: ticket.priority.title,
+    column: ticket.column.title,
+    reply: outcome(ticket, :reply).title,
+    reply_minutes: ticket.reply.ledger.counted,
+    solution: outcome(ticket, :solution).title,
+    solution_minutes: ticket.solution.ledger.counted,
+  }
+}
+
+fn download(rows: [Row]) {
+  var sheet = csv.Writer.for_people(',')
+  sheet.write_header<Row>()
+  for row in rows { sheet.write_record(row) }
+
+  Files.download(File([sheet.take_text()], "promises.csv"))
+}
+
+pub view Report() {
+  live columns = [
+    data_table.column("number", "No."),
+    data_table.column("subject", "Ticket", cell_class: "wrap", also_shows: ["customer"]),
+    data_table.column("priority", "Priority", sortable: false, filter: true),
+    data_table.column("column", "Column", sortable: false),
+    data_table.column("reply", "First reply", filter: true),
+    data_table.column("reply_minutes", "Reply time", searchable: false),
+    data_table.column("solution", "Solution", filter: true),
+    data_table.column("solution_minutes", "Solution time", searchable: false),
+  ]
+  live rows = state.tickets.map(row_for)
+  live table = data_table.table(@rows, row => "{row.number}", @columns, default_sort: "-number")
+
+  <div class="scores">
+    for goal in Goal.all { <Score goal={goal}/> }
+  </div>
+  <div class="sheet">
+    <DataTable
+      table={@table}
+      label="Every ticket"
+      empty="Each ticket that you add will be on record here."
+    >
+      view cell(row, field) {
+        match field {
+          "number" => "#{row.number}"
+          "subject" => {
+            <button class="link" on.click={agent.open(row.number)}>{row.subject}</button>
+            <small class="muted">" {row.customer}"</small>
+          }
+          "reply" => <Verdict title={row.reply}/>
+          "solution" => <Verdict title={row.solution}/>
+          "reply_minutes" => "{span(row.reply_minutes)}"
+          "solution_minutes" => "{span(row.solution_minutes)}"
+          else => "{@table.cell_text(row, field)}"
+        }
+      }
+      view buttons() {
+        <button on.click={download(@table.matching_rows())}>
+          <Icon name={icons.download}/>"Download CSV"
+        </button>
+      }
+    </DataTable>
+  </div>
+}
+
+view Verdict(title: Str) {
+  <span
+    class="badge"
+    class.danger={title == Outcome.missed.title}
+    class.success={title == Outcome.kept.title}
+  >
+    {title}
+  </span>
+}
+
+view Score(goal: Goal) {
+  score = tally(state.tickets, goal)
+
+  <section class="score">
+    <h2>{goal.title}</h2>
+    <strong>
+      if score.percent_kept() is some(percent) { "{percent}% kept" } else { "None decided yet" }
+    </strong>
+    <div class="shares">
+      <span class="shade-counted" style.flex-grow="{score.kept}"></span>
+      <span class="missed" style.flex-grow="{score.missed}"></span>
+    </div>
+    <p>"{score.kept} kept · {score.missed} missed · {score.owed} still owed"</p>
+  </section>
+}
