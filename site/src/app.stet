@@ -11,6 +11,7 @@ import ./views/new_ticket { NewTicket }
 import ./views/report { Report }
 import ./views/settings { Settings }
 import ./views/ticket_dialog { TicketDialog }
+import ./views/week { Week }
 
 table Screen | title: Str {
   board      | "Board"
@@ -27,7 +28,10 @@ view Page() {
     <main key={state.mode}>
       <ClockBar/>
       <tabs.Panel id="screens">
-        if @screen == :board { <Board/> }
+        if @screen == :board {
+          <Week/>
+          <Board/>
+        }
         if @screen == :record { <Report/> }
         // This is only hidden, so that a glance at the board doesn't lose a half-filled form.
         <div hidden={@screen != :settings}><Settings/></div>

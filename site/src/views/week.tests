@@ -1,0 +1,26 @@
+import test_tabs { css, open_tab, role }
+
+with test_tabs
+
+test "the week pins each running promise to its day" {
+  tab = open_tab("/")
+  expect tab.texts(css(".week .day")) == [
+    "Today 9:00 AM – 5:00 PM 108 112 110 102 112 109 111",
+    "Tue 2 9:00 AM – 5:00 PM 108 107",
+    "Wed 3 9:00 AM – 5:00 PM",
+    "Thu 4 Team day",
+    "Fri 5 9:00 AM – 5:00 PM",
+    "Sat 6 Closed",
+    "Sun 7 Closed",
+  ]
+}
+
+test "a pin stands at its time of day, and opens its ticket" {
+  tab = open_tab("/")
+  label = "First reply for #109 expires today 2:30 PM"
+  (day, pin) = (tab.bounding_boxes(css(".hours"))[0], tab.bounding_box(label))
+  hours_in = (pin.x + pin.width / 2.0 - day.x) / day.width * 8.0
+  expect 5.45 < hours_in < 5.55
+  tab.click(label)
+  expect tab.is_visible(role(:dialog, "Ticket 109"))
+}
