@@ -4,8 +4,7 @@
 
 :root {
   --font-heading: "Iowan Old Style", "Palatino Linotype", Georgia, serif;
-  --paper: light-dark(#faf8f3, #161513);
-  --lane: light-dark(#efebe1, #22201d);
+  --lane: light-dark(#efebe1, #2b2824);
   --track: light-dark(#ddd7c9, #403c36);
   --calm: light-dark(#0f766e, #5fd0c2);
   --soon: light-dark(#a85a00, #f5b556);
@@ -13,8 +12,6 @@
   --paused: light-dark(#5b5bb8, #aeb0f7);
   --holiday: light-dark(#e6b84c, #a8832b);
 }
-
-html, body { background: var(--paper) }
 
 .tone-calm, .tone-kept { --tone: var(--calm) }
 .tone-soon { --tone: var(--soon) }
@@ -39,7 +36,7 @@ html, body { background: var(--paper) }
 .app { max-width: 105rem; margin-inline: auto; padding: 0 clamp(0.75rem, 2vw, 1.5rem) 2rem }
 
 .masthead { display: flex; flex-wrap: wrap; align-items: center; gap: 0.5rem 1rem; padding-block: 0.8rem }
-.masthead h1 { display: flex; align-items: center; gap: 0.4rem; margin: 0; font-size: 1.4rem }
+.masthead h1 { display: flex; align-items: center; gap: 0.4rem; margin: 0 1rem 0 0; font-size: 1.4rem }
 .masthead h1 svg { color: var(--calm) }
 .masthead .segmented { margin-inline-start: auto }
 
@@ -52,3 +49,12 @@ html, body { background: var(--paper) }
 
 .masthead [role="tablist"] { margin: 0; border: 0; box-shadow: none }
 main [role="tabpanel"] { margin: 0; padding: 0 }
+
+@media (width < 48rem) {
+  .masthead { gap: 0.4rem }
+  .masthead h1 { flex: 1 0 50%; margin: 0 }
+  .masthead [role="tablist"], .masthead .segmented { order: 1 }
+  .masthead [role="tablist"] { gap: 0.6rem }
+  .masthead [role="tab"], .masthead .segmented button { font-size: 0.78rem }
+  .masthead .segmented button { padding-inline: 0.35rem }
+}

@@ -40,3 +40,15 @@ test "my own desk starts empty, and is where I come back to" {
   tab.reload()
   expect tab.count(css(".ticket")) == 0
 }
+
+test "every screen fits a phone" {
+  tab = open_tab("/")
+  tab.resize(360, 740)
+  for name in ["Record", "Hours & promises", "Board"] {
+    tab.click(name)
+    expect not tab.overflows_horizontally(css("html"))
+  }
+
+  tab.tap("Discount code is refused")
+  expect not tab.overflows_horizontally(css("dialog"))
+}

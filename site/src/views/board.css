@@ -6,7 +6,7 @@
   overflow-x: auto;
 }
 
-.lane { display: flex; flex-direction: column; border-radius: 12px; background: var(--lane) }
+.lane { display: flex; flex-direction: column; border: 1px solid transparent; border-radius: 12px; background: var(--lane) }
 #lane-customer, #lane-solved { background: none; border: 1px dashed var(--track) }
 
 .lane > header { display: grid; grid-template-columns: 1fr auto; padding: 0.7rem 0.8rem 0.2rem }
@@ -35,3 +35,8 @@ h2 { margin: 0; font: 650 0.9rem/1.5 var(--font-sans) }
 .summary li { margin: 0 }
 .summary b { color: var(--tone); font-size: 1.05rem }
 .lane > button { margin: 0 0.5rem 0.5rem }
+
+@media (width < 48rem) {
+  .above p { margin: 0; font-size: 0.75rem }
+  .above input { width: 100% }
+}

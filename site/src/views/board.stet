@@ -13,10 +13,10 @@ const solved_shown_at_first = 5
 
 table effect(column: Column) -> Str {
   :new       => "Both clocks run"
-  :working   => "Both run, until each is met"
+  :working   => "Both keep running"
   :colleague => "No pause: this wait is ours"
-  :customer  => "Replied · solution pauses"
-  :solved    => "Stopped · resumes if reopened"
+  :customer  => "Reply is met, solution pauses"
+  :solved    => "Stopped, unless it's reopened"
 }
 
 pub view Board() {

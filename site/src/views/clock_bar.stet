@@ -57,7 +57,7 @@ view TimeControls() {
   }
 
   <div class="controls" role="group" aria-label="Practice time">
-    <span>"Skip ahead"</span>
+    <span class="wide-only">"Skip ahead"</span>
     <button class="small" on.click={state.skip(15)}>"+15m"</button>
     <button class="small" on.click={state.skip(hour)}>"+1h"</button>
     <button class="small" on.click={state.skip(day_length)}>"+1 day"</button>

@@ -65,33 +65,31 @@ pub view Report() {
   <div class="scores">
     for goal in Goal.all { <Score goal={goal}/> }
   </div>
-  <div class="sheet">
-    <DataTable
-      table={@table}
-      label="Every ticket"
-      empty="Each ticket that you add will be on record here."
-    >
-      view cell(row, field) {
-        match field {
-          "number" => "#{row.number}"
-          "subject" => {
-            <button class="link" on.click={agent.open(row.number)}>{row.subject}</button>
-            <small class="muted">" {row.customer}"</small>
-          }
-          "reply" => <Verdict title={row.reply}/>
-          "solution" => <Verdict title={row.solution}/>
-          "reply_minutes" => "{span(row.reply_minutes)}"
-          "solution_minutes" => "{span(row.solution_minutes)}"
-          else => "{@table.cell_text(row, field)}"
+  <DataTable
+    table={@table}
+    label="Every ticket"
+    empty="Each ticket that you add will be on record here."
+  >
+    view cell(row, field) {
+      match field {
+        "number" => "#{row.number}"
+        "subject" => {
+          <button class="link" on.click={agent.open(row.number)}>{row.subject}</button>
+          <small class="muted">" {row.customer}"</small>
         }
+        "reply" => <Verdict title={row.reply}/>
+        "solution" => <Verdict title={row.solution}/>
+        "reply_minutes" => "{span(row.reply_minutes)}"
+        "solution_minutes" => "{span(row.solution_minutes)}"
+        else => "{@table.cell_text(row, field)}"
       }
-      view buttons() {
-        <button on.click={download(@table.matching_rows())}>
-          <Icon name={icons.download}/>"Download CSV"
-        </button>
-      }
-    </DataTable>
-  </div>
+    }
+    view buttons() {
+      <button on.click={download(@table.matching_rows())}>
+        <Icon name={icons.download}/>"Download CSV"
+      </button>
+    }
+  </DataTable>
 }
 
 view Verdict(title: Str) {

@@ -2,12 +2,11 @@
 .plot { position: relative; margin-left: 4.5rem; padding-bottom: 1.4rem }
 
 .days { position: relative; height: 1.3rem; color: var(--muted-foreground) }
-.days div { position: absolute; container-type: inline-size; border-left: 1px solid var(--track); white-space: nowrap }
-.days span { padding-left: 0.3rem }
+.days div { position: absolute; height: 100%; container-type: inline-size; border-left: 1px solid var(--track); white-space: nowrap }
+.days span { display: none; padding-left: 0.3rem }
 
-@container (width < 4.4rem) {
-  .days span { visibility: hidden; display: block; width: 0; overflow: hidden }
-}
+@container (width >= 4.4rem) { .days .long { display: inline } }
+@container (1.6rem <= width < 4.4rem) { .days .short { display: inline } }
 
 .track { position: relative; height: 1.6rem; margin-top: 0.4rem }
 .track b { position: absolute; left: -4.5rem; line-height: 1.6rem; font-weight: 600 }

@@ -1,9 +1,10 @@
 // Both clocks drawn against real time, from when the ticket came in until its promises expire.
+import locale
 import ../rules/minutes { Minute }
 import ../rules/promises { Goal }
 import ../rules/ticket { Ticket }
 import ../state
-import ../wall_clock { day_name, span }
+import ../wall_clock { date_of, day_name, span }
 import ../wording { Shade, explain, shade }
 
 const max_day_labels = 8
@@ -53,7 +54,10 @@ view Days(axis: Axis) {
       day = first + index * step
       left = axis.percent(state.wall.start_of(day))
       width = axis.percent(state.wall.start_of(day + step)) - left
-      <div style.left="{left}%" style.width="{width}%"><span>{day_name(day)}</span></div>
+      <div style.left="{left}%" style.width="{width}%">
+        <span class="long">{day_name(day)}</span>
+        <span class="short">{locale.date(date_of(day), :short_weekday)}</span>
+      </div>
     }
   </div>
 }
