@@ -26,6 +26,12 @@ view Page() {
   <div class="app">
     <Masthead/>
     <main key={state.mode}>
+      if state.is_unreadable {
+        <p class="alert danger" role="alert">
+          "Your saved desk couldn't be read, so this one is empty. If you use it, the old one is set "
+          "aside in this browser's storage as “desk.unread”."
+        </p>
+      }
       <ClockBar/>
       <tabs.Panel id="screens">
         if @screen == :board {

@@ -1,4 +1,5 @@
 import test_tabs { css, open_tab, wait }
+import ./views/helpers { add_ticket, fill_ticket, open_own_desk }
 
 with test_tabs
 
@@ -51,4 +52,26 @@ test "every screen fits a phone" {
 
   tab.tap("Discount code is refused")
   expect not tab.overflows_horizontally(css("dialog"))
+}
+
+test "switching desks in one tab doesn't send another tab's ticket astray" {
+  first = open_own_desk()
+  fill_ticket(first, "Printer")
+  open_tab("/").click("Practice desk")
+  first.click("Start the clocks")
+  expect first.texts(css(".ticket h3")) == ["Printer"]
+}
+
+test "a desk that can't be read is reported, and its text is kept" {
+  tab = open_own_desk()
+  tab.store(:unsent, "desk", "damaged")
+  tab.reload()
+  expect tab.has_text(css("main > .alert"), "couldn't be read")
+  add_ticket(tab, "Printer")
+  expect tab.stored(:unsent, "desk.unread") == "damaged"
+}
+
+test "clicking and typing at random breaks nothing" {
+  set_time_limit(120s)
+  open_tab("/").run_random_steps(80)
 }

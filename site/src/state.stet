@@ -8,7 +8,7 @@ import ./rules/minutes { Minute, day_length }
 import ./rules/promises { Goal }
 import ./rules/sample { sample_desk }
 import ./rules/ticket { Ticket }
-import ./wall_clock { WallClock, minute_of, read_zone }
+import ./wall_clock { WallClock, is_zone, minute_of, read_zone }
 
 // How far ahead the page looks for an expiry or an opening.
 const horizon_days = 2 * 365
@@ -23,7 +23,10 @@ pub Mode is Json
 
 data Practice is Json { desk: Desk, minutes_skipped: Size = 0 }
 
-fn empty_desk() -> Desk { Desk(locale.zone_name() else "UTC", nine_to_five()) }
+fn empty_desk() -> Desk {
+  zone_name = if locale.zone_name() is some(name) and is_zone(name) { name } else { "UTC" }
+  Desk(zone_name, nine_to_five())
+}
 
 live saved_mode = storage.slot("mode", Mode.practice)
 live own = storage.slot("desk", empty_desk(), area: :unsent)
@@ -31,8 +34,11 @@ live practice = storage.slot("practice", Practice { desk: empty_desk() })
 
 var real_minute = minute_of(Clock.now())
 
-pub live mode = @saved_mode.value
+// Each tab stays on its own desk, and a new one opens on the desk that was chosen last.
+pub var mode = @saved_mode.value
+
 pub live is_practice = @mode == :practice
+pub live is_unreadable = not @is_practice and @own.is_unreadable
 pub live current = if @is_practice { @practice.value.desk } else { @own.value }
 
 pub live now: Minute =
@@ -82,7 +88,10 @@ pub fn apply(change: Change) -> ignorable Bool {
   }
 }
 
-pub fn switch_to(chosen: Mode) { @saved_mode.set(chosen) }
+pub fn switch_to(chosen: Mode) {
+  @mode = chosen
+  @saved_mode.set(chosen)
+}
 
 pub fn skip(amount: Size) { @practice.change(it => it.minutes_skipped += amount) }
 

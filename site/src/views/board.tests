@@ -81,3 +81,32 @@ test "older solved tickets are folded away" {
   tab.click("Show older")
   expect tab.count(css(".ticket")) == 6
 }
+
+test "a double click doesn't log a reply for the card that rises under the pointer" {
+  tab = open_tab("/")
+  tab.resize(1600, 900)
+  tab.double_click("Log reply to #108")
+  expect tab.is_visible("Log reply to #112") and not tab.is_visible("Log reply to #108")
+  expect tab.count(css("dialog")) == 0
+}
+
+test "a card that's held over the customer's column keeps running, and Escape puts it back" {
+  tab = open_tab("/")
+  tab.set_frame_rate(4)
+  tab.point_at(css("#ticket-108"), 60.0, 50.0)
+  tab.pointer_down()
+  tab.point_at(css("#lane-customer"), 60.0, 200.0)
+  wait(1m)
+  tab.press("escape")
+  tab.pointer_up()
+  expect tab.texts(css("#lane-new #ticket-108 .pressing")) == ["First reply 34m left"]
+}
+
+test "a card's meter shows the share of its promise that's used" {
+  tab = open_tab("/")
+  for (id, share) in [(112, 0.2), (101, 0.33), (105, 1.0)] {
+    [whole, used] =
+      tab.bounding_boxes(css("#ticket-{id} :is(.meter, .meter div)")) else panic("no meter")
+    expect (used.width / whole.width - share).abs() < 0.01
+  }
+}

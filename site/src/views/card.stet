@@ -36,20 +36,22 @@ pub view Card(ticket: Ticket) {
     <p class="badges">
       <PriorityBadge priority={ticket.priority}/>
       <Marks ticket={ticket}/>
-      if ticket.replied_at is none {
-        <button
-          class="link reply"
-          aria-label="Log reply to #{ticket.id}"
-          on.click={
-            event.stop_propagation()
-            agent.log_reply(ticket)
-          }
-        >
-          "Log reply"
-        </button>
-      }
+      if ticket.replied_at is none { <ReplyButton ticket={ticket}/> }
     </p>
   </article>
+}
+
+view ReplyButton(ticket: Ticket) {
+  <button
+    class="link reply"
+    aria-label="Log reply to #{ticket.id}"
+    on.click={
+      event.stop_propagation()
+      agent.log_reply(ticket)
+    }
+  >
+    "Log reply"
+  </button>
 }
 
 fn due(ticket: Ticket, goal: Goal) -> Text {
