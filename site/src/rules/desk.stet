@@ -3,7 +3,7 @@ import json { Json }
 import ./calendar { Calendar, DayHours, Holiday, Hours }
 import ./minutes { Day, Minute, Zone }
 import ./promises { Priority, Promises, usual_promises }
-import ./ticket { Action, Details, Ticket }
+import ./ticket { Action, Details, Ticket, misses_stay }
 
 const first_id = 101
 
@@ -34,7 +34,7 @@ pub fn Desk.next_id(self) -> Int { first_id + @tickets.size }
 // Whether every ticket of `earlier` is still here, along with any promise that it missed.
 spec fn keeps_records(tickets: [Ticket], earlier: [Ticket]) -> Bool {
   earlier.size <= tickets.size
-    and every i in 0..earlier.size { tickets[i].keeps_record_of(earlier[i]) }
+    and every i in 0..earlier.size { misses_stay(earlier[i], tickets[i]) }
 }
 
 // Makes a change at `now`, and returns false if it's refused. The clocks are first brought up to

@@ -97,6 +97,15 @@ pub fn Ticket.finished_at(self, goal: Goal) -> Minute? {
 
 pub fn Ticket.was_reopened(self) -> Bool { @history.any(entry => entry.what is :reopened(_)) }
 
+// What it means for a missed promise to stay on record.
+pub spec fn misses_stay(before: Ticket, after: Ticket) -> Bool {
+  after.id == before.id
+    and (if before.reply.miss is some(missed_reply) { after.reply.miss == missed_reply })
+    and (if before.solution.miss is some(missed_solution) {
+      after.solution.miss == missed_solution
+    })
+}
+
 // Whether this is the same ticket as `earlier`, with each of its misses still exactly as recorded.
 pub fn Ticket.keeps_record_of(self, earlier: Ticket) -> Bool {
   @id == earlier.id
@@ -122,7 +131,7 @@ pub fn Ticket.catch_up(edit self, now: Minute, calendar: Calendar) {
     @reply.miss == old @reply.miss and @solution.miss == old @solution.miss
   }
 
-  claim @keeps_record_of(old self)
+  claim misses_stay(old self, self)
 
   if now <= @as_of() { return }
 
@@ -152,7 +161,7 @@ pub fn Ticket.act(edit self, action: Action, promises: Promises) {
     @column == to and identical(@reply, old @reply) and identical(@solution, old @solution)
   }
 
-  claim @keeps_record_of(old self)
+  claim misses_stay(old self, self)
 
   match action {
     :move(to) => @move(to)

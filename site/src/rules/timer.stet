@@ -100,6 +100,8 @@ pub fn Timer.rest(edit self, to: Minute, excuse: Reason) {
 // Changes the promise. The minutes that were counted still count, so a shorter promise may be
 // missed at once.
 pub fn Timer.allow(edit self, allowed: Allowance) {
+  claim @allowed == allowed and (@ledger.counted > allowed or @miss == old @miss)
+
   @allowed = allowed
   if @miss is none and @ledger.counted > allowed { @miss = Miss { at: @ledger.to, allowed } }
 }
