@@ -117,7 +117,6 @@ pub fn Calendar.after_working(self, from: Minute, amount: Int, limit: Minute) ->
     at = until
   }
 
-  proof counts_in_parts(self, from, at, limit)
   at
 }
 

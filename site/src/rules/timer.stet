@@ -80,10 +80,6 @@ fn count_working_time(edit ledger: Ledger, to: Minute, column: Column, calendar:
   claim ledger.counted == old ledger.counted + working_minutes(calendar, old ledger.to, to)
 
   while ledger.to < to {
-    invariant ledger.from == old ledger.from and old ledger.to <= ledger.to <= to
-    invariant ledger.counted
-      == old ledger.counted + working_minutes(calendar, old ledger.to, ledger.to)
-
     until = calendar.steady_until(ledger.to, to)
     proof counts_in_parts(calendar, old ledger.to, ledger.to, until)
     ledger.extend(until, reason_while_running(calendar.status_at(ledger.to), column))
