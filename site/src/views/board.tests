@@ -110,3 +110,12 @@ test "a card's meter shows the share of its promise that's used" {
     expect (used.width / whole.width - share).abs() < 0.01
   }
 }
+
+test "a ticket is due soon from exactly an hour" {
+  tab = open_own_desk()
+  add_ticket(tab, "Printer", "High")
+  wait(59m)
+  expect tab.texts(css(".summary b")) == ["0", "0", "0"]
+  wait(1m)
+  expect tab.texts(css(".summary b")) == ["0", "1", "0"]
+}

@@ -42,3 +42,10 @@ test "the record can be downloaded, and a subject can't become a formula" {
     "103,Reminders are sent twice,Brightwater Clinic,High,Solved,Kept,40,Missed,540"
   )
 }
+
+test "the bar is split between kept and missed" {
+  tab = open_tab("/")
+  tab.click("Record")
+  parts = tab.bounding_boxes(css(".score:last-child .shares span"))
+  expect 1.99 < parts[1].width / parts[0].width < 2.01
+}

@@ -112,3 +112,18 @@ test "a subject can be corrected, and an edit that's canceled is forgotten" {
   tab.click("Close")
   expect tab.texts(css(".ticket h3, .who")) == ["Printer", "#101 · Ann"]
 }
+
+test "a late solution isn't said to be as promised" {
+  tab = open_tab("/")
+  tab.click("Reminders are sent twice")
+  expect tab.texts(css("#account-solution :is(.outlook, .miss)"))
+    == ["Solved on Thu, Feb 25, 3:40 PM.", "The 8h promise was missed on Thu, Feb 25, 2:40 PM."]
+}
+
+test "a holiday is excused by name" {
+  tab = open_tab("/")
+  for _ in 0..4 { tab.click("+1 day") }
+  tab.click("Card payments are failing")
+  expect tab.texts(css("#account-reply tr:has(.shade-holiday)"))
+    == ["Holiday: Team day Thu, Mar 4, 12:00 AM – Fri, Mar 5, 12:00 AM 24h"]
+}

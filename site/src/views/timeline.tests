@@ -32,3 +32,14 @@ test "a miss is flagged where it happened" {
   tab.click("Refund hasn't reached the card")
   expect drawn(tab, ".track .flag.missed", 5320.0).map(it => (it.0 + it.1) / 2) == [1440]
 }
+
+test "the days and a wait on the customer are drawn where they fall" {
+  tab = open_tab("/")
+
+  // It came in on Friday at noon, and expires on Tuesday at 14:00.
+  tab.click("Calendar sync drops events")
+  expect drawn(tab, ".track .shade-customer", 5880.0) == [(50, 170)]
+  expect drawn(tab, ".days div", 5880.0).map(it => it.0) == [0, 720, 2160, 3600, 5040]
+  expect tab.texts(css(".days .long"))
+    == ["Fri, Feb 26", "Sat, Feb 27", "Sun, Feb 28", "Mon, Mar 1", "Tue, Mar 2"]
+}

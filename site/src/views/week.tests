@@ -1,4 +1,5 @@
 import test_tabs { css, open_tab, role }
+import ./helpers { add_ticket, open_own_desk }
 
 with test_tabs
 
@@ -23,4 +24,22 @@ test "a pin stands at its time of day, and opens its ticket" {
   expect 5.45 < hours_in < 5.55
   tab.click(label)
   expect tab.is_visible(role(:dialog, "Ticket 109"))
+}
+
+test "today is shaded as far as the present" {
+  tab = open_tab("/")
+  tab.click("+1h")
+  share = tab.bounding_box(css(".gone")).width / tab.bounding_boxes(css(".hours"))[0].width
+  expect 0.12 < share < 0.13
+}
+
+test "a promise that expires at midnight is pinned to the day that's ending" {
+  tab = open_own_desk()
+  tab.click("Hours & promises")
+  tab.type("Monday opens", "20:00")
+  tab.type("Monday closes", "00:00")
+  tab.click("Save hours")
+  add_ticket(tab, "Printer")
+  tab.click("Board")
+  expect tab.texts(css(".week .day"))[0] == "Today 8:00 PM – 12:00 AM 101"
 }
