@@ -15,7 +15,7 @@ table effect(column: Column) -> Str {
   :new       => "Both clocks run"
   :working   => "Both keep running"
   :colleague => "No pause: this wait is ours"
-  :customer  => "Reply is met, solution pauses"
+  :customer  => "Reply stops, solution pauses"
   :solved    => "Stopped, unless it's reopened"
 }
 
