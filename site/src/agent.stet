@@ -56,11 +56,15 @@ fn describe_move(ticket: Ticket, to: Column) -> Text {
 action act_with_undo(before: Ticket, deed: Action, message: Text) {
   restart if running
 
+  hours_version = state.current.hours_version
   if not state.apply(:act(before.id, deed)) { return }
   after = state.find(before.id) else return
-  if await toasts.show_with_button(message, "Undo") and not state.apply(:take_back(before, after)) {
-    toasts.show("That can't be undone, since #{before.id} has changed.", kind: :warning)
-  }
+  if not await toasts.show_with_button(message, "Undo") { return }
+  if state.apply(:take_back(before, after, hours_version)) { return }
+
+  has_new_hours = state.current.hours_version != hours_version
+  changed = if has_new_hours { "the hours or holidays have" } else { "#{before.id} has" }
+  toasts.show("That can't be undone, since {changed} changed.", kind: :warning)
 }
 
 // The two desks share ticket numbers, so nothing that was begun on one may finish on the other.

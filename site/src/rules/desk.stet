@@ -12,6 +12,8 @@ pub type Desk {
   pub readonly hours: Hours,
   pub readonly promises: Promises,
   pub readonly tickets: List<Ticket>,
+  // This goes up with each change of the hours, the zone or the holidays.
+  pub readonly hours_version: Int = 0,
 }
 
 pub Desk is Json
@@ -19,7 +21,7 @@ pub Desk is Json
 pub type Change =
   | add_ticket(details: Details, priority: Priority, received_at: Minute)
   | act(id: Int, action: Action)
-  | take_back(before: Ticket, after: Ticket)
+  | take_back(before: Ticket, after: Ticket, hours_version: Int)
   | set_week(week: List<DayHours>, zone_name: Text)
   | add_holiday(Holiday)
   | remove_holiday(Day)
@@ -53,17 +55,21 @@ pub fn Desk.apply(edit self, change: Change, now: Minute, zone: Zone) -> Bool {
       index = @tickets.find_where(ticket => ticket.id == id) else return false
       @tickets[index].act(action, @promises)
     }
-    :take_back(before, after) =>
-      return @take_back(before.at(now, calendar), after.at(now, calendar))
+    :take_back(before, after, version) => return @take_back(before, after, version, calendar)
     :set_week(week, zone_name) => {
       @hours.week = week
       @zone_name = zone_name
+      @hours_version += 1
     }
     :add_holiday(holiday) => {
       if @hours.holiday_on(holiday.day) is not none { return false }
       @hours.holidays.push(holiday)
+      @hours_version += 1
     }
-    :remove_holiday(day) => @hours.holidays.retain(holiday => holiday.day != day)
+    :remove_holiday(day) => {
+      @hours.holidays.retain(holiday => holiday.day != day)
+      @hours_version += 1
+    }
     :set_promises(promises) => @promises = promises
   }
 
@@ -77,9 +83,22 @@ fn catch_up(edit tickets: List<Ticket>, now: Minute, calendar: Calendar) {
 }
 
 // Undoes a slip, unless the ticket has been changed since or that would erase a miss.
-fn Desk.take_back(edit self, before: Ticket, after: Ticket) -> Bool {
-  index = @tickets.find(after) else return false
-  if not before.keeps_record_of(@tickets[index]) { return false }
-  @tickets[index] = before
+fn Desk.take_back(
+  edit self,
+  before: Ticket,
+  after: Ticket,
+  hours_version: Int,
+  calendar: Calendar,
+) -> Bool {
+  index = @tickets.find_where(ticket => ticket.id == after.id) else return false
+  until = @tickets[index].as_of()
+  if @tickets[index] != after.at(until, calendar) { return false }
+
+  // The time since the slip has to be counted again, which can't be done if its hours are gone.
+  if hours_version != @hours_version and before.as_of() < until { return false }
+
+  restored = before.at(until, calendar)
+  if not restored.keeps_record_of(@tickets[index]) { return false }
+  @tickets[index] = restored
   true
 }

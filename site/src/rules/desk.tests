@@ -38,7 +38,7 @@ test "a move that's taken back excuses no time" {
   var desk = desk_with_a_ticket()
   before = copy desk.tickets[0]
   desk.at_hour(10, :act(101, :move(:solved)))
-  expect desk.at_hour(11, :take_back(before, copy desk.tickets[0]))
+  expect desk.at_hour(11, :take_back(before, copy desk.tickets[0], 0))
   expect desk.tickets[0].replied_at is none and desk.tickets[0].reply.ledger.counted == 120
 }
 
@@ -46,7 +46,7 @@ test "taking back is refused if it would erase a miss" {
   var desk = desk_with_a_ticket()
   before = copy desk.tickets[0]
   desk.at_hour(11, :act(101, :prioritize(:urgent)))
-  expect not desk.at_hour(11, :take_back(before, copy desk.tickets[0]))
+  expect not desk.at_hour(11, :take_back(before, copy desk.tickets[0], 0))
 }
 
 test "taking back is refused if it would lose later work" {
@@ -55,7 +55,37 @@ test "taking back is refused if it would lose later work" {
   desk.at_hour(10, :act(101, :move(:working)))
   after = copy desk.tickets[0]
   desk.at_hour(10, :act(101, :note("Ordered toner")))
-  expect not desk.at_hour(10, :take_back(before, after))
+  expect not desk.at_hour(10, :take_back(before, after, 0))
+}
+
+test "taking back is refused if it would count the past by new hours" {
+  var desk = desk_with_a_ticket()
+  before = copy desk.tickets[0]
+  desk.at_hour(9, :act(101, :move(:solved)))
+  after = copy desk.tickets[0]
+  desk.at_hour(14, :add_holiday(Holiday { day: monday, name: "Snow" }))
+  expect not desk.at_hour(14, :take_back(before, after, 0))
+
+  // The hours are now as they were, but one hour since the slip was a holiday.
+  desk.at_hour(15, :remove_holiday(monday))
+  expect not desk.at_hour(15, :take_back(before, after, 0))
+}
+
+test "new hours don't stop a slip from being taken back in the same minute" {
+  var desk = desk_with_a_ticket()
+  before = copy desk.tickets[0]
+  desk.at_hour(9, :act(101, :move(:solved)))
+  desk.at_hour(9, :add_holiday(Holiday { day: monday, name: "Snow" }))
+  expect desk.at_hour(9, :take_back(before, copy desk.tickets[0], 0))
+  expect desk.tickets == [before]
+}
+
+test "taking back loses no saved time when the device's clock has gone back" {
+  var desk = desk_with_a_ticket()
+  before = copy desk.tickets[0]
+  desk.at_hour(12, :act(101, :move(:working)))
+  expect desk.at_hour(10, :take_back(before, copy desk.tickets[0], 0))
+  expect desk.tickets[0].column == :new and desk.tickets[0].age() == 180
 }
 
 test "a desk reads back as it was saved, unless its minutes don't add up" {

@@ -35,6 +35,25 @@ test "Undo doesn't erase what another tab has done since" {
     and first.is_visible(css("#lane-solved #ticket-108"))
 }
 
+test "Undo doesn't let a new holiday excuse an hour that came before it" {
+  tab = open_tab("/")
+  tab.click("Log reply to #108")
+  tab.click("+1h")
+  tab.click("Hours & promises")
+  tab.type("Date", "2027-03-01")
+  tab.type("Name", "Snow")
+  tab.click("Add holiday")
+  tab.click("Undo")
+  expect tab.has_text(css(".toast"), "can't be undone, since the hours or holidays have changed")
+
+  // A slip that comes after the holiday can be undone as usual.
+  tab.click("Board")
+  tab.click("Log reply to #111")
+  tab.click("+1h")
+  tab.click("Undo")
+  expect tab.texts(css("#ticket-111 .pressing")) == ["First reply 6h 25m left"]
+}
+
 test "Undo isn't offered on the other desk" {
   tab = open_tab("/")
   tab.click("Log reply to #108")
