@@ -49,8 +49,10 @@ pub fn Desk.apply(edit self, change: Change, now: Minute, zone: Zone) -> Bool {
   catch_up(edit @tickets, now, calendar)
 
   match change {
-    :add_ticket(details, priority, received_at) =>
-      @tickets.push(Ticket(@next_id(), details, priority, @promises, min(received_at, now)))
+    :add_ticket(details, priority, received_at) => {
+      received = Ticket(@next_id(), details, priority, @promises, min(received_at, now))
+      @tickets.push(received.at(now, calendar))
+    }
     :act(id, action) => {
       index = @tickets.find_where(ticket => ticket.id == id) else return false
       @tickets[index].act(action, @promises)

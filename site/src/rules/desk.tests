@@ -34,6 +34,14 @@ test "new promises apply to new tickets, and not to those already made" {
   expect desk.tickets.map(it => (it.id, Int(it.reply.allowed))) == [(101, 240), (102, 5)]
 }
 
+test "a backdated ticket is saved with its time and its miss, so the clock can't go back on them" {
+  var desk = Desk("UTC", nine_to_five())
+  desk.at_hour(14, printer(9))
+  desk.at_hour(10, :act(101, :reply))
+  expect desk.tickets[0].replied_at == utc(monday, 14)
+  expect desk.tickets[0].reply.miss?.at == utc(monday, 13)
+}
+
 test "a move that's taken back excuses no time" {
   var desk = desk_with_a_ticket()
   before = copy desk.tickets[0]
