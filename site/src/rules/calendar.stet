@@ -43,6 +43,23 @@ fn Hours.next_edge(self, day: Day, time: Int) -> Int {
 }
 
 pub fn Calendar.status_at(self, minute: Minute) -> Status {
+  // These work the date out afresh, so that a slip in a helper can't be in the claims too. Day 4
+  // was Monday, January 5, 1970.
+  spec local = minute + @zone.offset_at(minute)
+  spec day = local.floor_div(24 * 60)
+  spec midnight = day * 24 * 60
+  spec today = @hours.week[(day - 4).floor_mod(7)]
+  spec is_holiday = any holiday in @hours.holidays { holiday.day == day }
+
+  claim (result is :open)
+    == (today.is_open
+      and not is_holiday
+      and midnight + today.opens <= local < midnight + today.closes)
+  claim (result is :holiday(_)) == is_holiday
+  claim if result is :holiday(name) {
+    any holiday in @hours.holidays { holiday.day == day and holiday.name == name }
+  }
+
   @hours.status(@zone.day_at(minute), @zone.time_at(minute))
 }
 
@@ -122,6 +139,12 @@ pub fn Calendar.after_working(self, from: Minute, amount: Int, limit: Minute) ->
 
 // Returns when an open desk next closes or a closed one next opens, if that's before `limit`.
 pub fn Calendar.next_change(self, from: Minute, limit: Minute) -> Minute? {
+  spec was_open = @status_at(from) is :open
+  claim every minute in from..(result else limit) { (@status_at(minute) is :open) == was_open }
+  claim if result is some(change) {
+    from < change < limit and (@status_at(change) is :open) != was_open
+  }
+
   is_open = @status_at(from) is :open
   var at = from
   while at < limit {

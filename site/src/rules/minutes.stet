@@ -18,6 +18,14 @@ pub data Shift { at: Minute, offset: Offset }
 pub data Zone { first_offset: Offset = 0, shifts: List<Shift> = [] }
 
 pub fn Zone.offset_at(self, minute: Minute) -> Int {
+  // A shift holds from its own minute until a later one takes over.
+  claim if every shift in @shifts { minute < shift.at } { result == @first_offset }
+  claim every i, shift in @shifts {
+    if shift.at <= minute and every later in i + 1..@shifts.size { minute < @shifts[later].at } {
+      result == shift.offset
+    }
+  }
+
   @shifts.last_where(shift => shift.at <= minute)?.offset else @first_offset
 }
 
