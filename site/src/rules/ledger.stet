@@ -45,12 +45,37 @@ pub fn Ledger.new(from: Minute) -> Ledger {
   Ledger { from, to: from, stretches: [], counted: 0, excused: 0 }
 }
 
+// Whether each stretch of `before` is still there as it was. Only the last may have grown longer.
+pub spec fn stretches_stay(before: Ledger, after: Ledger) -> Bool {
+  after.from == before.from
+    and after.to >= before.to
+    and after.stretches.size >= before.stretches.size
+    and every i, was in before.stretches {
+      kept = after.stretches[i]
+      kept.from == was.from
+        and kept.reason == was.reason
+        and (if i < before.stretches.size - 1 { kept.to == was.to } else { kept.to >= was.to })
+    }
+}
+
+// Whether `reason` is the one that's given for every minute from `since` on.
+pub spec fn has_reason_since(ledger: Ledger, since: Minute, reason: Reason) -> Bool {
+  every stretch in ledger.stretches { stretch.to <= since or stretch.reason == reason }
+}
+
+pub proof fn no_stretch_runs_ahead(ledger: Ledger) {
+  claim every stretch in ledger.stretches { stretch.to <= ledger.to }
+}
+
 // Accounts for the minutes up to `to`. They join the last stretch if its reason is the same.
 pub fn Ledger.extend(edit self, to: Minute, reason: Reason) {
   require @to < to
   claim @from == old @from and @to == to
   claim @counted == old @counted + (if reason is :counted(_) { to - old @to } else { 0 })
+  claim stretches_stay(old self, self)
+  claim has_reason_since(self, old @to, reason)
 
+  proof no_stretch_runs_ahead(self)
   added = Stretch { from: @to, to, reason }
   last = @stretches.size - 1
   if last >= 0 and @stretches[last].reason == reason {

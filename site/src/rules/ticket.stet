@@ -2,9 +2,10 @@
 import json { Json }
 import ./calendar { Calendar, working_minutes }
 import ./columns { Column }
+import ./ledger { has_reason_since, no_stretch_runs_ahead, stretches_stay }
 import ./minutes { Minute }
 import ./promises { Goal, Priority, Promises }
-import ./timer { Timer }
+import ./timer { Timer, has_run_since }
 
 pub data Details is Json { subject: Text, customer: Text }
 
@@ -126,6 +127,26 @@ pub fn Ticket.catch_up(edit self, now: Minute, calendar: Calendar) {
   claim @reply.ledger.counted - old @reply.ledger.counted
     == (if old @replied_at is none { worked } else { 0 })
 
+  // The earlier stretches stay, and each new minute is given its true reason.
+  claim stretches_stay(old @reply.ledger, @reply.ledger)
+  claim stretches_stay(old @solution.ledger, @solution.ledger)
+  claim if old @replied_at is none {
+    has_run_since(@reply.ledger, old @as_of(), @column, calendar)
+  } else {
+    has_reason_since(@reply.ledger, old @as_of(), :replied)
+  }
+
+  claim if @column is :customer | :solved {
+    has_reason_since(@solution.ledger, old @as_of(), :paused(@column))
+  } else {
+    has_run_since(@solution.ledger, old @as_of(), @column, calendar)
+  }
+
+  // Time changes nothing else.
+  claim identical(self, Ticket { ..old self, reply: @reply, solution: @solution })
+  claim @reply.allowed == old @reply.allowed and @solution.allowed == old @solution.allowed
+  claim if now <= old @as_of() { identical(self, old self) }
+
   // A slow customer can't make the team miss a promise.
   claim if old @column is :customer | :solved {
     @reply.miss == old @reply.miss and @solution.miss == old @solution.miss
@@ -133,6 +154,8 @@ pub fn Ticket.catch_up(edit self, now: Minute, calendar: Calendar) {
 
   claim misses_stay(old self, self)
 
+  proof no_stretch_runs_ahead(@reply.ledger)
+  proof no_stretch_runs_ahead(@solution.ledger)
   if now <= @as_of() { return }
 
   if @replied_at is none { @reply.run(now, @column, calendar) } else { @reply.rest(now, :replied) }

@@ -3,7 +3,7 @@
 import json { Json }
 import ./calendar { Calendar, Status, counts_in_parts, working_minutes }
 import ./columns { Column }
-import ./ledger { Ledger, Reason }
+import ./ledger { Ledger, Reason, has_reason_since, no_stretch_runs_ahead, stretches_stay }
 import ./minutes { Minute, hour }
 
 pub const longest_promise = 999 * hour
@@ -55,11 +55,32 @@ fn reason_while_running(status: Status, column: Column) -> Reason {
   }
 }
 
+// Whether each minute from `since` on has the reason that fits a clock running in `column`.
+pub spec fn has_run_since(
+  ledger: Ledger,
+  since: Minute,
+  column: Column,
+  calendar: Calendar,
+) -> Bool {
+  every stretch in ledger.stretches {
+    every minute in max(since, stretch.from)..stretch.to {
+      match stretch.reason {
+        :counted(counted_in) => calendar.status_at(minute) == :open and counted_in == column
+        :closed => calendar.status_at(minute) == :closed
+        :holiday(name) => calendar.status_at(minute) == :holiday(name)
+        :paused(_) | :replied => false
+      }
+    }
+  }
+}
+
 // Lets the clock run until `to`. The promise is missed if it runs past its expiry.
 pub fn Timer.run(edit self, to: Minute, column: Column, calendar: Calendar) {
   require @ledger.to < to
   claim @ledger.from == old @ledger.from and @ledger.to == to and @allowed == old @allowed
   claim @ledger.counted == old @ledger.counted + working_minutes(calendar, old @ledger.to, to)
+  claim stretches_stay(old @ledger, @ledger)
+  claim has_run_since(@ledger, old @ledger.to, column, calendar)
   claim if old @miss is not none { @miss == old @miss }
 
   // Nobody is blamed before they've had every working minute that they were promised.
@@ -78,7 +99,10 @@ fn count_working_time(edit ledger: Ledger, to: Minute, column: Column, calendar:
   require ledger.to <= to
   claim ledger.from == old ledger.from and ledger.to == to
   claim ledger.counted == old ledger.counted + working_minutes(calendar, old ledger.to, to)
+  claim stretches_stay(old ledger, ledger)
+  claim has_run_since(ledger, old ledger.to, column, calendar)
 
+  proof no_stretch_runs_ahead(ledger)
   while ledger.to < to {
     until = calendar.steady_until(ledger.to, to)
     proof counts_in_parts(calendar, old ledger.to, ledger.to, until)
