@@ -5,7 +5,7 @@ import ./columns { Column }
 import ./ledger { has_reason_since, no_stretch_runs_ahead, stretches_stay }
 import ./minutes { Minute }
 import ./promises { Goal, Priority, Promises }
-import ./timer { Timer, has_run_since }
+import ./timer { Timer, has_run_since, is_judged_by_expiry }
 
 pub data Details is Json { subject: Text, customer: Text }
 
@@ -141,6 +141,15 @@ pub fn Ticket.catch_up(edit self, now: Minute, calendar: Calendar) {
   } else {
     has_run_since(@solution.ledger, old @as_of(), @column, calendar)
   }
+
+  // A running clock is missed at its expiry, and a reply that was in time stays so.
+  claim if old @replied_at is none {
+    is_judged_by_expiry(old @reply, @reply, calendar)
+  } else {
+    @reply.miss == old @reply.miss
+  }
+
+  claim @column is :customer | :solved or is_judged_by_expiry(old @solution, @solution, calendar)
 
   // Time changes nothing else.
   claim identical(self, Ticket { ..old self, reply: @reply, solution: @solution })

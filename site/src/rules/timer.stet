@@ -29,19 +29,37 @@ pub fn Timer.new(from: Minute, allowed: Allowance) -> Timer {
 }
 
 // The working minutes that are left, which are below zero once the clock has run over.
-pub fn Timer.left(self) -> Int { @allowed - @ledger.counted }
+pub fn Timer.left(self) -> Int {
+  // Other claims are stated in terms of this.
+  claim @ledger.counted + result == @allowed
+
+  @allowed - @ledger.counted
+}
 
 // A missed promise can have time again, if its priority has been lowered since.
 pub fn Timer.has_run_out(self) -> Bool { @miss is not none and @left() <= 0 }
+
+// Whether `at` is the first moment when this clock, running on, has used every promised minute.
+spec fn expires_at(timer: Timer, at: Minute, calendar: Calendar) -> Bool {
+  from = timer.ledger.to
+  from <= at
+    and timer.ledger.counted + working_minutes(calendar, from, at) == timer.allowed
+    and (at == from or calendar.status_at(at - 1) is :open)
+}
+
+// That leaves no choice of moment, even if the desk closes just as the time runs out.
+pub proof fn expires_once(timer: Timer, first: Minute, second: Minute, calendar: Calendar) {
+  require first < second and expires_at(timer, first, calendar)
+  claim not expires_at(timer, second, calendar)
+
+  counts_in_parts(calendar, timer.ledger.to, first, second)
+}
 
 // When the last promised minute will be used if the clock runs on, provided that's by `limit`.
 pub fn Timer.expiry(self, calendar: Calendar, limit: Minute) -> Minute? {
   claim (result is none)
     == (@left() < 0 or limit < @ledger.to or working_minutes(calendar, @ledger.to, limit) < @left())
-  claim if result is some(at) {
-    @ledger.counted + working_minutes(calendar, @ledger.to, at) == @allowed
-      and (at == @ledger.to or calendar.status_at(at - 1) is :open)
-  }
+  claim if result is some(at) { expires_at(self, at, calendar) }
 
   if @left() < 0 or limit < @ledger.to { return none }
   calendar.after_working(@ledger.to, @left(), limit)
@@ -74,6 +92,18 @@ pub spec fn has_run_since(
   }
 }
 
+// Whether a clock that has run gained a miss just if it ran past its expiry. The miss has that
+// moment, and the promise that it ran under.
+pub spec fn is_judged_by_expiry(before: Timer, after: Timer, calendar: Calendar) -> Bool {
+  (from, to) = (before.ledger.to, after.ledger.to)
+  if before.miss is not none or to <= from { return after.miss == before.miss }
+  if after.miss is some(miss) {
+    miss.at < to and expires_at(before, miss.at, calendar) and miss.allowed == before.allowed
+  } else {
+    before.ledger.counted + working_minutes(calendar, from, to - 1) < before.allowed
+  }
+}
+
 // Lets the clock run until `to`. The promise is missed if it runs past its expiry.
 pub fn Timer.run(edit self, to: Minute, column: Column, calendar: Calendar) {
   require @ledger.to < to
@@ -82,6 +112,7 @@ pub fn Timer.run(edit self, to: Minute, column: Column, calendar: Calendar) {
   claim stretches_stay(old @ledger, @ledger)
   claim has_run_since(@ledger, old @ledger.to, column, calendar)
   claim if old @miss is not none { @miss == old @miss }
+  claim is_judged_by_expiry(old self, self, calendar)
 
   // Nobody is blamed before they've had every working minute that they were promised.
   claim if old @miss is none and @miss is some(miss) {
@@ -117,10 +148,20 @@ pub fn Timer.rest(edit self, to: Minute, excuse: Reason) {
   @ledger.extend(to, excuse)
 }
 
+// Whether a clock has taken on a new promise, and gained a miss just if it was already over that.
+// The miss is dated at the change, since nobody was late before it.
+pub spec fn is_held_to(allowed: Allowance, before: Timer, after: Timer) -> Bool {
+  is_newly_over = before.miss is none and before.ledger.counted > allowed
+  after.allowed == allowed
+    and after.miss
+      == (if is_newly_over { some(Miss { at: before.ledger.to, allowed }) } else { before.miss })
+}
+
 // Changes the promise. The minutes that were counted still count, so a shorter promise may be
 // missed at once.
 pub fn Timer.allow(edit self, allowed: Allowance) {
   claim @allowed == allowed and (@ledger.counted > allowed or @miss == old @miss)
+  claim is_held_to(allowed, old self, self)
 
   @allowed = allowed
   if @miss is none and @ledger.counted > allowed { @miss = Miss { at: @ledger.to, allowed } }
