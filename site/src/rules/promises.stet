@@ -28,7 +28,17 @@ pub fn Promise.allowance(self, goal: Goal) -> Allowance {
 
 pub data Promises is Json { by_priority: List<Promise> } where by_priority.size == 4
 
-pub fn Promises.get(self, priority: Priority) -> Promise { @by_priority[Int(priority)] }
+pub fn Promises.get(self, priority: Priority) -> Promise {
+  // Saved desks have them in this order, whatever becomes of the table above.
+  claim result == match priority {
+    :urgent => @by_priority[0]
+    :high => @by_priority[1]
+    :normal => @by_priority[2]
+    :low => @by_priority[3]
+  }
+
+  @by_priority[Int(priority)]
+}
 
 pub fn usual_promises() -> Promises {
   Promises {

@@ -5,7 +5,7 @@ import ./columns { Column }
 import ./ledger { has_reason_since, no_stretch_runs_ahead, stretches_stay }
 import ./minutes { Minute }
 import ./promises { Goal, Priority, Promises }
-import ./timer { Timer, has_run_since, is_judged_by_expiry }
+import ./timer { Timer, has_run_since, is_held_to, is_judged_by_expiry }
 
 pub data Details is Json { subject: Text, customer: Text }
 
@@ -52,6 +52,15 @@ pub fn Ticket.new(
   promises: Promises,
   at: Minute,
 ) -> Ticket {
+  claim result.id == id and result.details == details and result.priority == priority
+  claim result.column == :new and result.replied_at is none
+  claim result.history == [Entry { at, what: :received(priority) }]
+
+  // Both clocks start at its arrival, each with its own promise and a clean record.
+  claim result.solution.ledger.from == at and result.solution.ledger.to == at
+  claim result.reply.allowed == promises.get(priority).reply and result.reply.miss is none
+  claim result.solution.allowed == promises.get(priority).solution and result.solution.miss is none
+
   promise = promises.get(priority)
   Ticket {
     id,
@@ -70,9 +79,17 @@ pub fn Ticket.received_at(self) -> Minute { @solution.ledger.from }
 // The minute that the clocks have been brought up to, at which an action takes effect.
 pub fn Ticket.as_of(self) -> Minute { @solution.ledger.to }
 
-pub fn Ticket.age(self) -> Int { @as_of() - @received_at() }
+pub fn Ticket.age(self) -> Int {
+  claim every goal: Goal {
+    result == @timer(goal).ledger.counted + @timer(goal).ledger.excused
+  }
+
+  @as_of() - @received_at()
+}
 
 pub fn Ticket.timer(self, goal: Goal) -> read Timer {
+  claim identical(result, if goal == :reply { @reply } else { @solution })
+
   match goal {
     :reply => @reply
     :solution => @solution
@@ -82,6 +99,10 @@ pub fn Ticket.timer(self, goal: Goal) -> read Timer {
 pub type ClockState = running | paused | finished
 
 pub fn Ticket.state(self, goal: Goal) -> ClockState {
+  claim (result == :paused) == (goal == :solution and @column == :customer)
+  claim (result == :finished)
+    == (if goal == :reply { @replied_at is not none } else { @column == :solved })
+
   match goal {
     :reply => if @replied_at is none { :running } else { :finished }
     :solution if @column == :solved => :finished
@@ -191,6 +212,39 @@ pub fn Ticket.act(edit self, action: Action, promises: Promises) {
   // A move leaves each clock as it stood, so reopening a ticket resumes it.
   claim if action is :move(to) {
     @column == to and identical(@reply, old @reply) and identical(@solution, old @solution)
+  }
+
+  // These three count as a reply, and only the first reply is recorded.
+  spec is_reply = action is :reply | :move(:customer) | :move(:solved)
+  claim @replied_at
+    == (if is_reply and old @replied_at is none { some(@as_of()) } else { old @replied_at })
+
+  // A new priority gives each unfinished clock its own promise. Nothing else touches a clock.
+  claim if action is :prioritize(chosen) and chosen != old @priority and old @column != :solved {
+    @priority == chosen
+      and is_held_to(promises.get(chosen).solution, old @solution, @solution)
+      and (@replied_at is not none or is_held_to(promises.get(chosen).reply, old @reply, @reply))
+  } else {
+    @priority == old @priority
+      and identical(@reply, old @reply)
+      and identical(@solution, old @solution)
+  }
+
+  // Nobody is blamed later for work that was done in time.
+  claim if old @replied_at is not none { identical(@reply, old @reply) }
+  claim if old @column == :solved { identical(@solution, old @solution) }
+
+  claim action is :move(_) or @column == old @column
+  claim @details == (if action is :rename(corrected) { corrected } else { old @details })
+
+  // The history only grows, and has each note and the time of each solution.
+  claim (old @history).is_prefix_of(@history)
+  claim if action is :note(note) {
+    @history == old @history + [Entry { at: @as_of(), what: :noted(note) }]
+  }
+
+  claim if action is :move(:solved) and old @column != :solved {
+    @finished_at(:solution) == @as_of()
   }
 
   claim misses_stay(old self, self)
