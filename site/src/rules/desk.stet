@@ -1,6 +1,7 @@
 // Everything that's saved, and the one way to change it.
 import json { Json }
 import ./calendar { Calendar, DayHours, Holiday, Hours }
+import ./ledger { stretches_stay }
 import ./minutes { Day, Minute, Zone }
 import ./promises { Priority, Promises, usual_promises }
 import ./ticket { Action, Details, Ticket, misses_stay }
@@ -15,6 +16,8 @@ pub type Desk {
   // This goes up with each change of the hours, the zone or the holidays.
   pub readonly hours_version: Int = 0,
 }
+  // No two tickets share a number, so a change can't reach the wrong one.
+  claim every i, ticket in @tickets { ticket.id == first_id + i }
 
 pub Desk is Json
 
@@ -39,11 +42,47 @@ spec fn keeps_records(tickets: [Ticket], earlier: [Ticket]) -> Bool {
     and every i in 0..earlier.size { misses_stay(earlier[i], tickets[i]) }
 }
 
+// This is only for claims, which can't call a method that edits.
+fn after_action(ticket: Ticket, action: Action, promises: Promises) -> Ticket {
+  var changed = ticket
+  changed.act(action, promises)
+  changed
+}
+
 // Makes a change at `now`, and returns false if it's refused. The clocks are first brought up to
 // that minute, so new hours or holidays only apply from then on.
 pub fn Desk.apply(edit self, change: Change, now: Minute, zone: Zone) -> Bool {
   // No change of any kind loses a ticket, or erases or alters a missed promise.
   claim keeps_records(@tickets, old @tickets)
+
+  // The time before a change is counted by the hours from before it. After that, just the ticket
+  // that it names is touched.
+  spec earlier = Calendar { hours: old @hours, zone }
+  claim every i, was in old @tickets {
+    match change {
+      :act(id, action) if id == was.id =>
+        @tickets[i] == after_action(was.at(now, earlier), action, old @promises)
+      :take_back(before, after, _) if result and after.id == was.id =>
+        @tickets[i] == before.at(max(now, was.as_of()), earlier)
+      else => @tickets[i] == was.at(now, earlier)
+    }
+  }
+
+  claim if change is :add_ticket(details, priority, received_at) {
+    received = Ticket(old @next_id(), details, priority, old @promises, min(received_at, now))
+    @tickets.size == old @tickets.size + 1
+      and @tickets[old @tickets.size] == received.at(now, earlier)
+  } else {
+    @tickets.size == old @tickets.size
+  }
+
+  // Time that's saved is never given back, and only Undo can give it another reason.
+  claim every ticket in @tickets { ticket.as_of() >= now }
+  claim every i, was in old @tickets { @tickets[i].as_of() >= was.as_of() }
+  claim change is :take_back(_, _, _) or every i, was in old @tickets {
+    stretches_stay(was.reply.ledger, @tickets[i].reply.ledger)
+      and stretches_stay(was.solution.ledger, @tickets[i].solution.ledger)
+  }
 
   calendar = Calendar { hours: @hours, zone }
   catch_up(edit @tickets, now, calendar)
@@ -80,6 +119,13 @@ pub fn Desk.apply(edit self, change: Change, now: Minute, zone: Zone) -> Bool {
 
 fn catch_up(edit tickets: List<Ticket>, now: Minute, calendar: Calendar) {
   claim keeps_records(tickets, old tickets)
+  claim tickets.size == old tickets.size
+  claim every i, was in old tickets { tickets[i] == was.at(now, calendar) }
+  claim every i, was in old tickets {
+    tickets[i].as_of() == max(now, was.as_of())
+      and stretches_stay(was.reply.ledger, tickets[i].reply.ledger)
+      and stretches_stay(was.solution.ledger, tickets[i].solution.ledger)
+  }
 
   for edit ticket in tickets { ticket.catch_up(now, calendar) }
 }
@@ -92,6 +138,15 @@ fn Desk.take_back(
   hours_version: Int,
   calendar: Calendar,
 ) -> Bool {
+  claim identical(self, Desk { ..old self, tickets: @tickets })
+  claim @tickets.size == old @tickets.size
+  claim every i, was in old @tickets {
+    @tickets[i]
+      == (if result and was.id == after.id { before.at(was.as_of(), calendar) } else { was })
+  }
+
+  claim every i, was in old @tickets { @tickets[i].as_of() >= was.as_of() }
+
   index = @tickets.find_where(ticket => ticket.id == after.id) else return false
   until = @tickets[index].as_of()
   if @tickets[index] != after.at(until, calendar) { return false }

@@ -103,3 +103,9 @@ test "a desk reads back as it was saved, unless its minutes don't add up" {
   expect json.try_decode<Desk>(saved) == desk
   expect json.try_decode<Desk>(saved.replace(`"excused":60`, `"excused":61`)) is none
 }
+
+test "a saved desk is refused if two tickets share a number" {
+  var desk = desk_with_a_ticket()
+  desk.at_hour(10, printer(10))
+  expect json.try_decode<Desk>(json.encode(desk).replace(`"id":102`, `"id":101`)) is none
+}
