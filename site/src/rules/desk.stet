@@ -18,6 +18,8 @@ pub type Desk {
 }
   // No two tickets share a number, so a change can't reach the wrong one.
   claim every i, ticket in @tickets { ticket.id == first_id + i }
+  // This covers any way to change a desk that's added later.
+  claim every method { keeps_records(@tickets, old @tickets) }
 
 pub Desk is Json
 
@@ -49,6 +51,28 @@ fn after_action(ticket: Ticket, action: Action, promises: Promises) -> Ticket {
   changed
 }
 
+// Whether `current` is as a slip left it, and can be put back without erasing a miss, or counting
+// a minute by hours that came after it.
+spec fn is_undoable(
+  current: Ticket,
+  before: Ticket,
+  after: Ticket,
+  has_new_hours: Bool,
+  calendar: Calendar,
+) -> Bool {
+  current == after.at(current.as_of(), calendar)
+    and misses_stay(current, before.at(current.as_of(), calendar))
+    and (if has_new_hours { before.as_of() >= current.as_of() })
+}
+
+spec fn has_ticket(tickets: [Ticket], id: Int) -> Bool {
+  any ticket in tickets { ticket.id == id }
+}
+
+spec fn is_holiday(hours: Hours, day: Day) -> Bool {
+  any holiday in hours.holidays { holiday.day == day }
+}
+
 // Makes a change at `now`, and returns false if it's refused. The clocks are first brought up to
 // that minute, so new hours or holidays only apply from then on.
 pub fn Desk.apply(edit self, change: Change, now: Minute, zone: Zone) -> Bool {
@@ -74,6 +98,38 @@ pub fn Desk.apply(edit self, change: Change, now: Minute, zone: Zone) -> Bool {
       and @tickets[old @tickets.size] == received.at(now, earlier)
   } else {
     @tickets.size == old @tickets.size
+  }
+
+  // A change sets what it names, and leaves the other settings alone.
+  claim @promises == (if change is :set_promises(promises) { promises } else { old @promises })
+  claim match change {
+    :set_week(week, zone_name) => @hours.week == week and @zone_name == zone_name
+    else => @hours.week == old @hours.week and @zone_name == old @zone_name
+  }
+
+  claim @hours.holidays == match change {
+    :add_holiday(added) if result => old @hours.holidays + [added]
+    :remove_holiday(day) => (old @hours.holidays).filter(it => it.day != day)
+    else => old @hours.holidays
+  }
+
+  // Nothing is refused but these.
+  claim match change {
+    :act(id, _) => result == has_ticket(old @tickets, id)
+    :add_holiday(added) => result != is_holiday(old @hours, added.day)
+    :take_back(_, after, _) if not has_ticket(old @tickets, after.id) => not result
+    :take_back(before, after, version) => every was in old @tickets {
+      has_new_hours = version != old @hours_version
+      was.id != after.id
+        or result == is_undoable(was.at(now, earlier), before, after, has_new_hours, earlier)
+    }
+    else => result
+  }
+
+  // Undo can tell that the hours have changed, even if they've been changed back.
+  claim @hours_version >= old @hours_version
+  claim if @hours_version == old @hours_version {
+    @hours == old @hours and @zone_name == old @zone_name
   }
 
   // Time that's saved is never given back, and only Undo can give it another reason.
@@ -138,6 +194,12 @@ fn Desk.take_back(
   hours_version: Int,
   calendar: Calendar,
 ) -> Bool {
+  claim if result { has_ticket(old @tickets, after.id) }
+  claim every was in old @tickets {
+    was.id != after.id
+      or result == is_undoable(was, before, after, hours_version != @hours_version, calendar)
+  }
+
   claim identical(self, Desk { ..old self, tickets: @tickets })
   claim @tickets.size == old @tickets.size
   claim every i, was in old @tickets {
@@ -158,4 +220,28 @@ fn Desk.take_back(
   if not restored.keeps_record_of(@tickets[index]) { return false }
   @tickets[index] = restored
   true
+}
+
+// Nothing calls this. It proves that a slip can be undone at any later time, if nothing else is
+// changed or missed meanwhile, and that the ticket is then just as if it had been left alone.
+pub fn undo_leaves_no_trace(
+  take desk: Desk,
+  index: Size,
+  slip: Action,
+  slipped_at: Minute,
+  undone_at: Minute,
+  zone: Zone,
+) -> Bool {
+  require index < desk.tickets.size and slipped_at <= undone_at
+  claim result
+
+  calendar = Calendar { hours: desk.hours, zone }
+  hours_version = desk.hours_version
+  before = desk.tickets[index].at(slipped_at, calendar)
+  if not desk.apply(:act(before.id, slip), slipped_at, zone) { return false }
+
+  after = copy desk.tickets[index]
+  has_new_miss = not before.keeps_record_of(after.at(undone_at, calendar))
+  is_undone = desk.apply(:take_back(before, after, hours_version), undone_at, zone)
+  if is_undone { desk.tickets[index] == before.at(undone_at, calendar) } else { has_new_miss }
 }
