@@ -26,6 +26,12 @@ pub fn cards_in(column: Column, tickets: [Ticket]) -> List<Ticket> {
   claim is_permutation(result, tickets.filter(ticket => ticket.column == column))
   claim column == :solved
     or every i in 1..result.size { time_left(result[i - 1]) <= time_left(result[i]) }
+  claim column != :solved or every i in 1..result.size {
+    if result[i - 1].finished_at(:solution) is some(above)
+        and result[i].finished_at(:solution) is some(below) {
+      above >= below
+    }
+  }
 
   var cards = tickets.filter(ticket => ticket.column == column)
   if column == :solved {

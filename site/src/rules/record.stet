@@ -11,6 +11,13 @@ pub table Outcome | title: Str {
 pub fn outcome(ticket: Ticket, goal: Goal) -> Outcome {
   spec timer = ticket.timer(goal)
   claim (result == :missed) == (timer.miss is not none)
+  spec is_done = if goal == :reply {
+    ticket.replied_at is not none
+  } else {
+    ticket.column == :solved
+  }
+
+  claim (result == :kept) == (is_done and timer.miss is none)
 
   // A promise that ran over is never reported as kept, or as still in time.
   claim result == :missed or timer.ledger.counted <= timer.allowed
@@ -22,6 +29,10 @@ pub fn outcome(ticket: Ticket, goal: Goal) -> Outcome {
 pub data Tally { kept: Int, missed: Int, owed: Int }
 
 pub fn tally(tickets: [Ticket], goal: Goal) -> Tally {
+  claim result.kept == tickets.count(ticket => outcome(ticket, goal) == :kept)
+  claim result.missed == tickets.count(ticket => ticket.timer(goal).miss is not none)
+  claim result.kept + result.missed + result.owed == tickets.size
+
   outcomes = tickets.map(ticket => outcome(ticket, goal))
   Tally {
     kept: outcomes.count(it => it == :kept),
