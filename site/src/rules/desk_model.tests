@@ -1,0 +1,329 @@
+// Compares a whole desk with a plain one that ticks once a minute. The plain one is written from
+// README.md, and calls none of the rules.
+import json
+import ./calendar { Calendar, DayHours, Holiday, nine_to_five }
+import ./columns { Column }
+import ./desk { Change, Desk }
+import ./helpers { monday, tuesday, utc }
+import ./ledger { Reason }
+import ./minutes { Shift, Zone }
+import ./promises { Priority, Promise, Promises }
+import ./ticket { Action, Details, Entry, Ticket }
+import ./timer { Miss, Timer }
+
+const printer = Details { subject: "Printer", customer: "Ann" }
+
+// A zone's offsets before and after Tuesday at 10:00 UTC. Two shift at their own midnight.
+table Place     | earlier: Int | later: Int {
+  utc           | 0            | 0
+  back_at_noon  | 120          | 60
+  back_at_night | 840          | 780
+  on_at_night   | -600         | -540
+  odd_minutes   | 345          | 375
+}
+
+const shift_at = utc(tuesday, 10)
+
+// There are few of each thing, so that steps often meet on one ticket, one day or one minute.
+table Pause | minutes: Int {
+  no_time   | 0
+  minute    | 1
+  hour      | 60
+  morning   | 240
+  night     | 959
+  day       | 1440
+}
+
+table Opening | is_open: Bool | opens: Int | closes: Int {
+  all_day     | true          | 0          | 1440
+  morning     | true          | 480        | 720
+  evening     | true          | 841        | 1440
+  shut        | false         | 540        | 1020
+}
+
+type Few = Int where 0 <= it <= 2
+type NearDay = Int where monday - 1 <= it <= monday + 3
+
+type Step =
+  | act(which: Few, action: Action)
+  | slip(which: Few, action: Action)  // An action that the next Undo takes back.
+  | undo
+  | add(priority: Priority, ago: Pause)
+  | set_hours(even_days: Opening, odd_days: Opening, place: Place)
+  | add_holiday(NearDay)
+  | remove_holiday(NearDay)
+  | set_promises(reply: Few, solution: Few)
+  | reload
+
+fn week_of(even_days: Opening, odd_days: Opening) -> List<DayHours> {
+  List.filled_by(7, day => {
+    opening = if day % 2 == 0 { even_days } else { odd_days }
+    DayHours { is_open: opening.is_open, opens: opening.opens, closes: opening.closes }
+  })
+}
+
+fn promises_of(reply: Few, solution: Few) -> List<Promise> {
+  List.filled_by(4, rank => Promise {
+    reply: (rank + 1) * [1, 30, 60][reply],
+    solution: (rank + 1) * [60, 61, 240][solution],
+  })
+}
+
+type PlainClock { allowed: Int, used: Int = 0, miss: Miss? = none, reasons: List<Reason> = [] }
+
+fn PlainClock.run(edit self, minute: Int, reason: Reason) {
+  if @used >= @allowed and @miss is none { @miss = Miss { at: minute, allowed: @allowed } }
+  if reason is :counted(_) { @used += 1 }
+  @reasons.push(reason)
+}
+
+fn PlainClock.allow(edit self, minute: Int, allowed: Int) {
+  @allowed = allowed
+  if @used > allowed and @miss is none { @miss = Miss { at: minute, allowed } }
+}
+
+type PlainTicket {
+  priority: Priority,
+  reply: PlainClock,
+  solution: PlainClock,
+  history: List<Entry>,
+  details: Details = printer,
+  column: Column = :new,
+  replied_at: Int? = none,
+}
+
+fn PlainTicket.tick(edit self, minute: Int, excuse: Reason?) {
+  running = excuse else Reason.counted(@column)
+  if @replied_at is none { @reply.run(minute, running) } else { @reply.reasons.push(:replied) }
+  if @column is :customer | :solved {
+    @solution.reasons.push(:paused(@column))
+  } else {
+    @solution.run(minute, running)
+  }
+}
+
+fn PlainTicket.act(edit self, at: Int, action: Action, promises: [Promise]) {
+  if @replied_at is none and action is :reply | :move(:customer) | :move(:solved) {
+    @replied_at = at
+    @history.push(Entry { at, what: :replied })
+  }
+
+  match action {
+    :move(to) if to != @column => {
+      @history.push(Entry { at, what: if @column == :solved { :reopened(to) } else { :moved(to) } })
+      @column = to
+    }
+    :prioritize(chosen) if chosen != @priority and @column != :solved => {
+      @history.push(Entry { at, what: :prioritized(chosen) })
+      @priority = chosen
+      if @replied_at is none { @reply.allow(at, promises[Int(chosen)].reply) }
+      @solution.allow(at, promises[Int(chosen)].solution)
+    }
+    :note(text) => @history.push(Entry { at, what: :noted(text) })
+    :rename(details) => @details = details
+    else => {}
+  }
+}
+
+// The plain desk never counts a minute twice. For Undo, it keeps a twin of the ticket ticking, to
+// which the slip never happened.
+type Twin {
+  index: Int,
+  ticket: PlainTicket,
+  slipped_at: Int,
+  left_as: (Details, List<Entry>),
+  has_new_hours: Bool = false,
+}
+
+type PlainDesk {
+  now: Int = utc(monday, 9),
+  place: Place = :utc,
+  week: List<DayHours>,
+  promises: List<Promise>,
+  holidays: Set<Int> = Set(),
+  tickets: List<PlainTicket> = [],
+  twin: Twin? = none,
+}
+
+fn PlainDesk.new() -> PlainDesk {
+  PlainDesk {
+    week: List.filled_by(7, day => DayHours { is_open: day < 5, opens: 540, closes: 1020 }),
+    promises: [(1, 4), (2, 8), (4, 16), (8, 40)].map(((reply, solution)) => Promise {
+      reply: reply * 60,
+      solution: solution * 60,
+    }),
+  }
+}
+
+fn PlainDesk.excuse(self, minute: Int) -> Reason? {
+  local = minute + (if minute < shift_at { @place.earlier } else { @place.later })
+  day = local / 1440
+  if @holidays.has(day) { return :holiday("Day {day}") }
+  hours = @week[(day - monday).floor_mod(7)]
+  if hours.is_open and hours.opens <= local % 1440 < hours.closes { none } else { :closed }
+}
+
+fn PlainDesk.tick(edit self) {
+  excuse = @excuse(@now)
+  for edit ticket in @tickets { ticket.tick(@now, excuse) }
+  if edit @twin is some(twin) { twin.ticket.tick(@now, excuse) }
+  @now += 1
+}
+
+fn PlainDesk.add(edit self, priority: Priority, at: Int) {
+  var ticket = PlainTicket {
+    priority,
+    reply: PlainClock { allowed: @promises[Int(priority)].reply },
+    solution: PlainClock { allowed: @promises[Int(priority)].solution },
+    history: [Entry { at, what: :received(priority) }],
+  }
+
+  for minute in at..@now { ticket.tick(minute, @excuse(minute)) }
+  @tickets.push(ticket)
+}
+
+fn PlainDesk.undo(edit self) -> Bool {
+  twin = @twin.take() else return false
+  edit ticket = @tickets[twin.index]
+  if (ticket.details, ticket.history) != twin.left_as { return false }
+  if twin.has_new_hours and twin.slipped_at < @now { return false }
+  if ticket.reply.miss is not none and ticket.reply.miss != twin.ticket.reply.miss { return false }
+  if ticket.solution.miss is not none and ticket.solution.miss != twin.ticket.solution.miss {
+    return false
+  }
+
+  ticket = twin.ticket
+  true
+}
+
+// Returns false if the step is refused.
+fn PlainDesk.take_step(edit self, step: Step) -> Bool {
+  match step {
+    :act(which, action) | :slip(which, action) => {
+      index = which % @tickets.size
+      edit ticket = @tickets[index]
+      untouched = copy ticket
+      ticket.act(@now, action, @promises)
+      if step is :slip(_, _) {
+        @twin = Twin {
+          index,
+          ticket: untouched,
+          slipped_at: @now,
+          left_as: (ticket.details, ticket.history),
+        }
+      }
+    }
+    :undo => return @undo()
+    :add(priority, ago) => @add(priority, @now - ago.minutes)
+    :set_hours(even_days, odd_days, place) =>
+      (@week, @place) = (week_of(even_days, odd_days), place)
+    :add_holiday(day) if @holidays.has(day) => return false
+    :add_holiday(day) => _ = @holidays.add(day)
+    :remove_holiday(day) => _ = @holidays.swap_remove(day)
+    :set_promises(reply, solution) => @promises = promises_of(reply, solution)
+    :reload => {}
+  }
+
+  if step is :set_hours(_, _, _) | :add_holiday(_) | :remove_holiday(_) {
+    if edit @twin is some(twin) { twin.has_new_hours = true }
+  }
+
+  true
+}
+
+// The real desk, which is used here as state.stet and agent.stet use it.
+type Session { desk: Desk, undo: Change? = none }
+
+fn Session.zone(self) -> Zone {
+  place = Place.from_name(@desk.zone_name) else panic("the desk has lost its zone")
+  Zone { first_offset: place.earlier, shifts: [Shift { at: shift_at, offset: place.later }] }
+}
+
+fn Session.shown(self, now: Int) -> List<Ticket> {
+  @desk.tickets.map(it => it.at(now, Calendar { hours: @desk.hours, zone: @zone() }))
+}
+
+fn Session.take_step(edit self, step: Step, now: Int) -> Bool {
+  change: Change = match step {
+    :act(which, action) | :slip(which, action) => :act(101 + which % @desk.tickets.size, action)
+    :undo => @undo.take() else return false
+    :add(priority, ago) => :add_ticket(printer, priority, now - ago.minutes)
+    :set_hours(even_days, odd_days, place) => :set_week(week_of(even_days, odd_days), place.name)
+    :add_holiday(day) => :add_holiday(Holiday { day, name: "Day {day}" })
+    :remove_holiday(day) => :remove_holiday(day)
+    :set_promises(reply, solution) =>
+      :set_promises(Promises { by_priority: promises_of(reply, solution) })
+    :reload => {
+      @desk = json.try_decode<Desk>(json.encode(@desk)) else return false
+      return true
+    }
+  }
+
+  before = @shown(now)
+  is_made = @desk.apply(change, now, @zone())
+  if step is :slip(which, _) {
+    index = which % before.size
+    @undo = :take_back(before[index], @desk.tickets[index], @desk.hours_version)
+  }
+
+  is_made
+}
+
+fn expect_same_clock(timer: Timer, plain: PlainClock) {
+  expect (Int(timer.allowed), timer.ledger.counted, timer.miss)
+    == (plain.allowed, plain.used, plain.miss)
+  stretches = timer.ledger.stretches
+  expect stretches.flat_map(it => List.filled(it.minutes(), it.reason)) == plain.reasons
+  for i in 1..stretches.size { expect stretches[i - 1].reason != stretches[i].reason }
+}
+
+// Both desks begin on Monday at nine, with an urgent ticket.
+fn expect_agreement(steps: [(Pause, Step)]) {
+  var plain = PlainDesk(), session = Session { desk: Desk("utc", nine_to_five()) }
+  opening: List<(Pause, Step)> = [(:no_time, :add(:urgent, :no_time))]
+  for (pause, step) in opening + steps {
+    for _ in 0..pause.minutes { plain.tick() }
+    expect session.take_step(step, plain.now) == plain.take_step(step)
+    expect session.desk.tickets.size == plain.tickets.size
+
+    for index, ticket in session.shown(plain.now) {
+      model = plain.tickets[index]
+      expect (ticket.column, ticket.priority) == (model.column, model.priority)
+      expect (ticket.details, ticket.history) == (model.details, model.history)
+      expect ticket.replied_at.map(at => Int(at)) == model.replied_at
+      expect_same_clock(ticket.reply, model.reply)
+      expect_same_clock(ticket.solution, model.solution)
+    }
+  }
+}
+
+test "a desk agrees with the plain one through any changes" (steps: [(Pause, Step); 16]) {
+  set_time_limit(120s)
+  expect_agreement(steps)
+}
+
+// Generated steps seldom line up like this, so every combination is tried.
+test "Undo agrees with the plain desk, whatever comes between it and the slip" {
+  set_time_limit(120s)
+  start = each(Column.new, Column.customer, Column.solved)
+  slip = each(Action.reply, Action.move(:colleague), Action.move(:customer), Action.move(:solved))
+  pause = each(Pause.no_time, Pause.hour, Pause.morning)
+  between = each(
+    Step.act(0, :note("Rang")),
+    Step.act(0, :rename(Details { ..printer, customer: "Bo" })),
+    Step.add(:high, :day),
+    Step.set_hours(:evening, :shut, :odd_minutes),
+    Step.add_holiday(monday),
+    Step.remove_holiday(monday),
+    Step.set_promises(0, 0),
+    Step.reload,
+  )
+  expect_agreement([
+    (:no_time, :add_holiday(each(monday, tuesday))),
+    (:minute, :act(0, :move(start))),
+    (:minute, :slip(0, slip)),
+    (pause, between),
+    (pause, :undo),
+    (:morning, :reload),
+  ])
+}
