@@ -13,19 +13,23 @@ pub fn open(id: Int) { @opened_id = id }
 pub fn close() { @opened_id = none }
 
 pub fn move(ticket: Ticket, to: Column) {
-  if to != ticket.column { act_with_undo(ticket, :move(to), describe_move(ticket, to)) }
+  if to != ticket.column {
+    act_with_undo(ticket.id, :move(to), describe_move(ticket, to))
+  }
 }
 
 pub fn log_reply(ticket: Ticket) {
-  act_with_undo(ticket, :reply, "#{ticket.id} has had its first reply.")
+  act_with_undo(ticket.id, :reply, "#{ticket.id} has had its first reply.")
 }
 
 pub action prioritize(ticket: Ticket, priority: Priority) {
   skip if running
 
-  var trial = copy ticket
+  state.refresh()
+  latest = state.find(ticket.id) else return
+  var trial = copy latest
   trial.act(:prioritize(priority), state.current.promises)
-  if not ticket.keeps_record_of(trial) {
+  if not latest.keeps_record_of(trial) {
     detail = "#{ticket.id} has already used more time than {priority.title} allows. The miss will stay on record, even if you change the priority back."
     is_sure = await dialog.confirm(
       "This misses a promise at once",
@@ -53,17 +57,19 @@ fn describe_move(ticket: Ticket, to: Column) -> Text {
   "#{ticket.id} {news}.{if is_first_reply { " That counts as its first reply." } else { "" }}"
 }
 
-action act_with_undo(before: Ticket, deed: Action, message: Text) {
+action act_with_undo(id: Int, deed: Action, message: Text) {
   restart if running
 
+  state.refresh()
+  before = state.find(id) else return
   hours_version = state.current.hours_version
-  if not state.apply(:act(before.id, deed)) { return }
-  after = state.find(before.id) else return
+  if not state.apply(:act(id, deed)) { return }
+  after = state.find(id) else return
   if not await toasts.show_with_button(message, "Undo") { return }
   if state.apply(:take_back(before, after, hours_version)) { return }
 
   has_new_hours = state.current.hours_version != hours_version
-  changed = if has_new_hours { "the hours or holidays have" } else { "#{before.id} has" }
+  changed = if has_new_hours { "the hours or holidays have" } else { "#{id} has" }
   toasts.show("That can't be undone, since {changed} changed.", kind: :warning)
 }
 

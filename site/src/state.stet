@@ -65,7 +65,17 @@ task keep_time {
   }
 }
 
-pub fn read_the_time() { @real_minute = minute_of(Clock.now()) }
+fn read_the_time() { @real_minute = minute_of(Clock.now()) }
+
+// A device that has just woken may not have ticked yet, and a tab that was frozen may not have
+// heard what another one saved. So call this before deciding anything from the desk or the time.
+pub fn refresh() {
+  // No test covers this, since a page test's clock can't jump.
+  claim Clock.now called
+
+  read_the_time()
+  if @is_practice { @practice.read_again() } else { @own.read_again() }
+}
 
 pub fn find(id: Int) -> Ticket? { @tickets.first_where(it => it.id == id) }
 
@@ -78,8 +88,7 @@ pub fn coming_expiry(ticket: Ticket, goal: Goal) -> Minute? {
 
 // Returns false if the change is refused.
 pub fn apply(change: Change) -> ignorable Bool {
-  // A device that has just woken may not have ticked yet.
-  read_the_time()
+  refresh()
   (at, desk_zone) = (@now, @zone)
   if @is_practice {
     @practice.change(it => it.desk.apply(change, at, desk_zone))

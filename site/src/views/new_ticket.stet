@@ -13,7 +13,7 @@ pub view NewTicket(on.close) {
   var problem = ""
 
   fn add() {
-    state.read_the_time()
+    state.refresh()
     received_at = @received.map(minute_of) else state.now
     if not 0 <= state.now - received_at <= max_backdating_days * day_length {
       @problem = "Choose a time within the last {max_backdating_days} days, or leave it blank."

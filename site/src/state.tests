@@ -1,0 +1,112 @@
+// The proofs take the time, the zone and the saved desk as given. These test where they come from.
+import clock { FakeClock }
+import test_tabs { BrowserTab, css, open_blank_tab, open_tab, wait }
+import ./rules/helpers as days { monday, utc }
+import ./rules/minutes { Zone }
+import ./rules/ticket { Details }
+import ./views/helpers { add_ticket, fill_ticket, open_own_desk }
+
+with test_tabs
+
+fn stretches(tab: BrowserTab) -> List<Text> { tab.texts(css("#account-solution tr:has(small)")) }
+
+fn move_to_new_york(tab: BrowserTab) {
+  tab.click("Hours & promises")
+  tab.type("Time zone", "America/New_York")
+  tab.click("Save hours")
+}
+
+test "setting the clock back gives back no saved time" {
+  var desk = Desk("UTC", nine_to_five())
+  details = Details { subject: "Printer", customer: "Ann" }
+  expect desk.apply(:add_ticket(details, :urgent, utc(monday, 9)), utc(monday, 10, 10), Zone {})
+  tab = open_own_desk()
+  tab.store(:unsent, "desk", json.encode(desk))
+  add_ticket(tab, "Scanner")
+  expect tab.texts(css(".now")) == ["Mon, Mar 1, 9:00 AM"]
+  expect tab.texts(css(".pressing")) == ["First reply 10m over", "First reply 4h left"]
+}
+
+test "the time before a new zone is counted by the old one, also after a reload" {
+  tab = open_own_desk()
+  add_ticket(tab, "Printer")
+  wait(30m)
+  move_to_new_york(tab)
+  tab.close()
+  wait(5h)
+  later = open_tab("/")
+  later.click("Printer")
+  expect stretches(later) == [
+    "New Mon, Mar 1, 4:00 AM – 4:30 AM 30m",
+    "Outside opening hours Mon, Mar 1, 4:30 AM – 9:00 AM 4h 30m",
+    "New Mon, Mar 1, 9:00 AM – 9:30 AM 30m",
+  ]
+}
+
+test "a ticket that's backdated over the night when the clocks went back has that extra hour"
+    with Clock = FakeClock { ms: utc(monday + 259, 9) * 60_000 } {
+  // It's Monday, November 15, at 4:00 in New York, whose clocks went back on the 7th at 2:00.
+  tab = open_blank_tab()
+  tab.set_time_zone("America/New_York")
+  tab.visit("/")
+  tab.click("My desk")
+  tab.click("Hours & promises")
+  tab.click("Open on Sunday")
+  tab.type("Sunday opens", "01:30")
+  tab.type("Sunday closes", "02:00")
+  tab.click("Save hours")
+  tab.click("Board")
+  fill_ticket(tab, "Printer")
+  tab.type(css("#received"), "2027-11-05T16:00")
+  tab.click("Start the clocks")
+  tab.click("Printer")
+  expect stretches(tab)[..5] == [
+    "New Fri, Nov 5, 4:00 PM – 5:00 PM 1h",
+    "Outside opening hours Fri, Nov 5, 5:00 PM – Sun, Nov 7, 1:30 AM 32h 30m",
+    "New Sun, Nov 7, 1:30 AM – 1:00 AM 30m",
+    "Outside opening hours Sun, Nov 7, 1:00 AM – 1:30 AM 30m",
+    "New Sun, Nov 7, 1:30 AM – 2:00 AM 30m",
+  ]
+}
+
+// Takes steps in another tab, whose saves `tab` doesn't hear of, as if it had been frozen.
+fn unheard_by(tab: BrowserTab, steps: fn(BrowserTab)) {
+  other = open_tab("/", browser: "other")
+  other.store(:unsent, "desk", tab.stored(:unsent, "desk"))
+  steps(other)
+  tab.store(:unsent, "desk", other.stored(:unsent, "desk"), is_heard: false)
+  tab.store(:local, "practice", other.stored(:local, "practice"), is_heard: false)
+}
+
+test "Undo doesn't erase a change that another tab made just before the slip" {
+  tab = open_own_desk()
+  add_ticket(tab, "Printer")
+  unheard_by(tab, other => for button in ["My desk", "Printer", "High"] { other.click(button) })
+  tab.click("Log reply to #101")
+  tab.click("Undo")
+  expect tab.texts(css(".pressing, .ticket .badge")) == ["First reply 2h left", "High"]
+}
+
+test "time is counted in the saved desk's zone, even if this tab hasn't heard of it" {
+  tab = open_own_desk()
+  add_ticket(tab, "Printer")
+  tab.click("Printer")
+  tab.type("Note", "Rang")
+  unheard_by(tab, other => {
+    other.click("My desk")
+    move_to_new_york(other)
+  })
+
+  wait(10m)
+  tab.click("Add note")
+  expect tab.texts(css(".sum"))[1] == "0m counted + 10m excused = 10m old"
+}
+
+test "a priority that would miss a promise asks first, even if the time on screen is behind" {
+  tab = open_tab("/")
+  tab.click("How do we rename a project?")
+  unheard_by(tab, other => other.click("+1h"))
+  expect tab.texts(css(".now")) == ["Mon, Mar 1, 9:00 AM"]
+  tab.click("Urgent")
+  expect tab.is_visible("Change it anyway")
+}
