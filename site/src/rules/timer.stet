@@ -51,8 +51,6 @@ spec fn expires_at(timer: Timer, at: Minute, calendar: Calendar) -> Bool {
 pub proof fn expires_once(timer: Timer, first: Minute, second: Minute, calendar: Calendar) {
   require first < second and expires_at(timer, first, calendar)
   claim not expires_at(timer, second, calendar)
-
-  counts_in_parts(calendar, timer.ledger.to, first, second)
 }
 
 // When the last promised minute will be used if the clock runs on, provided that's by `limit`.
@@ -133,7 +131,6 @@ fn count_working_time(edit ledger: Ledger, to: Minute, column: Column, calendar:
   claim stretches_stay(old ledger, ledger)
   claim has_run_since(ledger, old ledger.to, column, calendar)
 
-  proof no_stretch_runs_ahead(ledger)
   while ledger.to < to {
     until = calendar.steady_until(ledger.to, to)
     proof counts_in_parts(calendar, old ledger.to, ledger.to, until)
