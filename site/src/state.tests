@@ -110,3 +110,19 @@ test "a priority that would miss a promise asks first, even if the time on scree
   tab.click("Urgent")
   expect tab.is_visible("Change it anyway")
 }
+
+fn saved_desk(tab: BrowserTab) -> Desk {
+  json.decode<Desk>(tab.stored(:unsent, "desk") else panic("no desk is saved"))
+}
+
+test "a miss that has been shown stays, though the clock is then set back" {
+  tab = open_own_desk()
+  add_ticket(tab, "Printer", "Urgent")
+  wait(70m)
+  expect tab.texts(css(".badge.danger")) == ["Missed reply"]
+
+  // A page test's clock can't go back, so the reply is given to the desk as it was saved.
+  var desk = saved_desk(tab)
+  expect desk.apply(:act(101, :reply), utc(monday, 9, 30), Zone {})
+  expect desk.tickets[0].reply.miss?.at == utc(monday, 10)
+}
