@@ -111,8 +111,11 @@ test "a priority that would miss a promise asks first, even if the time on scree
   expect tab.is_visible("Change it anyway")
 }
 
-fn saved_desk(tab: BrowserTab) -> Desk {
-  json.decode<Desk>(tab.stored(:unsent, "desk") else panic("no desk is saved"))
+fn saved_desk(tab: BrowserTab, which: Mode = :own) -> Desk {
+  match which {
+    :own => json.decode<Desk>(tab.stored(:unsent, "desk") else "")
+    :practice => json.decode<Practice>(tab.stored(:local, "practice") else "").desk
+  }
 }
 
 test "a miss that has been shown stays, though the clock is then set back" {
@@ -125,4 +128,21 @@ test "a miss that has been shown stays, though the clock is then set back" {
   var desk = saved_desk(tab)
   expect desk.apply(:act(101, :reply), utc(monday, 9, 30), Zone {})
   expect desk.tickets[0].reply.miss?.at == utc(monday, 10)
+}
+
+test "the saved desk has just the misses that the board shows, on either desk" {
+  (chosen, is_watched, pause) =
+    (each(Mode.own, Mode.practice), each(true, false), each(1h, 61m, 5h))
+  var tab = open_tab("/")
+  tab.click(chosen.title)
+  for priority in ["Urgent", "High"] { add_ticket(tab, "Printer", priority) }
+  if not is_watched { tab.close() }
+  wait(pause)
+  if not is_watched { tab = open_tab("/") }
+  wait(10s)
+
+  for ticket in saved_desk(tab, chosen).tickets {
+    missed = Goal.all.filter(goal => ticket.timer(goal).miss is not none)
+    expect tab.texts(css("#ticket-{ticket.id} .danger")) == missed.map(it => "Missed {it.name}")
+  }
 }
