@@ -14,7 +14,13 @@ import ./views/ticket_dialog { TicketDialog }
 import ./views/week { Week }
 
 // No handler can go around `Desk.apply`, by saving a desk in some way of its own.
-claim never uses Storage.set except [state.apply, state.skip, state.switch_to, state.reset_practice]
+claim never uses Storage.set except [
+  state.apply,
+  state.save_misses,
+  state.skip,
+  state.switch_to,
+  state.reset_practice,
+]
 
 table Screen | title: Str {
   board      | "Board"

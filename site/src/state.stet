@@ -97,6 +97,30 @@ pub fn apply(change: Change) -> ignorable Bool {
   }
 }
 
+live has_unsaved_miss =
+  List.filled_by(@tickets.size, i => @current.tickets[i].keeps_record_of(@tickets[i])).has(false)
+
+// A miss is worked out from the time, so until it's saved, setting the clock back would erase it.
+task watch_for_misses {
+  run while @has_unsaved_miss
+
+  loop {
+    // What a crash has taken comes back a moment after the page opens, and mustn't be saved over.
+    await sleep(5s)
+    save_misses()
+  }
+}
+
+pub fn save_misses() {
+  refresh()
+  (at, desk_zone) = (@now, @zone)
+  if @is_practice {
+    @practice.change(it => it.desk.record_misses(at, desk_zone))
+  } else {
+    @own.change(it => it.record_misses(at, desk_zone))
+  }
+}
+
 pub fn switch_to(chosen: Mode) {
   @mode = chosen
   @saved_mode.set(chosen)

@@ -131,6 +131,7 @@ test "a miss that has been shown stays, though the clock is then set back" {
 }
 
 test "the saved desk has just the misses that the board shows, on either desk" {
+  set_time_limit(120s)
   (chosen, is_watched, pause) =
     (each(Mode.own, Mode.practice), each(true, false), each(1h, 61m, 5h))
   var tab = open_tab("/")

@@ -1,4 +1,4 @@
-// Everything that's saved, and the one way to change it.
+// Everything that's saved, and how it changes.
 import json { Json }
 import ./calendar { Calendar, DayHours, Holiday, Hours }
 import ./ledger { stretches_stay }
@@ -184,6 +184,21 @@ fn catch_up(edit tickets: List<Ticket>, now: Minute, calendar: Calendar) {
   }
 
   for edit ticket in tickets { ticket.catch_up(now, calendar) }
+}
+
+// Takes in the misses that time alone has brought, while nobody was changing the desk.
+pub fn Desk.record_misses(edit self, now: Minute, zone: Zone) {
+  spec opening = Calendar { hours: old @hours, zone }
+  claim identical(self, Desk { ..old self, tickets: @tickets })
+  claim @tickets.size == old @tickets.size
+  claim every i, was in old @tickets {
+    @tickets[i] == was.at(@tickets[i].as_of(), opening)
+      and @tickets[i].reply.miss == was.at(now, opening).reply.miss
+      and @tickets[i].solution.miss == was.at(now, opening).solution.miss
+  }
+
+  calendar = Calendar { hours: @hours, zone }
+  for edit ticket in @tickets { ticket.record_misses(now, calendar) }
 }
 
 // Undoes a slip, unless the ticket has been changed since or that would erase a miss.

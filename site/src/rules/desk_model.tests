@@ -53,6 +53,7 @@ type Step =
   | add_holiday(NearDay)
   | remove_holiday(NearDay)
   | set_promises(reply: Few, solution: Few)
+  | record_misses
   | reload
 
 fn week_of(even_days: Opening, odd_days: Opening) -> List<DayHours> {
@@ -221,7 +222,7 @@ fn PlainDesk.take_step(edit self, step: Step) -> Bool {
     :add_holiday(day) => _ = @holidays.add(day)
     :remove_holiday(day) => _ = @holidays.swap_remove(day)
     :set_promises(reply, solution) => @promises = promises_of(reply, solution)
-    :reload => {}
+    :record_misses | :reload => {}
   }
 
   if step is :set_hours(_, _, _) | :add_holiday(_) | :remove_holiday(_) {
@@ -253,6 +254,10 @@ fn Session.take_step(edit self, step: Step, now: Int) -> Bool {
     :remove_holiday(day) => :remove_holiday(day)
     :set_promises(reply, solution) =>
       :set_promises(Promises { by_priority: promises_of(reply, solution) })
+    :record_misses => {
+      @desk.record_misses(now, @zone())
+      return true
+    }
     :reload => {
       @desk = json.try_decode<Desk>(json.encode(@desk)) else return false
       return true
@@ -316,6 +321,7 @@ test "Undo agrees with the plain desk, whatever comes between it and the slip" {
     Step.add_holiday(monday),
     Step.remove_holiday(monday),
     Step.set_promises(0, 0),
+    Step.record_misses,
     Step.reload,
   )
   expect_agreement([

@@ -5,7 +5,7 @@ import ./columns { Column }
 import ./ledger { has_reason_since, no_stretch_runs_ahead, stretches_stay }
 import ./minutes { Minute }
 import ./promises { Goal, Priority, Promises }
-import ./timer { Timer, has_run_since, is_held_to, is_judged_by_expiry }
+import ./timer { Timer, has_run_since, is_held_to, is_judged_alike, is_judged_by_expiry }
 
 pub data Details is Json { subject: Text, customer: Text }
 
@@ -202,6 +202,34 @@ pub fn Ticket.at(self, now: Minute, calendar: Calendar) -> Ticket {
   var later = self
   later.catch_up(now, calendar)
   later
+}
+
+// Takes in any miss that has come by `now`, so that it no longer depends on the device's clock.
+pub fn Ticket.record_misses(edit self, now: Minute, calendar: Calendar) {
+  spec shown = (old self).at(now, calendar)
+  claim @reply.miss == shown.reply.miss and @solution.miss == shown.solution.miss
+  claim self == (old self).at(@as_of(), calendar)
+
+  // Saved time is never given back, so a clock that's wrongly far ahead mustn't drag a ticket
+  // along.
+  claim @as_of() == old @as_of() or any goal: Goal { @timer(goal).miss?.at == @as_of() - 1 }
+
+  later = @at(now, calendar)
+  var until = @as_of()
+  if @reply.miss is none and later.reply.miss is some(miss) { until = max(until, miss.at + 1) }
+  if @solution.miss is none and later.solution.miss is some(miss) {
+    until = max(until, miss.at + 1)
+  }
+
+  @catch_up(until, calendar)
+
+  if @replied_at is none {
+    proof is_judged_alike(old @reply, @reply, later.reply, calendar)
+  }
+
+  if @column.runs_clocks {
+    proof is_judged_alike(old @solution, @solution, later.solution, calendar)
+  }
 }
 
 pub fn Ticket.act(edit self, action: Action, promises: Promises) {

@@ -102,6 +102,24 @@ pub spec fn is_judged_by_expiry(before: Timer, after: Timer, calendar: Calendar)
   }
 }
 
+// A clock gets the same miss however long after its expiry it's looked at.
+pub proof fn is_judged_alike(before: Timer, sooner: Timer, later: Timer, calendar: Calendar) {
+  require before.ledger.to <= sooner.ledger.to <= later.ledger.to
+  require is_judged_by_expiry(before, sooner, calendar)
+  require is_judged_by_expiry(before, later, calendar)
+  require if before.miss is none and later.miss is some(miss) { miss.at < sooner.ledger.to }
+  claim sooner.miss == later.miss
+
+  if before.miss is none and sooner.miss is some(first) {
+    counts_in_parts(calendar, before.ledger.to, first.at, later.ledger.to - 1)
+    if later.miss is some(second) and first.at != second.at {
+      expires_once(before, min(first.at, second.at), max(first.at, second.at), calendar)
+    }
+  } else if before.miss is none and later.miss is some(only) {
+    counts_in_parts(calendar, before.ledger.to, only.at, sooner.ledger.to - 1)
+  }
+}
+
 // Lets the clock run until `to`. The promise is missed if it runs past its expiry.
 pub fn Timer.run(edit self, to: Minute, column: Column, calendar: Calendar) {
   require @ledger.to < to
