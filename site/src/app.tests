@@ -75,3 +75,25 @@ test "clicking and typing at random breaks nothing" {
   set_time_limit(120s)
   open_tab("/").run_random_steps(80)
 }
+
+test "a ticket that couldn't be saved isn't lost without a warning" {
+  tab = open_own_desk()
+  tab.set_storage_full(true)
+  add_ticket(tab, "Printer")
+  wait(20s)
+  tab.click("Dismiss")
+  add_ticket(tab, "Scanner")
+  expect tab.has_text(css("body"), "couldn't be saved")
+  tab.reload()
+  expect tab.browser_messages() == ["Leave site?"]
+}
+
+test "a half-written note isn't lost without a warning" {
+  tab = open_own_desk()
+  add_ticket(tab, "Printer")
+  tab.click("Printer")
+  tab.type("Note", "Rang the")
+  tab.click("Close")
+  tab.reload()
+  expect tab.browser_messages() == ["Leave site?"]
+}
