@@ -127,3 +127,11 @@ test "a holiday is excused by name" {
   expect tab.texts(css("#account-reply tr:has(.shade-holiday)"))
     == ["Holiday: Team day Thu, Mar 4, 12:00 AM – Fri, Mar 5, 12:00 AM 24h"]
 }
+
+test "a toast doesn't cover the form for a note" {
+  tab = open_own_desk()
+  add_ticket(tab, "Printer")
+  tab.click("Printer")
+  tab.type("Note", "Rang")
+  expect not tab.bounding_box(css(".toast")).overlaps(tab.bounding_box(css(".history form")))
+}
