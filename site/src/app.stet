@@ -7,10 +7,12 @@ import ./agent
 import ./state { Mode }
 import ./views/board { Board }
 import ./views/clock_bar { ClockBar }
+import ./views/history
 import ./views/new_ticket { NewTicket }
 import ./views/report { Report }
 import ./views/settings { Settings }
 import ./views/ticket_dialog { TicketDialog }
+import ./views/unsaved { UnsavedWork }
 import ./views/week { Week }
 
 // No handler can go around `Desk.apply`, by saving a desk in some way of its own.
@@ -41,6 +43,13 @@ view Page() {
           "aside in this browser's storage as “desk.unread”."
         </p>
       }
+      if state.is_unsaved {
+        <p class="alert danger" role="alert">
+          "The latest changes to My desk couldn't be saved, and will be lost if you close this tab. "
+          "This browser's storage is full or turned off. Each change tries again."
+        </p>
+      }
+      if state.is_unsaved or history.has_drafts { <UnsavedWork/> }
       <ClockBar/>
       <tabs.Panel id="screens">
         if @screen == :board {

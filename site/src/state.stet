@@ -39,6 +39,10 @@ pub var mode = @saved_mode.value
 
 pub live is_practice = @mode == :practice
 pub live is_unreadable = not @is_practice and @own.is_unreadable
+
+// The browser refused to save My desk, whose latest changes are then in this tab alone.
+pub live is_unsaved = @own.has_failed
+
 pub live current = if @is_practice { @practice.value.desk } else { @own.value }
 
 pub live now: Minute =

@@ -3,6 +3,7 @@ import ../state
 
 // Unfinished notes by ticket, which outlast closing the ticket to look at another.
 var drafts = Map<(state.Mode, Int), Text>()
+pub live has_drafts = @drafts.any((_, text) => not text.is_blank())
 
 fn describe(what: Happening) -> Text {
   match what {

@@ -4,6 +4,7 @@ import time { Date }
 import ../rules/calendar { Holiday }
 import ../state
 import ../wall_clock { date_of }
+import ./unsaved { UnsavedWork }
 
 pub view Holidays() {
   var date: Date? = none
@@ -40,6 +41,7 @@ pub view Holidays() {
       <label>"Date" <input type="date" value={edit @date}/></label>
       <label>"Name" <input value={edit @name}/></label>
       if @problem is some(text) { <p class="alert danger" role="alert">{text}</p> }
+      if @date is not none or not @name.is_blank() { <UnsavedWork/> }
       <footer>
         <button disabled={@date is none or @name.is_blank() or @problem is not none}>
           "Add holiday"

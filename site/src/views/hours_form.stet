@@ -7,6 +7,7 @@ import ../rules/calendar { DayHours }
 import ../rules/minutes { day_length }
 import ../state
 import ../wall_clock { is_zone, minutes_of, time_of_day }
+import ./unsaved { UnsavedWork }
 
 // These are only suggestions. Any zone that the browser knows can be typed.
 const common_zones: List<Text> = [
@@ -106,7 +107,7 @@ view DayFields(day: Int, edit entry: DayEntry) {
 pub view SaveButton(label: Str, problem: Text?, is_changed: Bool) {
   if problem is some(text) { <p class="alert danger" role="alert">{text}</p> }
   <footer>
-    if is_changed { <span class="warning">"Not saved yet"</span> }
+    if is_changed { <span class="warning">"Not saved yet"</span><UnsavedWork/> }
     <button disabled={problem is not none or not is_changed}>{label}</button>
   </footer>
 }

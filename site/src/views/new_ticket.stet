@@ -5,6 +5,7 @@ import ../rules/promises { Priority }
 import ../rules/ticket { Details }
 import ../state { max_backdating_days }
 import ../wall_clock { minute_of, span }
+import ./unsaved { UnsavedWork }
 
 pub view NewTicket(on.close) {
   var details = Details { subject: "", customer: "" }
@@ -48,6 +49,7 @@ pub view NewTicket(on.close) {
         <small>"In this device's time. Leave it blank to start the clocks now."</small>
       </label>
       if not @problem.is_empty() { <p class="alert danger" role="alert">{@problem}</p> }
+      if not (@details.subject + @details.customer).is_blank() { <UnsavedWork/> }
       <footer>
         <button type="button" on.click={on.close()}>"Cancel"</button>
         <button class="primary" disabled={not @details.is_complete()}>"Start the clocks"</button>

@@ -10,6 +10,7 @@ import ./card { Marks }
 import ./history { History }
 import ./new_ticket { DetailFields }
 import ./timeline { Timeline }
+import ./unsaved { UnsavedWork }
 
 pub view TicketDialog(ticket: Ticket) {
   var is_editing = false
@@ -69,6 +70,7 @@ view DetailsForm(ticket: Ticket, on.done) {
 
   <form on.submit={save()}>
     <DetailFields details={edit @details}/>
+    if @details != ticket.details { <UnsavedWork/> }
     <footer>
       <button type="button" on.click={on.done()}>"Cancel"</button>
       <button class="primary" disabled={not @details.is_complete()}>"Save"</button>
