@@ -147,3 +147,18 @@ test "the saved desk has just the misses that the board shows, on either desk" {
     expect tab.texts(css("#ticket-{ticket.id} .danger")) == missed.map(it => "Missed {it.name}")
   }
 }
+
+test "correcting a subject doesn't take back another tab's correction of the customer" {
+  first = open_own_desk()
+  add_ticket(first, "Pirnter")
+  second = open_tab("/")
+  for tab in [first, second] {
+    for button in ["Pirnter", "Edit details"] { tab.click(button) }
+  }
+
+  first.type("Subject", "Printer")
+  second.type("Customer", "Bo")
+  second.click("Save")
+  first.click("Save")
+  expect saved_desk(first).tickets[0].details == Details { subject: "Printer", customer: "Bo" }
+}
