@@ -162,3 +162,43 @@ test "correcting a subject doesn't take back another tab's correction of the cus
   first.click("Save")
   expect saved_desk(first).tickets[0].details == Details { subject: "Printer", customer: "Bo" }
 }
+
+// Two fields of each form that edits what's already saved, and something to type in them.
+table Edit | field: Str           | typed: Str   | button: Str {
+  subject  | "Subject"            | "Scanner"    | "Save"
+  customer | "Customer"           | "Bo"         | "Save"
+  closes   | "Monday closes"      | "18:00"      | "Save hours"
+  zone     | "Time zone"          | "Asia/Dhaka" | "Save hours"
+  reply    | "Normal first reply" | "3"          | "Save promises"
+  solution | "Low solution"       | "50"         | "Save promises"
+}
+
+fn Edit.open_form(self, tab: BrowserTab) {
+  if self is :subject | :customer {
+    for button in [css(".ticket h3 button"), "Edit details"] { tab.click(button) }
+  } else {
+    tab.click("Hours & promises")
+  }
+}
+
+fn Edit.make(self, tab: BrowserTab) {
+  @open_form(tab)
+  tab.type(@field, @typed)
+  tab.press_in(@button, "enter")
+}
+
+test "a form saves what was edited in it, and leaves the rest as another tab saved it" {
+  mine = each(Edit.all)
+  theirs = Edit.all.first_where(it => it != mine and it.button == mine.button) else panic("no pair")
+  tab = open_own_desk()
+  add_ticket(tab, "Printer")
+  unheard_by(tab, other => {
+    other.click("My desk")
+    theirs.make(other)
+  })
+
+  mine.make(tab)
+  tab.reload()
+  mine.open_form(tab)
+  for made in [mine, theirs] { expect tab.value(made.field) == made.typed }
+}
