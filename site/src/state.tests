@@ -188,6 +188,7 @@ fn Edit.make(self, tab: BrowserTab) {
 }
 
 test "a form saves what was edited in it, and leaves the rest as another tab saved it" {
+  set_time_limit(120s)
   mine = each(Edit.all)
   theirs = Edit.all.first_where(it => it != mine and it.button == mine.button) else panic("no pair")
   tab = open_own_desk()

@@ -4,6 +4,7 @@ import time { TimeOfDay }
 import widgets/combobox
 import widgets/toasts
 import ../rules/calendar { DayHours }
+import ../rules/edits { merged, merged_rows }
 import ../rules/minutes { day_length }
 import ../state
 import ../wall_clock { is_zone, minutes_of, time_of_day }
@@ -56,7 +57,11 @@ pub view HoursForm() {
 
   fn save() {
     if @problem is not none { return }
-    state.apply(:set_week(@week.filter_map(day => day), @zone_name.trim()))
+    (original, typed) = (state.current, @week.filter_map(day => day))
+    state.refresh()
+    days = merged_rows(original.hours.week, typed, state.current.hours.week)
+    zone = merged(original.zone_name, Text(@zone_name.trim()), state.current.zone_name)
+    state.apply(:set_week(days, zone))
     toasts.show("The new hours apply from now on.")
   }
 

@@ -1,4 +1,5 @@
 import widgets/toasts
+import ../rules/edits { merged_rows }
 import ../rules/minutes { hour }
 import ../rules/promises { Priority, Promise, Promises }
 import ../rules/timer { Allowance, longest_promise }
@@ -39,7 +40,10 @@ pub view PromisesForm() {
 
   fn save() {
     if @problem is not none { return }
-    state.apply(:set_promises(Promises { by_priority: @valid }))
+    original = state.current.promises.by_priority
+    state.refresh()
+    by_priority = merged_rows(original, @valid, state.current.promises.by_priority)
+    state.apply(:set_promises(Promises { by_priority }))
     toasts.show("New tickets will get these promises.")
   }
 

@@ -2,8 +2,9 @@ import icons { Icon }
 import widgets/dialog
 import ../agent
 import ../rules/columns { Column }
+import ../rules/edits { merged }
 import ../rules/promises { Goal, Priority }
-import ../rules/ticket { Ticket }
+import ../rules/ticket { Details, Ticket }
 import ../state
 import ./account { Account }
 import ./card { Marks }
@@ -61,16 +62,25 @@ view Heading(ticket: Ticket, on.correct) {
 }
 
 view DetailsForm(ticket: Ticket, on.done) {
+  var original = ticket.details
   var details = ticket.details
 
   fn save() {
-    state.apply(:act(ticket.id, :rename(@details.trimmed())))
+    state.refresh()
+    latest = state.find(ticket.id)?.details else return
+    typed = @details.trimmed()
+    corrected = Details {
+      subject: merged(@original.subject, typed.subject, latest.subject),
+      customer: merged(@original.customer, typed.customer, latest.customer),
+    }
+
+    state.apply(:act(ticket.id, :rename(corrected)))
     on.done()
   }
 
   <form on.submit={save()}>
     <DetailFields details={edit @details}/>
-    if @details != ticket.details { <UnsavedWork/> }
+    if @details != @original { <UnsavedWork/> }
     <footer>
       <button type="button" on.click={on.done()}>"Cancel"</button>
       <button class="primary" disabled={not @details.is_complete()}>"Save"</button>
