@@ -135,3 +135,16 @@ test "a toast doesn't cover the form for a note" {
   tab.type("Note", "Rang")
   expect not tab.bounding_box(css(".toast")).overlaps(tab.bounding_box(css(".history form")))
 }
+
+test "a missed ticket that's given more time expires when that runs out" {
+  tab = open_own_desk()
+  add_ticket(tab, "Printer", "Urgent")
+  wait(70m)
+  for button in ["Printer", "High"] { tab.click(button) }
+  wait(1h)
+  expect tab.texts(css(".pressing, .due")) == ["First reply 10m over", "Expired today 11:00 AM"]
+  expect tab.texts(css("#account-reply :is(.outlook, .miss)")) == [
+    "Expired on Mon, Mar 1, 11:00 AM. Still running.",
+    "The 1h promise was missed on Mon, Mar 1, 10:00 AM.",
+  ]
+}
