@@ -148,3 +148,23 @@ test "a missed ticket that's given more time expires when that runs out" {
     "The 1h promise was missed on Mon, Mar 1, 10:00 AM.",
   ]
 }
+
+test "a promise is said to have expired at the moment that was announced" {
+  set_time_limit(120s)
+  (priority, goal, is_late) = (each("High", "Normal"), each(Goal.all), each(false, true))
+  tab = open_tab("/")
+  tab.click("Card payments are failing")
+  if goal == :solution { tab.click(role(:button, "Log reply")) }
+  tab.click("Close")
+  if is_late {
+    for _ in 0..(if goal == :reply { 1 } else { 4 }) { tab.click("+1h") }
+  }
+
+  for button in ["Card payments are failing", priority] { tab.click(button) }
+  announced = tab.texts(css("#account-{goal.name} .outlook"))[0].replace("Expires on ", "")
+  tab.click("Close")
+  for _ in 0..4 { tab.click("+1 day") }
+  expect tab.texts(css("#ticket-112 .due")) == ["Expired {announced.replace(".", "")}"]
+  tab.click("Card payments are failing")
+  expect tab.has_text(css("#account-{goal.name} :is(.outlook, .miss)"), announced)
+}
