@@ -88,3 +88,26 @@ pub fn Ledger.extend(edit self, to: Minute, reason: Reason) {
   @excused += added.excused()
   @to = to
 }
+
+// The moment when the counted minutes came to `amount`, if they have.
+pub fn Ledger.reached(self, amount: Int) -> Minute? {
+  require amount > 0
+  claim (result is none) == (@counted < amount)
+  claim if result is some(at) {
+    any i, stretch in @stretches {
+      stretch.reason is :counted(_)
+        and stretch.from < at <= stretch.to
+        and @stretches[..i].sum(it => it.counted()) + (at - stretch.from) == amount
+    }
+  }
+
+  var left = amount
+  for i, stretch in @stretches {
+    invariant left > 0 and @stretches[..i].sum(it => it.counted()) + left == amount
+
+    if left <= stretch.counted() { return stretch.from + left }
+    left -= stretch.counted()
+  }
+
+  none
+}

@@ -39,6 +39,14 @@ pub fn Timer.left(self) -> Int {
 // A missed promise can have time again, if its priority has been lowered since.
 pub fn Timer.has_run_out(self) -> Bool { @miss is not none and @left() <= 0 }
 
+// When the present promise expired, if the clock has run out. That's after its miss if it has been
+// given more time since, and never before, since nobody was late until then.
+pub fn Timer.expired_at(self) -> Minute? {
+  claim (result is not none) == @has_run_out()
+
+  max(try @ledger.reached(@allowed), try @miss?.at)
+}
+
 // Whether `at` is the first moment when this clock, running on, has used every promised minute.
 spec fn expires_at(timer: Timer, at: Minute, calendar: Calendar) -> Bool {
   from = timer.ledger.to

@@ -36,3 +36,14 @@ test "a shorter promise can be missed at once, and a longer one doesn't undo tha
   timer.allow(480)
   expect timer.miss == Miss { at: utc(monday, 11), allowed: 119 } and timer.left() == 360
 }
+
+test "a promise that's shortened expires at the change, and one that's lengthened expires later" {
+  var timer = Timer(utc(monday, 9), 240)
+  timer.run(utc(monday, 11), :new, office())
+  timer.allow(60)
+  expect timer.expired_at() == utc(monday, 11)
+  timer.allow(480)
+  expect timer.expired_at() is none
+  timer.run(utc(tuesday, 10), :new, office())
+  expect timer.expired_at() == utc(monday, 17)
+}

@@ -40,8 +40,12 @@ fn outlook(ticket: Ticket, goal: Goal) -> Text {
   }
 
   is_paused = ticket.state(goal) == :paused
-  if timer.has_run_out() {
-    return if is_paused { "Paused, with no time left." } else { "Still running." }
+  if timer.expired_at() is some(at) {
+    status = if is_paused { "Paused, with no time left." } else { "Still running." }
+
+    // The miss has its own line, which usually gives this moment.
+    if at == timer.miss?.at { return status }
+    return "Expired on {state.wall.stamp(at)}. {status}"
   }
 
   expiry = timer.expiry(state.opening, state.horizon)

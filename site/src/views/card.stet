@@ -58,9 +58,7 @@ fn due(ticket: Ticket, goal: Goal) -> Text {
   timer = ticket.timer(goal)
   if ticket.finished_at(goal) is some(at) { return "Solved {state.wall.brief(at)}" }
   if ticket.state(goal) == :paused { return "Paused until they answer" }
-  if timer.has_run_out() and timer.miss is some(miss) {
-    return "Expired {state.wall.brief(miss.at)}"
-  }
+  if timer.expired_at() is some(at) { return "Expired {state.wall.brief(at)}" }
 
   expiry = timer.expiry(state.opening, state.horizon) else return "No expiry in sight"
   "Expires {state.wall.brief(expiry)}"
