@@ -168,3 +168,14 @@ test "a promise is said to have expired at the moment that was announced" {
   tab.click("Card payments are failing")
   expect tab.has_text(css("#account-{goal.name} :is(.outlook, .miss)"), announced)
 }
+
+test "a priority that leaves no time at all asks first" {
+  tab = open_own_desk()
+  add_ticket(tab, "Printer", "Low")
+  tab.click("Log reply to #101")
+
+  // It's evening, and the ticket has used the whole eight hours that High allows.
+  wait(9h)
+  for button in ["Printer", "High"] { tab.click(button) }
+  expect tab.is_visible("Change it anyway")
+}
