@@ -179,3 +179,17 @@ test "a priority that leaves no time at all asks first" {
   for button in ["Printer", "High"] { tab.click(button) }
   expect tab.is_visible("Change it anyway")
 }
+
+test "a new priority asks first just if it brings a miss by the next minute" {
+  set_time_limit(120s)
+  (goal, allowed) = each((Goal.reply, 1h), (Goal.solution, 4h))
+  tab = open_own_desk()
+  add_ticket(tab, "Printer", "Low")
+  if goal == :solution { tab.click("Log reply to #101") }
+  wait(allowed + 1m * each(-1, 0, 1))
+  for button in ["Printer", "Urgent"] { tab.click(button) }
+  has_asked = tab.is_visible("Change it anyway")
+  if has_asked { tab.click("Change it anyway") }
+  wait(1m)
+  expect has_asked == tab.is_visible(css(".miss"))
+}
