@@ -29,8 +29,11 @@ pub action prioritize(ticket: Ticket, priority: Priority) {
   latest = state.find(ticket.id) else return
   var trial = copy latest
   trial.act(:prioritize(priority), state.current.promises)
-  if not latest.keeps_record_of(trial) {
-    detail = "#{ticket.id} has already used more time than {priority.title} allows. The miss will stay on record, even if you change the priority back."
+
+  // A clock that's left with no time at all is only missed in the next minute.
+  next = latest.as_of() + 1
+  if not latest.at(next, state.opening).keeps_record_of(trial.at(next, state.opening)) {
+    detail = "#{ticket.id} has already used all the time that {priority.title} allows. The miss will stay on record, even if you change the priority back."
     is_sure = await dialog.confirm(
       "This misses a promise at once",
       detail: detail,
