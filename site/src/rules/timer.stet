@@ -120,11 +120,6 @@ pub proof fn is_judged_alike(before: Timer, sooner: Timer, later: Timer, calenda
 
   if before.miss is none and sooner.miss is some(first) {
     counts_in_parts(calendar, before.ledger.to, first.at, later.ledger.to - 1)
-    if later.miss is some(second) and first.at != second.at {
-      expires_once(before, min(first.at, second.at), max(first.at, second.at), calendar)
-    }
-  } else if before.miss is none and later.miss is some(only) {
-    counts_in_parts(calendar, before.ledger.to, only.at, sooner.ledger.to - 1)
   }
 }
 
