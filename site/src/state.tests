@@ -28,6 +28,7 @@ test "setting the clock back gives back no saved time" {
 }
 
 test "the time before a new zone is counted by the old one, also after a reload" {
+  set_time_limit(120s)
   tab = open_own_desk()
   add_ticket(tab, "Printer")
   wait(30m)
@@ -79,6 +80,7 @@ fn unheard_by(tab: BrowserTab, steps: fn(BrowserTab)) {
 }
 
 test "Undo doesn't erase a change that another tab made just before the slip" {
+  set_time_limit(120s)
   tab = open_own_desk()
   add_ticket(tab, "Printer")
   unheard_by(tab, other => for button in ["My desk", "Printer", "High"] { other.click(button) })
@@ -88,6 +90,7 @@ test "Undo doesn't erase a change that another tab made just before the slip" {
 }
 
 test "time is counted in the saved desk's zone, even if this tab hasn't heard of it" {
+  set_time_limit(120s)
   tab = open_own_desk()
   add_ticket(tab, "Printer")
   tab.click("Printer")

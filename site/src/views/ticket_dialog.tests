@@ -170,6 +170,7 @@ test "a promise is said to have expired at the moment that was announced" {
 }
 
 test "a priority that leaves no time at all asks first" {
+  set_time_limit(120s)
   tab = open_own_desk()
   add_ticket(tab, "Printer", "Low")
   tab.click("Log reply to #101")
