@@ -4,6 +4,7 @@ import widgets/tabs
 import widgets/toasts
 import widgets/tooltips
 import ./agent
+import ./device { Device, RealDevice }
 import ./state { Mode }
 import ./views/board { Board }
 import ./views/clock_bar { ClockBar }
@@ -14,6 +15,8 @@ import ./views/settings { Settings }
 import ./views/ticket_dialog { TicketDialog }
 import ./views/unsaved { UnsavedWork }
 import ./views/week { Week }
+
+with Device = RealDevice {}
 
 // No handler can go around `Desk.apply`, by saving a desk in some way of its own.
 claim never uses Storage.set except [

@@ -2,6 +2,7 @@
 import json { Json }
 import locale
 import storage
+import ./device { Device }
 import ./rules/calendar { Calendar, nine_to_five }
 import ./rules/desk { Change, Desk }
 import ./rules/minutes { Minute, day_length }
@@ -32,7 +33,7 @@ live saved_mode = storage.slot("mode", Mode.practice)
 live own = storage.slot("desk", empty_desk(), area: :unsent)
 live practice = storage.slot("practice", Practice { desk: empty_desk() })
 
-var real_minute = minute_of(Clock.now())
+var real_minute = minute_of(Device.now())
 
 // Each tab stays on its own desk, and a new one opens on the desk that was chosen last.
 pub var mode = @saved_mode.value
@@ -64,18 +65,17 @@ pub live tickets = @current.tickets.map(it => it.at(@now, @opening))
 task keep_time {
   if @practice.found is none { reset_practice() }
   loop {
-    await sleep(1m - Duration.from_ms(Clock.now().ms() % 60_000))
+    await sleep(1m - Duration.from_ms(Device.now().ms() % 60_000))
     read_the_time()
   }
 }
 
-fn read_the_time() { @real_minute = minute_of(Clock.now()) }
+fn read_the_time() { @real_minute = minute_of(Device.now()) }
 
 // A device that has just woken may not have ticked yet, and a tab that was frozen may not have
 // heard what another one saved. So call this before deciding anything from the desk or the time.
 pub fn refresh() {
-  // No test covers this, since a page test's clock can't jump.
-  claim Clock.now called
+  claim Device.now called
 
   read_the_time()
   if @is_practice { @practice.read_again() } else { @own.read_again() }

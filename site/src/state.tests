@@ -4,7 +4,7 @@ import test_tabs { BrowserTab, css, open_blank_tab, open_tab, wait }
 import ./rules/helpers as days { monday, utc }
 import ./rules/minutes { Zone }
 import ./rules/ticket { Details }
-import ./views/helpers { add_ticket, fill_ticket, open_own_desk }
+import ./views/helpers { FakeDevice, add_ticket, fill_ticket, open_own_desk, set_clock }
 
 with test_tabs
 
@@ -205,4 +205,18 @@ test "a form saves what was edited in it, and leaves the rest as another tab sav
   tab.reload()
   mine.open_form(tab)
   for made in [mine, theirs] { expect tab.value(made.field) == made.typed }
+}
+
+test "a reply that's logged just after waking is dated then" with Device = FakeDevice {} {
+  tab = open_own_desk()
+  add_ticket(tab, "Printer", "Urgent")
+  set_clock(utc(monday, 9, 30))
+  Device.minute = utc(monday, 11)
+  expect tab.texts(css(".now")) == ["Mon, Mar 1, 9:30 AM"]
+  for button in ["Log reply to #101", "Printer"] { tab.click(button) }
+  expect tab.texts(css("#account-reply :is(strong, .outlook, .miss)")) == [
+    "took 2h",
+    "Replied on Mon, Mar 1, 11:00 AM.",
+    "The 1h promise was missed on Mon, Mar 1, 10:00 AM.",
+  ]
 }

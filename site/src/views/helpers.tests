@@ -1,4 +1,22 @@
-import test_tabs { BrowserTab, css, open_tab }
+import test_tabs { BrowserTab, css, open_tab, wait }
+import ../device { Device }
+import ../rules/helpers { monday, utc }
+import ../rules/minutes { Minute }
+
+with Device = FakeDevice {}
+
+// A device whose clock shows whatever minute the test has set, however long the test waits.
+pub shared type FakeDevice { pub minute: Minute = utc(monday, 9) }
+
+pub FakeDevice is Device {
+  fn now(self) -> Moment { Moment.epoch() + 1m * @minute }
+}
+
+// Sets the clock of the test's own FakeDevice, and waits for the page's next tick.
+pub fn set_clock(at: Minute) {
+  Device.minute = at
+  wait(1m)
+}
 
 // An empty desk, on Monday, March 1, 2027 at 9:00.
 pub fn open_own_desk() -> BrowserTab {
