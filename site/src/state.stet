@@ -75,10 +75,10 @@ fn read_the_time() { @real_minute = minute_of(Device.now()) }
 // A device that has just woken may not have ticked yet, and a tab that was frozen may not have
 // heard what another one saved. So call this before deciding anything from the desk or the time.
 pub fn refresh() {
-  claim Device.now called
+  claim any Device.now returned moment { @real_minute == minute_of(moment) }
 
-  read_the_time()
   if @is_practice { @practice.read_again() } else { @own.read_again() }
+  read_the_time()
 }
 
 pub fn find(id: Int) -> Ticket? { @tickets.first_where(it => it.id == id) }
