@@ -73,8 +73,8 @@ fn promises_of(reply: Few, solution: Few) -> List<Promise> {
 type PlainClock { allowed: Int, used: Int = 0, miss: Miss? = none, reasons: List<Reason> = [] }
 
 fn PlainClock.run(edit self, minute: Int, reason: Reason) {
-  if @used >= @allowed and @miss is none { @miss = Miss { at: minute, allowed: @allowed } }
   if reason is :counted(_) { @used += 1 }
+  if @used > @allowed and @miss is none { @miss = Miss { at: minute, allowed: @allowed } }
   @reasons.push(reason)
 }
 

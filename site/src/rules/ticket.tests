@@ -63,7 +63,6 @@ type Ticking { allowed: Int, used: Int = 0, missed_at: Int? = none, reasons: Lis
 
 fn Ticking.tick(edit self, minute: Int, column: Column, excuse: Reason?) {
   if excuse is some(reason) { return @reasons.push(reason) }
-  if @used >= @allowed and @missed_at is none { @missed_at = minute }
 
   local = minute + (if minute < utc(tuesday, 10) { 120 } else { 60 })
   if local / 1440 == wednesday { return @reasons.push(:holiday("Fair")) }
@@ -73,6 +72,7 @@ fn Ticking.tick(edit self, minute: Int, column: Column, excuse: Reason?) {
 
   @reasons.push(:counted(column))
   @used += 1
+  if @used > @allowed and @missed_at is none { @missed_at = minute }
 }
 
 fn Ticking.allow(edit self, hours: Int, minute: Int) {

@@ -21,6 +21,15 @@ pub type Timer {
 }
   // A customer never waits longer than was promised without that going on record.
   claim @ledger.counted <= @allowed or @miss is not none
+  // A clock gains a miss just when its counted minutes first exceed its promise, and then keeps it.
+  // A saved miss may have come at closing time, with no minute over, so this is about changes.
+  claim every method {
+    if old @miss is none {
+      (@miss is not none) == (@ledger.counted > @allowed)
+    } else {
+      @miss == old @miss
+    }
+  }
 
 pub Timer is Json
 
