@@ -2,7 +2,7 @@
 import widgets/dialog
 import widgets/toasts
 import ./rules/columns { Column }
-import ./rules/promises { Priority }
+import ./rules/promises { Goal, Priority }
 import ./rules/ticket { Action, Ticket }
 import ./state
 
@@ -30,12 +30,16 @@ pub action prioritize(ticket: Ticket, priority: Priority) {
   var trial = copy latest
   trial.act(:prioritize(priority), state.current.promises)
 
-  // A clock that's left with no time at all is only missed in the next minute.
-  next = latest.as_of() + 1
-  if not latest.at(next, state.opening).keeps_record_of(trial.at(next, state.opening)) {
-    detail = "#{ticket.id} has already used all the time that {priority.title} allows. The miss will stay on record, even if you change the priority back."
+  is_cut_short = Goal.all.any(goal => {
+    (before, after) = (latest.timer(goal), trial.timer(goal))
+    before.miss is none and after.allowed < before.allowed and trial.is_out_of_time(goal)
+  })
+
+  if is_cut_short {
+    is_missed = not latest.keeps_record_of(trial)
+    detail = "#{ticket.id} has already used all the time that {priority.title} allows. A miss will stay on record, even if you change the priority back."
     is_sure = await dialog.confirm(
-      "This misses a promise at once",
+      if is_missed { "This misses a promise at once" } else { "This leaves a promise no time" },
       detail: detail,
       accept: "Change it anyway",
       is_destructive: true,

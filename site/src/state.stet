@@ -87,7 +87,7 @@ pub fn find(id: Int) -> Ticket? { @tickets.first_where(it => it.id == id) }
 pub fn coming_expiry(ticket: Ticket, goal: Goal) -> Minute? {
   timer = ticket.timer(goal)
   if ticket.state(goal) != :running or timer.has_run_out() { return none }
-  timer.expiry(@opening, @horizon)
+  timer.due_at(@opening, @horizon)
 }
 
 // Returns false if the change is refused.

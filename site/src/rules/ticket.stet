@@ -5,7 +5,7 @@ import ./columns { Column }
 import ./ledger { has_reason_since, no_stretch_runs_ahead, stretches_stay }
 import ./minutes { Minute }
 import ./promises { Goal, Priority, Promises }
-import ./timer { Timer, has_run_since, is_held_to, is_judged_alike, is_judged_by_expiry }
+import ./timer { Timer, has_run_since, is_held_to, is_judged_alike, is_judged_by_count }
 
 pub data Details is Json { subject: Text, customer: Text }
 
@@ -110,6 +110,11 @@ pub fn Ticket.state(self, goal: Goal) -> ClockState {
   }
 }
 
+// Whether a promise is missed, or its clock is running with no time left.
+pub fn Ticket.is_out_of_time(self, goal: Goal) -> Bool {
+  @timer(goal).miss is not none or (@state(goal) == :running and @timer(goal).left() == 0)
+}
+
 // When the first reply was sent, or when a ticket that's solved was last solved.
 pub fn Ticket.finished_at(self, goal: Goal) -> Minute? {
   if goal == :reply { return @replied_at }
@@ -163,14 +168,14 @@ pub fn Ticket.catch_up(edit self, now: Minute, calendar: Calendar) {
     has_run_since(@solution.ledger, old @as_of(), @column, calendar)
   }
 
-  // A running clock is missed at its expiry, and a reply that was in time stays so.
+  // A running clock is missed once it's over, and a reply that was in time stays so.
   claim if old @replied_at is none {
-    is_judged_by_expiry(old @reply, @reply, calendar)
+    is_judged_by_count(old @reply, @reply, calendar)
   } else {
     @reply.miss == old @reply.miss
   }
 
-  claim @column is :customer | :solved or is_judged_by_expiry(old @solution, @solution, calendar)
+  claim @column is :customer | :solved or is_judged_by_count(old @solution, @solution, calendar)
 
   // Time changes nothing else.
   claim identical(self, Ticket { ..old self, reply: @reply, solution: @solution })

@@ -80,6 +80,45 @@ pub fn Timer.expiry(self, calendar: Calendar, limit: Minute) -> Minute? {
   calendar.after_working(@ledger.to, @left(), limit)
 }
 
+// Whether `at` starts the first minute that this clock, running on, counts beyond its promise.
+spec fn runs_over_at(timer: Timer, at: Minute, calendar: Calendar) -> Bool {
+  timer.ledger.to <= at
+    and timer.ledger.counted + working_minutes(calendar, timer.ledger.to, at) == timer.allowed
+    and calendar.status_at(at) is :open
+}
+
+// The last moment to keep the promise if the clock runs on, provided that's before `limit`.
+fn Timer.last_chance(self, calendar: Calendar, limit: Minute) -> Minute? {
+  require @miss is none
+  claim (result is none) == (working_minutes(calendar, @ledger.to, limit) <= @left())
+  claim if result is some(at) { at < limit and runs_over_at(self, at, calendar) }
+
+  if limit < @ledger.to { return none }
+  end = try calendar.after_working(@ledger.to, @left() + 1, limit)
+  end - 1
+}
+
+// Whether the time is all used, but the desk is closed, so that the promise can still be kept.
+pub fn Timer.is_owed_by_opening(self, calendar: Calendar) -> Bool {
+  @miss is none and @left() == 0 and calendar.status_at(@ledger.to) is not :open
+}
+
+// The moment to tell the team, if the clock runs on. A promise that ends at closing time is due
+// then, so that nobody plans on the morning. Once the desk has closed, it's due at the next
+// opening.
+pub fn Timer.due_at(self, calendar: Calendar, limit: Minute) -> Minute? {
+  spec is_closed = calendar.status_at(@ledger.to) is not :open
+  claim if is_closed and @miss is none and @ledger.counted == @allowed {
+    working_minutes(calendar, @ledger.to, result else limit) == 0
+      and (if result is some(at) { @ledger.to < at and calendar.status_at(at) is :open })
+  } else {
+    result == @expiry(calendar, limit)
+  }
+
+  if @is_owed_by_opening(calendar) { return @last_chance(calendar, limit) }
+  @expiry(calendar, limit)
+}
+
 fn reason_while_running(status: Status, column: Column) -> Reason {
   match status {
     :open => :counted(column)
@@ -107,32 +146,32 @@ pub spec fn has_run_since(
   }
 }
 
-// Whether a clock that has run gained a miss just if it ran past its expiry. The miss has that
-// moment, and the promise that it ran under.
-pub spec fn is_judged_by_expiry(before: Timer, after: Timer, calendar: Calendar) -> Bool {
+// Whether a clock that has run gained a miss just if it counted more than its promise. The miss has
+// the start of the first minute over, and the promise that it ran under.
+pub spec fn is_judged_by_count(before: Timer, after: Timer, calendar: Calendar) -> Bool {
   (from, to) = (before.ledger.to, after.ledger.to)
   if before.miss is not none or to <= from { return after.miss == before.miss }
   if after.miss is some(miss) {
-    miss.at < to and expires_at(before, miss.at, calendar) and miss.allowed == before.allowed
+    miss.at < to and runs_over_at(before, miss.at, calendar) and miss.allowed == before.allowed
   } else {
-    before.ledger.counted + working_minutes(calendar, from, to - 1) < before.allowed
+    before.ledger.counted + working_minutes(calendar, from, to) <= before.allowed
   }
 }
 
 // A clock gets the same miss however long after its expiry it's looked at.
 pub proof fn is_judged_alike(before: Timer, sooner: Timer, later: Timer, calendar: Calendar) {
   require before.ledger.to <= sooner.ledger.to <= later.ledger.to
-  require is_judged_by_expiry(before, sooner, calendar)
-  require is_judged_by_expiry(before, later, calendar)
+  require is_judged_by_count(before, sooner, calendar)
+  require is_judged_by_count(before, later, calendar)
   require if before.miss is none and later.miss is some(miss) { miss.at < sooner.ledger.to }
   claim sooner.miss == later.miss
 
   if before.miss is none and sooner.miss is some(first) {
-    counts_in_parts(calendar, before.ledger.to, first.at, later.ledger.to - 1)
+    counts_in_parts(calendar, before.ledger.to, first.at + 1, later.ledger.to)
   }
 }
 
-// Lets the clock run until `to`. The promise is missed if it runs past its expiry.
+// Lets the clock run until `to`. The promise is missed if it counts more than that allows.
 pub fn Timer.run(edit self, to: Minute, column: Column, calendar: Calendar) {
   require @ledger.to < to
   claim @ledger.from == old @ledger.from and @ledger.to == to and @allowed == old @allowed
@@ -140,14 +179,14 @@ pub fn Timer.run(edit self, to: Minute, column: Column, calendar: Calendar) {
   claim stretches_stay(old @ledger, @ledger)
   claim has_run_since(@ledger, old @ledger.to, column, calendar)
   claim if old @miss is not none { @miss == old @miss }
-  claim is_judged_by_expiry(old self, self, calendar)
+  claim is_judged_by_count(old self, self, calendar)
 
   // Nobody is blamed before they've had every working minute that they were promised.
   claim if old @miss is none and @miss is some(miss) {
     miss.at < to and working_minutes(calendar, old @ledger.to, miss.at) == old @left()
   }
 
-  if @miss is none and @expiry(calendar, to) is some(at) and at < to {
+  if @miss is none and @last_chance(calendar, to) is some(at) {
     @miss = Miss { at, allowed: @allowed }
   }
 

@@ -13,12 +13,14 @@ test "a night is one excused stretch between two counted ones" {
   expect timer.expiry(office(), utc(tuesday, 23)) == utc(tuesday, 12)
 }
 
-test "a promise holds at its expiry, and is missed a minute later" {
+test "a promise holds at its expiry, and is missed a working minute later" {
   var timer = Timer(utc(monday, 16), 60)
   timer.run(utc(monday, 17), :new, office())
   expect timer.miss is none and timer.left() == 0
-  timer.run(utc(monday, 17, 1), :new, office())
-  expect timer.miss == Miss { at: utc(monday, 17), allowed: 60 }
+  timer.run(utc(tuesday, 9), :new, office())
+  expect timer.miss is none and timer.left() == 0
+  timer.run(utc(tuesday, 9, 1), :new, office())
+  expect timer.miss == Miss { at: utc(tuesday, 9), allowed: 60 }
 }
 
 test "a resting clock misses nothing" {

@@ -33,6 +33,9 @@ pub view Card(ticket: Ticket) {
       <span><StateIcon clock={ticket.state(other)}/>"{other.title} "</span>
       <span>{reading(ticket, other)}</span>
     </p>
+    if ticket.state(other) == :running and ticket.timer(other).is_owed_by_opening(state.opening) {
+      <p class="due">{due(ticket, other)}</p>
+    }
     <p class="badges">
       <PriorityBadge priority={ticket.priority}/>
       <Marks ticket={ticket}/>
@@ -60,7 +63,8 @@ fn due(ticket: Ticket, goal: Goal) -> Text {
   if ticket.state(goal) == :paused { return "Paused until they answer" }
   if timer.expired_at() is some(at) { return "Expired {state.wall.brief(at)}" }
 
-  expiry = timer.expiry(state.opening, state.horizon) else return "No expiry in sight"
+  expiry = timer.due_at(state.opening, state.horizon) else return "No expiry in sight"
+  if timer.is_owed_by_opening(state.opening) { return "Still owed, by {state.wall.brief(expiry)}" }
   "Expires {state.wall.brief(expiry)}"
 }
 

@@ -178,7 +178,12 @@ test "a priority that leaves no time at all asks first" {
   // It's evening, and the ticket has used the whole eight hours that High allows.
   wait(9h)
   for button in ["Printer", "High"] { tab.click(button) }
-  expect tab.is_visible("Change it anyway")
+  expect tab.is_visible("Change it anyway") and tab.is_visible("This leaves a promise no time")
+  tab.click("Change it anyway")
+  expect tab.texts(css("#account-solution :is(.outlook, .miss)"))
+    == ["Still owed. The last moment to keep it is Tue, Mar 2, 9:00 AM."]
+  tab.click("Urgent")
+  expect tab.is_visible("This misses a promise at once")
 }
 
 test "a new priority asks first just if it brings a miss by the next minute" {

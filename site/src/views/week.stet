@@ -13,8 +13,11 @@ const pin_rows = 3
 
 data Pin { id: Int, subject: Text, goal: Goal, at: Minute, tone: Tone }
 
-// A promise that expires at midnight belongs to the day that used it up.
-fn Pin.last_minute(self) -> Minute { max(@at - 1, state.now) }
+// A promise that expires at midnight belongs to the day that used it up, and one that's still owed
+// at an opening belongs to the day that opens.
+fn Pin.last_minute(self) -> Minute {
+  if state.now < @at and state.opening.status_at(@at - 1) is :open { @at - 1 } else { @at }
+}
 
 fn all_pins() -> List<Pin> {
   var pins = List<Pin>()
