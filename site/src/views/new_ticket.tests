@@ -1,5 +1,7 @@
-import test_tabs { css, open_tab, wait }
-import ./helpers { add_ticket, fill_ticket, open_own_desk }
+import test_tabs { BrowserTab, css, open_tab, wait }
+import ../device { Device }
+import ../rules/helpers as days { monday, utc }
+import ./helpers { FakeDevice, add_ticket, fill_ticket, open_own_desk, set_clock }
 
 with test_tabs
 
@@ -48,4 +50,39 @@ test "two tabs that are both adding a ticket keep each other's" {
   first.click("Start the clocks")
   expect second.texts(css(".who")) == ["#101 · Ann", "#102 · Ann"]
   expect first.texts(css(".ticket h3")) == ["Scanner", "Printer"]
+}
+
+// Sends the form with this under "Received earlier?".
+fn backdate(tab: BrowserTab, received: Str) {
+  tab.type(css("#received"), received)
+  tab.click("Start the clocks")
+}
+
+// The promises that the page is asking about.
+fn named(tab: BrowserTab) -> List<Text> {
+  question = tab.texts(css("dialog", showing: "Add it anyway")).join(" ")
+  ["reply", "solution"].filter(it => question.contains(it)).map(it => "{it}")
+}
+
+test "a ticket that would arrive out of time asks first" with Device = FakeDevice {} {
+  set_time_limit(120s)
+  tab = open_own_desk()
+  set_clock(utc(monday, 12))
+  fill_ticket(tab, "Printer", "Urgent")
+  backdate(tab, "2027-02-26T09:00")
+  expect named(tab) == ["reply", "solution"]
+  tab.click("Go back")
+  expect tab.count(css(".ticket")) == 0
+  expect ["Subject", "Customer", css("#new-priority"), css("#received")].map(it => tab.value(it))
+    == ["Printer", "Ann", "urgent", "2027-02-26T09:00"]
+
+  for (time, news) in [("09:00", "is already missed"), ("11:00", "has no time left")] {
+    backdate(tab, "2027-03-01T{time}")
+    expect named(tab) == ["reply"] and tab.has_text(css("dialog"), "First reply within 1h {news}.")
+    tab.press("escape")
+  }
+
+  backdate(tab, "2027-03-01T11:01")
+  expect tab.count(css("dialog")) == 0
+  expect tab.texts(css(".who, .pressing")) == ["#101 · Ann", "First reply 1m left"]
 }
