@@ -1,6 +1,7 @@
 import test_tabs { BrowserTab, css, open_tab, wait }
 import ../device { Device }
 import ../rules/helpers as days { monday, utc }
+import ../rules/promises { Goal }
 import ./helpers { FakeDevice, add_ticket, fill_ticket, open_own_desk, set_clock }
 
 with test_tabs
@@ -58,10 +59,13 @@ fn backdate(tab: BrowserTab, received: Str) {
   tab.click("Start the clocks")
 }
 
+fn goals_in(texts: [Text]) -> List<Goal> {
+  Goal.all.filter(goal => texts.any(it => it.contains(goal.title)))
+}
+
 // The promises that the page is asking about.
-fn named(tab: BrowserTab) -> List<Text> {
-  question = tab.texts(css("dialog", showing: "Add it anyway")).join(" ")
-  ["reply", "solution"].filter(it => question.contains(it)).map(it => "{it}")
+fn named(tab: BrowserTab) -> List<Goal> {
+  goals_in(tab.texts(css("dialog", showing: "Add it anyway")))
 }
 
 test "a ticket that would arrive out of time asks first" with Device = FakeDevice {} {
@@ -70,7 +74,7 @@ test "a ticket that would arrive out of time asks first" with Device = FakeDevic
   set_clock(utc(monday, 12))
   fill_ticket(tab, "Printer", "Urgent")
   backdate(tab, "2027-02-26T09:00")
-  expect named(tab) == ["reply", "solution"]
+  expect named(tab) == [:reply, :solution]
   tab.click("Go back")
   expect tab.count(css(".ticket")) == 0
   expect ["Subject", "Customer", css("#new-priority"), css("#received")].map(it => tab.value(it))
@@ -78,11 +82,36 @@ test "a ticket that would arrive out of time asks first" with Device = FakeDevic
 
   for (time, news) in [("09:00", "is already missed"), ("11:00", "has no time left")] {
     backdate(tab, "2027-03-01T{time}")
-    expect named(tab) == ["reply"] and tab.has_text(css("dialog"), "First reply within 1h {news}.")
+    expect named(tab) == [:reply] and tab.has_text(css("dialog"), "First reply within 1h {news}.")
     tab.press("escape")
   }
 
   backdate(tab, "2027-03-01T11:01")
   expect tab.count(css("dialog")) == 0
   expect tab.texts(css(".who, .pressing")) == ["#101 · Ann", "First reply 1m left"]
+}
+
+test "a new ticket is out of time on just the promises that were named"
+    with Device = FakeDevice {} {
+  set_time_limit(120s)
+
+  // The desk closes at five, and the agent may take a while to answer.
+  (asked_at, pause) = each((utc(monday, 16, 59), 0), (utc(monday, 16, 59), 5), (utc(monday, 20), 0))
+  tab = open_own_desk()
+  set_clock(asked_at)
+  fill_ticket(tab, "Printer", "Urgent")
+  backdate(tab, "2027-03-01T{each("12:59", "13:00", "15:59", "16:00", "16:01")}")
+  Device.minute += pause
+
+  var agreed = List<Goal>()
+  while tab.is_visible("Add it anyway") {
+    expect named(tab) != agreed and tab.count(css(".ticket")) == 0
+    agreed = named(tab)
+    tab.click("Add it anyway")
+  }
+
+  readings = tab.texts(css(".pressing, .other"))
+  spent = readings.filter(it => it.ends_with(" over") or it.ends_with(" 0m left"))
+  expect readings.size == 2
+  expect agreed == goals_in(spent)
 }
