@@ -59,8 +59,7 @@ test "a ticket that's backdated over the night when the clocks went back has tha
   tab.click("Board")
   fill_ticket(tab, "Printer")
   tab.type(css("#received"), "2027-11-05T16:00")
-  tab.click("Start the clocks")
-  tab.click("Printer")
+  for button in ["Start the clocks", "Add it anyway", "Printer"] { tab.click(button) }
   expect stretches(tab)[..5] == [
     "New Fri, Nov 5, 4:00 PM – 5:00 PM 1h",
     "Outside opening hours Fri, Nov 5, 5:00 PM – Sun, Nov 7, 1:30 AM 32h 30m",

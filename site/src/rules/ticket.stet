@@ -112,6 +112,12 @@ pub fn Ticket.state(self, goal: Goal) -> ClockState {
 
 // Whether a promise is missed, or its clock is running with no time left.
 pub fn Ticket.is_out_of_time(self, goal: Goal) -> Bool {
+  // The page asks no question if this is false, so the next working minute has to be safe.
+  spec clock = @timer(goal)
+  claim result
+    != (clock.miss is none
+      and (if @state(goal) == :running { clock.ledger.counted + 1 <= clock.allowed }))
+
   @timer(goal).miss is not none or (@state(goal) == :running and @timer(goal).left() == 0)
 }
 

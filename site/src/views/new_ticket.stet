@@ -1,8 +1,8 @@
 import widgets/dialog
 import widgets/toasts
 import ../rules/minutes { day_length }
-import ../rules/promises { Priority }
-import ../rules/ticket { Details }
+import ../rules/promises { Goal, Priority }
+import ../rules/ticket { Details, Ticket }
 import ../state { max_backdating_days }
 import ../wall_clock { minute_of, span }
 import ./unsaved { UnsavedWork }
@@ -13,18 +13,34 @@ pub view NewTicket(on.close) {
   var received: Moment? = none
   var problem = ""
 
-  fn add() {
-    state.refresh()
-    received_at = @received.map(minute_of) else state.now
-    if not 0 <= state.now - received_at <= max_backdating_days * day_length {
-      @problem = "Choose a time within the last {max_backdating_days} days, or leave it blank."
-      return
-    }
+  action add() {
+    skip if running
 
-    id = state.current.next_id()
-    state.apply(:add_ticket(@details.trimmed(), @priority, received_at))
-    toasts.show("#{id} is in New.")
-    on.close()
+    // Another promise can run out while the question is up, so each answer is followed by a new
+    // look.
+    var agreed = List<Goal>()
+    loop {
+      state.refresh()
+      received_at = @received.map(minute_of) else state.now
+      if not 0 <= state.now - received_at <= max_backdating_days * day_length {
+        @problem = "Choose a time within the last {max_backdating_days} days, or leave it blank."
+        return
+      }
+
+      id = state.current.next_id()
+      trial = Ticket(id, @details.trimmed(), @priority, state.current.promises, received_at)
+        .at(state.now, state.opening)
+      spent = Goal.all.filter(goal => trial.is_out_of_time(goal))
+      if spent.all(goal => agreed.has(goal)) {
+        state.apply(:add_ticket(trial.details, trial.priority, received_at))
+        toasts.show("#{id} is in New.")
+        await on.close()
+        return
+      }
+
+      if not await confirm_late(trial, spent) { return }
+      agreed = spent
+    }
   }
 
   promise = state.current.promises.get(@priority)
@@ -56,6 +72,22 @@ pub view NewTicket(on.close) {
       </footer>
     </form>
   </dialog.AlertDialog>
+}
+
+fn confirm_late(ticket: Ticket, spent: [Goal]) -> Bool {
+  news = spent.map(goal => {
+    timer = ticket.timer(goal)
+    status = if timer.miss is none { "has no time left" } else { "is already missed" }
+    "{goal.title} within {span(timer.allowed)} {status}."
+  })
+
+  await dialog.confirm(
+    "This ticket would arrive out of time",
+    detail: "It was received on {state.wall.stamp(ticket.received_at())}. {news.join(" ")} A miss stays on record, and a ticket can't be deleted.",
+    accept: "Add it anyway",
+    decline: "Go back",
+    is_destructive: true,
+  )
 }
 
 pub view DetailFields(edit details: Details) {
