@@ -1,5 +1,7 @@
-import test_tabs { css, open_tab, role }
-import ./helpers { add_ticket, open_own_desk }
+import test_tabs { BrowserTab, css, open_tab, role }
+import ../device { Device }
+import ../rules/helpers as days { monday, utc }
+import ./helpers { FakeDevice, add_ticket, open_own_desk, set_clock }
 
 with test_tabs
 
@@ -48,4 +50,39 @@ test "the bar is split between kept and missed" {
   tab.click("Record")
   parts = tab.bounding_boxes(css(".score:last-child .shares span"))
   expect 1.99 < parts[1].width / parts[0].width < 2.01
+}
+
+// Closes the only ticket, and returns what the record says of its clocks, and the lines of the CSV.
+fn read_record(tab: BrowserTab) -> (List<Text>, List<Text>) {
+  for button in ["Close", "Record", "Download CSV"] { tab.click(button) }
+  (tab.texts(css("tbody td:nth-child(n + 5)")), tab.downloads()[0].text().lines().map(it => "{it}"))
+}
+
+test "the record gives the promise that a reply kept" with Device = FakeDevice {} {
+  tab = open_own_desk()
+  add_ticket(tab, "Printer", "Urgent")
+  set_clock(utc(monday, 9, 59))
+  for button in ["Printer", "Low"] { tab.click(button) }
+  set_clock(utc(monday, 11, 59))
+  for button in ["Log reply", "Urgent"] { tab.click(role(:button, button)) }
+
+  (cells, lines) = read_record(tab)
+  expect cells == ["Kept", "2h 59m against 8h", "Still owed", "2h 59m against 4h"]
+  expect lines[0].ends_with(
+    ",reply,reply_minutes,reply_promise_minutes,solution,solution_minutes,solution_promise_minutes"
+  )
+  expect lines[1] == "101,Printer,Ann,Urgent,New,Kept,179,480,Still owed,179,240"
+}
+
+test "the record gives the promise that a reply missed" with Device = FakeDevice {} {
+  tab = open_own_desk()
+  add_ticket(tab, "Printer", "Urgent")
+  set_clock(utc(monday, 10, 10))
+  for button in ["Printer", "Normal"] { tab.click(button) }
+  set_clock(utc(monday, 10, 30))
+  tab.click(role(:button, "Log reply"))
+
+  (cells, lines) = read_record(tab)
+  expect cells == ["Missed", "1h 30m against 1h", "Still owed", "1h 30m against 16h"]
+  expect lines[1] == "101,Printer,Ann,Normal,New,Missed,90,60,Still owed,90,960"
 }
