@@ -1,6 +1,8 @@
 import test_tabs { BrowserTab, css, open_tab, role }
 import ../device { Device }
-import ../rules/helpers as days { monday, utc }
+import ../rules/helpers as days { monday, office, utc }
+import ../rules/promises { Priority, usual_promises }
+import ../rules/ticket { Action, Details }
 import ./helpers { FakeDevice, add_ticket, open_own_desk, set_clock }
 
 with test_tabs
@@ -85,4 +87,24 @@ test "the record gives the promise that a reply missed" with Device = FakeDevice
   (cells, lines) = read_record(tab)
   expect cells == ["Missed", "1h 30m against 1h", "Still owed", "1h 30m against 16h"]
   expect lines[1] == "101,Printer,Ann,Normal,New,Missed,90,60,Still owed,90,960"
+}
+
+test "each outcome follows from the figures beside it" (first: Priority, steps: [(u8, Action); 6]) {
+  details = Details { subject: "Printer", customer: "Ann" }
+  var ticket = Ticket(101, details, first, usual_promises(), utc(monday, 9))
+  for (pause, action) in steps {
+    ticket.catch_up(ticket.as_of() + Int(pause) * 3, office())
+    ticket.act(action, usual_promises())
+    var sheet = csv.Writer.for_people(',')
+    sheet.write_header<Row>()
+    sheet.write_record(row_for(ticket))
+    text = sheet.take_text()
+    cells = text.trim().split(',').list()
+
+    for clock in cells[cells.size - 6..].chunks(3) {
+      expect clock[1].to_int() is some(took)
+        and clock[2].to_int() is some(promised)
+        and (clock[0] == "Missed") == (took > promised)
+    }
+  }
 }
