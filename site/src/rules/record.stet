@@ -1,6 +1,7 @@
 // How the team has done against its promises.
 import ./promises { Goal }
 import ./ticket { Ticket }
+import ./timer { Allowance }
 
 pub table Outcome | title: Str {
   missed          | "Missed"
@@ -24,6 +25,18 @@ pub fn outcome(ticket: Ticket, goal: Goal) -> Outcome {
 
   if ticket.timer(goal).miss is not none { return :missed }
   if ticket.state(goal) == :finished { :kept } else { :owed }
+}
+
+// The promise behind an outcome, which may not be that of the ticket's present priority.
+pub fn judged_by(ticket: Ticket, goal: Goal) -> Allowance {
+  spec clock = ticket.timer(goal)
+  claim result == (if clock.miss is some(miss) { miss.allowed } else { clock.allowed })
+
+  // The record never shows more time than was promised, unless it shows a miss.
+  claim outcome(ticket, goal) == :missed or clock.ledger.counted <= result
+
+  timer = ticket.timer(goal)
+  timer.miss?.allowed else timer.allowed
 }
 
 pub data Tally { kept: Int, missed: Int, owed: Int }

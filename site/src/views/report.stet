@@ -6,7 +6,7 @@ import icons { Icon }
 import extra/data_table { DataTable }
 import ../agent
 import ../rules/promises { Goal }
-import ../rules/record { Outcome, outcome, tally }
+import ../rules/record { Outcome, judged_by, outcome, tally }
 import ../rules/ticket { Ticket }
 import ../state
 import ../wall_clock { span }
@@ -19,8 +19,10 @@ data Row {
   column: Text,
   reply: Text,
   reply_minutes: Int,
+  reply_promise_minutes: Int,
   solution: Text,
   solution_minutes: Int,
+  solution_promise_minutes: Int,
 }
 
 Row is Fields
@@ -35,8 +37,10 @@ fn row_for(ticket: Ticket) -> Row {
     column: ticket.column.title,
     reply: outcome(ticket, :reply).title,
     reply_minutes: ticket.reply.ledger.counted,
+    reply_promise_minutes: judged_by(ticket, :reply),
     solution: outcome(ticket, :solution).title,
     solution_minutes: ticket.solution.ledger.counted,
+    solution_promise_minutes: judged_by(ticket, :solution),
   }
 }
 
@@ -79,8 +83,11 @@ pub view Report() {
         }
         "reply" => <Verdict title={row.reply}/>
         "solution" => <Verdict title={row.solution}/>
-        "reply_minutes" => "{span(row.reply_minutes)}"
-        "solution_minutes" => "{span(row.solution_minutes)}"
+        "reply_minutes" => <Against took={row.reply_minutes} promised={row.reply_promise_minutes}/>
+        "solution_minutes" => <Against
+          took={row.solution_minutes}
+          promised={row.solution_promise_minutes}
+        />
         else => "{@table.cell_text(row, field)}"
       }
     }
@@ -100,6 +107,10 @@ view Verdict(title: Str) {
   >
     {title}
   </span>
+}
+
+view Against(took: Int, promised: Int) {
+  "{span(took)} "<span class="muted">"against {span(promised)}"</span>
 }
 
 view Score(goal: Goal) {

@@ -14,8 +14,9 @@ test "the record counts what was kept and missed" {
     "First reply 100% kept 8 kept · 0 missed · 4 still owed",
     "Solution 33% kept 1 kept · 2 missed · 9 still owed",
   ]
-  expect tab.texts(css("tbody tr", showing: "#103"))
-    == ["#103 Reminders are sent twice Brightwater Clinic High Solved Kept 40m Missed 9h"]
+  expect tab.texts(css("tbody tr", showing: "#103")) == [
+    "#103 Reminders are sent twice Brightwater Clinic High Solved Kept 40m against 2h Missed 9h against 8h",
+  ]
 }
 
 test "reopening a missed ticket and solving it at a lower priority doesn't clear it" {
@@ -25,8 +26,9 @@ test "reopening a missed ticket and solving it at a lower priority doesn't clear
     tab.click(role(:button, button))
   }
 
-  expect tab.texts(css("tbody tr", showing: "#103"))
-    == ["#103 Reminders are sent twice Brightwater Clinic Low Solved Kept 40m Missed 9h"]
+  expect tab.texts(css("tbody tr", showing: "#103")) == [
+    "#103 Reminders are sent twice Brightwater Clinic Low Solved Kept 40m against 2h Missed 9h against 8h",
+  ]
 }
 
 test "an empty record has no percentages" {
@@ -43,7 +45,7 @@ test "the record can be downloaded, and a subject can't become a formula" {
   text = tab.downloads()[0].text()
   expect text.lines().size == 14 and text.contains("'=1+1")
   expect text.contains(
-    "103,Reminders are sent twice,Brightwater Clinic,High,Solved,Kept,40,Missed,540"
+    "103,Reminders are sent twice,Brightwater Clinic,High,Solved,Kept,40,120,Missed,540,480"
   )
 }
 
@@ -98,13 +100,8 @@ test "each outcome follows from the figures beside it" (first: Priority, steps: 
     var sheet = csv.Writer.for_people(',')
     sheet.write_header<Row>()
     sheet.write_record(row_for(ticket))
-    text = sheet.take_text()
-    cells = text.trim().split(',').list()
-
-    for clock in cells[cells.size - 6..].chunks(3) {
-      expect clock[1].to_int() is some(took)
-        and clock[2].to_int() is some(promised)
-        and (clock[0] == "Missed") == (took > promised)
-    }
+    row = csv.decode<Row>(sheet.take_text(), ',')[0]
+    expect (row.reply == "Missed") == (row.reply_minutes > row.reply_promise_minutes)
+    expect (row.solution == "Missed") == (row.solution_minutes > row.solution_promise_minutes)
   }
 }
