@@ -1,7 +1,7 @@
 // The proofs take the time, the zone and the saved desk as given. These test where they come from.
 import clock { FakeClock }
 import test_tabs { BrowserTab, css, open_blank_tab, open_tab, wait }
-import ./rules/helpers as days { monday, utc }
+import ./rules/helpers as days { monday, tuesday, utc }
 import ./rules/minutes { Zone }
 import ./rules/ticket { Details }
 import ./views/helpers { FakeDevice, add_ticket, fill_ticket, open_own_desk, set_clock }
@@ -218,4 +218,22 @@ test "a reply that's logged just after waking is dated then" with Device = FakeD
     "Replied on Mon, Mar 1, 11:00 AM.",
     "The 1h promise was missed on Mon, Mar 1, 10:00 AM.",
   ]
+}
+
+fn is_warning(tab: BrowserTab) -> Bool { tab.has_text(css("main"), "Check this device's clock") }
+
+test "clocks that stand still say until when" with Device = FakeDevice {} {
+  set_time_limit(120s)
+  tab = open_own_desk()
+  add_ticket(tab, "Printer")
+  set_clock(utc(tuesday, 9, 10))
+  add_ticket(tab, "Scanner")
+  set_clock(utc(monday, 9, 15))
+  if each(false, true) { tab.reload() }
+  expect tab.texts(css(".ticket .still"))
+    == List.filled(2, "Its clocks stand still until Tue, Mar 2, 9:10 AM.")
+  expect is_warning(tab) and tab.texts(css("#ticket-101 .danger")) == ["Missed reply"]
+
+  set_clock(utc(tuesday, 9, 10))
+  expect not is_warning(tab) and tab.count(css(".still")) == 0
 }
