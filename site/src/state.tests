@@ -1,6 +1,7 @@
 // The proofs take the time, the zone and the saved desk as given. These test where they come from.
 import clock { FakeClock }
-import test_tabs { BrowserTab, css, open_blank_tab, open_tab, wait }
+import test_tabs { BrowserTab, css, open_blank_tab, open_tab, role, wait }
+import ./rules/columns { Column }
 import ./rules/helpers as days { monday, tuesday, utc }
 import ./rules/minutes { Zone }
 import ./rules/ticket { Details }
@@ -236,4 +237,36 @@ test "clocks that stand still say until when" with Device = FakeDevice {} {
 
   set_clock(utc(tuesday, 9, 10))
   expect not is_warning(tab) and tab.count(css(".still")) == 0
+}
+
+test "an unsolved ticket ages unless the page says that it won't" with Device = FakeDevice {} {
+  set_time_limit(120s)
+  column = each(Column.all)
+  tab = open_tab("/")
+  tab.click(each(Mode.all).title)
+  add_ticket(tab, "Printer")
+  set_clock(utc(monday, 10))
+  for button in ["Printer", column.title] { tab.click(role(:button, button)) }
+  tab.click("High")
+
+  // The practice desk's own unsolved tickets were saved at ten too.
+  has_others = tab.count(css(".ticket")) > 1
+  for now in utc(monday, 9, 59)..=utc(monday, 10, 1) {
+    set_clock(now)
+    (age, was_warning) = (tab.texts(css(".sum")), is_warning(tab))
+    notices =
+      (tab.count(css(".ticket:has(.still)"), showing: "Printer"), tab.count(css("dialog .still")))
+    set_clock(now + 1)
+    stood_still = tab.texts(css(".sum")) == age
+    expect notices == (if stood_still and column != :solved { (1, 1) } else { (0, 0) })
+    expect was_warning == (stood_still and (column != :solved or has_others))
+  }
+}
+
+test "a tab that has yet to tick doesn't blame the clock for another's save"
+    with Device = FakeDevice {} {
+  tab = open_own_desk()
+  Device.minute += 90
+  add_ticket(open_tab("/"), "Printer")
+  expect tab.is_visible("Printer") and not is_warning(tab)
 }
