@@ -52,6 +52,12 @@ view Page() {
           "This browser's storage is full or turned off. Each change tries again."
         </p>
       }
+      if state.has_still_clocks {
+        <p class="alert warning" role="alert">
+          "Check this device's clock. Some tickets were saved at a later time than it now shows, and "
+          "their clocks stand still until then."
+        </p>
+      }
       if state.is_unsaved or history.has_drafts { <UnsavedWork/> }
       <ClockBar/>
       <tabs.Panel id="screens">

@@ -70,6 +70,15 @@ task keep_time {
   }
 }
 
+pub live has_still_clocks = @tickets.any(it => it.stands_still_until(@now) is not none)
+
+// Another tab can save before this one has ticked, which is no fault of the device's clock.
+task rule_out_a_late_tick {
+  run while @has_still_clocks
+
+  read_the_time()
+}
+
 fn read_the_time() { @real_minute = minute_of(Device.now()) }
 
 // A device that has just woken may not have ticked yet, and a tab that was frozen may not have

@@ -246,8 +246,7 @@ test "an unsolved ticket ages unless the page says that it won't" with Device = 
   tab.click(each(Mode.all).title)
   add_ticket(tab, "Printer")
   set_clock(utc(monday, 10))
-  for button in ["Printer", column.title] { tab.click(role(:button, button)) }
-  tab.click("High")
+  for button in ["Printer", "High", column.title] { tab.click(role(:button, button)) }
 
   // The practice desk's own unsolved tickets were saved at ten too.
   has_others = tab.count(css(".ticket")) > 1

@@ -215,6 +215,11 @@ pub fn Ticket.at(self, now: Minute, calendar: Calendar) -> Ticket {
   later
 }
 
+// When an unsolved ticket's clocks will move again, if its saved time is later than `now`.
+pub fn Ticket.stands_still_until(self, now: Minute) -> Minute? {
+  if @column != :solved and now < @as_of() { @as_of() } else { none }
+}
+
 // Takes in any miss that has come by `now`, so that it no longer depends on the device's clock.
 pub fn Ticket.record_misses(edit self, now: Minute, calendar: Calendar) {
   spec shown = (old self).at(now, calendar)

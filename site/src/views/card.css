@@ -4,6 +4,8 @@
 h3 { font: 600 0.9rem/1.3 var(--font-sans); padding-inline-end: 1.1rem; overflow-wrap: anywhere; text-wrap: wrap }
 
 .who, .due, .other { color: var(--muted-foreground); font-size: 0.75rem }
+.still { color: var(--soon); font-weight: 600 }
+.ticket .still { margin-top: 0.4rem; font-size: 0.75rem }
 .who { overflow: hidden; text-overflow: ellipsis; white-space: nowrap }
 
 .pressing, .other { display: flex; flex-wrap: wrap; justify-content: space-between; align-items: center }

@@ -36,6 +36,7 @@ pub view Card(ticket: Ticket) {
     if ticket.state(other) == :running and ticket.timer(other).is_owed_by_opening(state.opening) {
       <p class="due">{due(ticket, other)}</p>
     }
+    <Standstill ticket={ticket}/>
     <p class="badges">
       <PriorityBadge priority={ticket.priority}/>
       <Marks ticket={ticket}/>
@@ -66,6 +67,12 @@ fn due(ticket: Ticket, goal: Goal) -> Text {
   expiry = timer.due_at(state.opening, state.horizon) else return "No expiry in sight"
   if timer.is_owed_by_opening(state.opening) { return "Still owed, by {state.wall.brief(expiry)}" }
   "Expires {state.wall.brief(expiry)}"
+}
+
+pub view Standstill(ticket: Ticket) {
+  if ticket.stands_still_until(state.now) is some(at) {
+    <p class="still">"Its clocks stand still until {state.wall.stamp(at)}."</p>
+  }
 }
 
 pub view StateIcon(clock: ClockState) {

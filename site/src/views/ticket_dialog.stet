@@ -7,7 +7,7 @@ import ../rules/promises { Goal, Priority }
 import ../rules/ticket { Details, Ticket }
 import ../state
 import ./account { Account }
-import ./card { Marks }
+import ./card { Marks, Standstill }
 import ./history { History }
 import ./new_ticket { DetailFields }
 import ./timeline { Timeline }
@@ -28,6 +28,7 @@ pub view TicketDialog(ticket: Ticket) {
       <Heading ticket={ticket} on.correct={@is_editing = true}/>
     }
     <Controls ticket={ticket}/>
+    <Standstill ticket={ticket}/>
     <Timeline ticket={ticket}/>
     <div class="accounts">
       for goal in Goal.all { <Account ticket={ticket} goal={goal}/> }
