@@ -1,4 +1,6 @@
 import test_tabs { css, open_tab, wait }
+import ../device { Device }
+import ./helpers { FakeDevice }
 
 with test_tabs
 
@@ -31,5 +33,13 @@ test "a reset asks first" {
   expect tab.texts(css("#ticket-108 strong")) == ["25m over"]
   tab.click("Reset")
   tab.click("Reset it")
+  expect tab.texts(css("#ticket-108 strong")) == ["35m left"]
+}
+
+test "a reset just after waking gives a fresh sample" with Device = FakeDevice {} {
+  tab = open_tab("/")
+  Device.minute += 90
+  for button in ["Reset", "Reset it"] { tab.click(button) }
+  wait(1m)
   expect tab.texts(css("#ticket-108 strong")) == ["35m left"]
 }
