@@ -142,6 +142,7 @@ pub fn switch_to(chosen: Mode) {
 pub fn skip(amount: Size) { @practice.change(it => it.minutes_skipped += amount) }
 
 pub fn reset_practice() {
+  read_the_time()
   name = empty_desk().zone_name
   today = @real_minute / day_length
   recent = read_zone(name, today - max_backdating_days, today + 1)
