@@ -55,7 +55,10 @@ pub live horizon: Minute = @now + horizon_days * day_length
 live first_day =
   min(@now, @current.tickets.map(it => it.received_at()).min() else @now) / day_length
 
-live last_day = @horizon / day_length
+// The zone is saved with old hours, so it has to reach any ticket that's ahead of the clock.
+live last_day =
+  max(@horizon, @current.tickets.map(it => it.as_of()).max() else @now) / day_length
+
 live zone = read_zone(@current.zone_name, @first_day - max_backdating_days - 1, @last_day)
 
 pub live opening = Calendar { hours: @current.hours, zone: @zone }

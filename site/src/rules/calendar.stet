@@ -11,7 +11,7 @@ pub data Holiday is Json { key day: Day, name: Text }
 // The week begins on Monday.
 pub data Hours is Json { week: List<DayHours>, holidays: List<Holiday> } where week.size == 7
 
-pub data Calendar { hours: Hours, zone: Zone }
+pub data Calendar is Json { hours: Hours, zone: Zone }
 
 pub type Status = open | closed | holiday(name: Text)
 

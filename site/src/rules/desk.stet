@@ -1,6 +1,7 @@
 // Everything that's saved, and how it changes.
 import json { Json }
 import ./calendar { Calendar, DayHours, Holiday, Hours }
+import ./eras { Calendars, Era }
 import ./ledger { stretches_stay }
 import ./minutes { Day, Minute, Zone }
 import ./promises { Priority, Promises, usual_promises }
@@ -15,6 +16,7 @@ pub type Desk {
   pub readonly tickets: List<Ticket>,
   // This goes up with each change of the hours, the zone or the holidays.
   pub readonly hours_version: Int = 0,
+  pub readonly eras: List<Era> = [],
 }
   // No two tickets share a number, so a change can't reach the wrong one.
   claim every i, ticket in @tickets { ticket.id == first_id + i }
@@ -37,6 +39,10 @@ pub fn Desk.new(zone_name: Text, hours: Hours) -> Desk {
 }
 
 pub fn Desk.next_id(self) -> Int { first_id + @tickets.size }
+
+pub fn Desk.calendars(self, zone: Zone) -> Calendars {
+  Calendars { past: @eras, present: Calendar { hours: @hours, zone } }
+}
 
 // Whether every ticket of `earlier` is still here, along with any promise that it missed.
 spec fn keeps_records(tickets: [Ticket], earlier: [Ticket]) -> Bool {
@@ -156,21 +162,26 @@ pub fn Desk.apply(edit self, change: Change, now: Minute, zone: Zone) -> Bool {
     :set_week(week, zone_name) => {
       @hours.week = week
       @zone_name = zone_name
-      @hours_version += 1
+      @retire(calendar, now)
     }
     :add_holiday(holiday) => {
       if @hours.holiday_on(holiday.day) is not none { return false }
       @hours.holidays.push(holiday)
-      @hours_version += 1
+      @retire(calendar, now)
     }
     :remove_holiday(day) => {
       @hours.holidays.retain(holiday => holiday.day != day)
-      @hours_version += 1
+      @retire(calendar, now)
     }
     :set_promises(promises) => @promises = promises
   }
 
   true
+}
+
+fn Desk.retire(edit self, calendar: Calendar, now: Minute) {
+  @hours_version += 1
+  if not @tickets.is_empty() { @eras.push(Era(calendar, now, @tickets, @next_id())) }
 }
 
 fn catch_up(edit tickets: List<Ticket>, now: Minute, calendar: Calendar) {

@@ -1,3 +1,5 @@
+import json { Json }
+
 // A moment, as the whole minutes since 1970 began in UTC. Local time can jump, and this can't.
 pub type Minute = Int where 0 <= it <= end_of_year_9999
 
@@ -12,10 +14,10 @@ pub const day_length = 1440
 const end_of_year_9999 = 2_932_897 * day_length
 
 // A change of a zone's clocks, as for summer time.
-pub data Shift { at: Minute, offset: Offset }
+pub data Shift is Json { at: Minute, offset: Offset }
 
 // A time zone as a plain value, so that the rules needn't ask the browser. Its shifts are in order.
-pub data Zone { first_offset: Offset = 0, shifts: List<Shift> = [] }
+pub data Zone is Json { first_offset: Offset = 0, shifts: List<Shift> = [] }
 
 pub fn Zone.offset_at(self, minute: Minute) -> Int {
   // A shift holds from its own minute until a later one takes over.
