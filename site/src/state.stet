@@ -22,7 +22,8 @@ pub table Mode | title: Str {
 
 pub Mode is Json
 
-data Practice is Json { desk: Desk, minutes_skipped: Size = 0 }
+data Practice { desk: Desk, minutes_skipped: Size = 0 }
+Practice is Json { is_saved = true }
 
 fn empty_desk() -> Desk {
   zone_name = if locale.zone_name() is some(name) and is_zone(name) { name } else { "UTC" }
@@ -56,8 +57,7 @@ live first_day =
   min(@now, @current.tickets.map(it => it.received_at()).min() else @now) / day_length
 
 // The zone is saved with old hours, so it has to reach any ticket that's ahead of the clock.
-live last_day =
-  max(@horizon, @current.tickets.map(it => it.as_of()).max() else @now) / day_length
+live last_day = max(@horizon, @current.tickets.map(it => it.as_of()).max() else @now) / day_length
 
 live zone = read_zone(@current.zone_name, @first_day - max_backdating_days - 1, @last_day)
 

@@ -23,7 +23,7 @@ pub type Desk {
   // This covers any way to change a desk that's added later.
   claim every method { keeps_records(@tickets, old @tickets) }
 
-pub Desk is Json
+pub Desk is Json { is_saved = true }
 
 pub type Change =
   | add_ticket(details: Details, priority: Priority, received_at: Minute)

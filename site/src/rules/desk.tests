@@ -109,3 +109,15 @@ test "a saved desk is refused if two tickets share a number" {
   desk.at_hour(10, printer(10))
   expect json.try_decode<Desk>(json.encode(desk).replace(`"id":102`, `"id":101`)) is none
 }
+
+const old_desk: Str = embed "../old_desk.json"
+
+test "a ticket from before corrections rewinds only to the saved time that it had then" {
+  original = json.decode<Desk>(old_desk)
+  var desk = copy original
+  desk.at_hour(20, :act(102, :prioritize(:urgent)))
+  desk.at_hour(21, :act(102, :move(:solved)))
+  reloaded = json.decode<Desk>(json.encode(desk))
+  expect reloaded.tickets.map(it => it.rewound()) == original.tickets
+  expect reloaded.tickets[1].baseline.at == utc(monday, 17, 5)
+}

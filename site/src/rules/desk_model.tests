@@ -5,10 +5,11 @@ import ./calendar { Calendar, DayHours, Holiday, nine_to_five }
 import ./columns { Column }
 import ./desk { Change, Desk }
 import ./helpers { monday, tuesday, utc }
+import ./history { Entry }
 import ./ledger { Reason }
 import ./minutes { Shift, Zone }
 import ./promises { Priority, Promise, Promises }
-import ./ticket { Action, Details, Entry, Ticket }
+import ./ticket { Action, Details, Ticket }
 import ./timer { Miss, Timer }
 
 const printer = Details { subject: "Printer", customer: "Ann" }
@@ -106,7 +107,7 @@ fn PlainTicket.tick(edit self, minute: Int, excuse: Reason?) {
 fn PlainTicket.act(edit self, at: Int, action: Action, promises: [Promise]) {
   if @replied_at is none and action is :reply | :move(:customer) | :move(:solved) {
     @replied_at = at
-    @history.push(Entry { at, what: :replied })
+    @history.push(Entry { at, what: if action == :reply { :replied } else { :replied_by_move } })
   }
 
   match action {
@@ -115,7 +116,7 @@ fn PlainTicket.act(edit self, at: Int, action: Action, promises: [Promise]) {
       @column = to
     }
     :prioritize(chosen) if chosen != @priority and @column != :solved => {
-      @history.push(Entry { at, what: :prioritized(chosen) })
+      @history.push(Entry { at, what: :promised(chosen, promises[Int(chosen)]) })
       @priority = chosen
       if @replied_at is none { @reply.allow(at, promises[Int(chosen)].reply) }
       @solution.allow(at, promises[Int(chosen)].solution)

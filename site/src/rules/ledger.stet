@@ -1,5 +1,5 @@
 // An account of every minute since a ticket came in. It only ever grows at its end, so a later
-// change to the hours or the priority can't rewrite it.
+// change to the hours or the priority can't rewrite it. A recount makes a new one.
 import json { Json }
 import ./columns { Column }
 import ./minutes { Minute }
@@ -87,6 +87,18 @@ pub fn Ledger.extend(edit self, to: Minute, reason: Reason) {
   @counted += added.counted()
   @excused += added.excused()
   @to = to
+}
+
+// The ledger as it was at an earlier minute.
+pub fn Ledger.up_to(self, at: Minute) -> Ledger {
+  require @from <= at <= @to
+
+  var earlier = Ledger(@from)
+  for stretch in @stretches {
+    if earlier.to < at { earlier.extend(min(stretch.to, at), stretch.reason) }
+  }
+
+  earlier
 }
 
 // The moment when the counted minutes came to `amount`, if they have.

@@ -2,10 +2,11 @@
 import json { Json }
 import ./calendar { Calendar, working_minutes }
 import ./columns { Column }
+import ./history { Deed, Entry, Happening, Logged, TimedDeed }
 import ./ledger { has_reason_since, no_stretch_runs_ahead, stretches_stay }
 import ./minutes { Minute }
-import ./promises { Goal, Priority, Promises }
-import ./timer { Timer, has_run_since, is_held_to, is_judged_alike, is_judged_by_count }
+import ./promises { Goal, Priority, Promise, Promises }
+import ./timer { Standing, Timer, has_run_since, is_held_to, is_judged_alike, is_judged_by_count }
 
 pub data Details is Json { subject: Text, customer: Text }
 
@@ -17,17 +18,17 @@ pub fn Details.trimmed(self) -> Details {
 
 pub type Action = move(Column) | reply | prioritize(Priority) | note(Text) | rename(Details)
 
-pub type Happening =
-  | received(Priority)
-  | moved(Column)
-  | reopened(Column)
-  | replied
-  | prioritized(Priority)
-  | noted(Text)
-
-pub Happening is Json
-
-pub data Entry is Json { at: Minute, what: Happening }
+// How a ticket stood at the point from which it can be counted again. That's its arrival, unless it
+// was saved before there were corrections.
+pub data Baseline is Json {
+  at: Minute,
+  history_size: Size,
+  priority: Priority,
+  column: Column,
+  replied_at: Minute?,
+  reply: Standing,
+  solution: Standing,
+} where column.runs_clocks or replied_at is not none
 
 pub type Ticket {
   pub readonly key id: Int,
@@ -38,12 +39,50 @@ pub type Ticket {
   pub readonly reply: Timer,
   pub readonly solution: Timer,
   pub readonly history: List<Entry>,
+  pub readonly baseline: Baseline,
 }
   // Both clocks account for the same span of time.
   claim @reply.ledger.from == @solution.ledger.from and @reply.ledger.to == @solution.ledger.to
   claim @column.runs_clocks or @replied_at is not none
+  claim @solution.ledger.from <= @baseline.at <= @solution.ledger.to
+  claim @baseline.history_size <= @history.size
 
-pub Ticket is Json
+pub Ticket is Json {
+  version = 2
+
+  // Its old hours weren't kept, so nothing before its saved time can be counted again.
+  fn upgrade(take old: TicketV1) -> Ticket {
+    TicketV1 { id, details, priority, column, replied_at, reply, solution, history } = take old
+    baseline = Baseline {
+      at: solution.ledger.to,
+      history_size: history.size,
+      priority,
+      column,
+      replied_at,
+      reply: reply.standing(),
+      solution: solution.standing(),
+    }
+
+    Ticket { id, details, priority, column, replied_at, reply, solution, history, baseline }
+  }
+}
+
+// A ticket as it was saved before there were corrections.
+type TicketV1 {
+  id: Int,
+  details: Details,
+  priority: Priority,
+  column: Column,
+  replied_at: Minute?,
+  reply: Timer,
+  solution: Timer,
+  history: List<Entry>,
+}
+  where reply.ledger.from == solution.ledger.from
+    and reply.ledger.to == solution.ledger.to
+    and (column.runs_clocks or replied_at is not none)
+
+pub TicketV1 is Json
 
 pub fn Ticket.new(
   id: Int,
@@ -71,6 +110,15 @@ pub fn Ticket.new(
     reply: Timer(at, promise.reply),
     solution: Timer(at, promise.solution),
     history: [Entry { at, what: :received(priority) }],
+    baseline: Baseline {
+      at,
+      history_size: 1,
+      priority,
+      column: :new,
+      replied_at: none,
+      reply: Standing { allowed: promise.reply, miss: none },
+      solution: Standing { allowed: promise.solution, miss: none },
+    },
   }
 }
 
@@ -293,36 +341,79 @@ pub fn Ticket.act(edit self, action: Action, promises: Promises) {
 
   claim misses_stay(old self, self)
 
-  match action {
-    :move(to) => @move(to)
-    :reply => @mark_replied()
-    :prioritize(priority) => @prioritize(priority, promises)
-    :note(text) => @log(:noted(text))
-    :rename(details) => @details = details
+  deed: Deed = match action {
+    :move(to) => :move(to)
+    :reply => :reply
+    :prioritize(priority) if priority == @priority => return
+    :prioritize(priority) => :prioritize(priority, promises.get(priority))
+    :note(text) => :note(text)
+    :rename(details) => {
+      @details = details
+      return
+    }
+  }
+
+  if not @ignores(deed) { @enter(deed, none) }
+}
+
+fn Ticket.ignores(self, deed: Deed) -> Bool {
+  match deed {
+    :move(to) => to == @column
+    :reply => @replied_at is not none
+    :prioritize(_, _) => @column == :solved
+    :note(_) => false
   }
 }
 
-fn Ticket.log(edit self, what: Happening) { @history.push(Entry { at: @as_of(), what }) }
+// Does a deed at the ticket's own time. An action and a recount both come through here.
+pub fn Ticket.enter(edit self, deed: Deed, logged: Logged?) {
+  if @ignores(deed) { return @log(:idle(deed), logged) }
 
-fn Ticket.move(edit self, to: Column) {
-  if to == @column { return }
-  if not to.runs_clocks { @mark_replied() }
-  @log(if @column == :solved { :reopened(to) } else { :moved(to) })
+  match deed {
+    :move(to) => @move(to, logged)
+    :reply => @mark_replied(:replied, logged)
+    :prioritize(priority, promise) => @prioritize(priority, promise, logged)
+    :note(text) => @log(:noted(text), logged)
+  }
+}
+
+fn Ticket.log(edit self, what: Happening, logged: Logged?) {
+  @history.push(Entry { at: @as_of(), what, logged })
+}
+
+fn Ticket.move(edit self, to: Column, logged: Logged?) {
+  if not to.runs_clocks and @replied_at is none { @mark_replied(:replied_by_move, logged) }
+  @log(if @column == :solved { :reopened(to) } else { :moved(to) }, logged)
   @column = to
 }
 
-fn Ticket.mark_replied(edit self) {
-  if @replied_at is not none { return }
+fn Ticket.mark_replied(edit self, how: Happening, logged: Logged?) {
   @replied_at = @as_of()
-  @log(:replied)
+  @log(how, logged)
 }
 
 // A clock that has finished is still judged by the promise that it ran under.
-fn Ticket.prioritize(edit self, priority: Priority, promises: Promises) {
-  if priority == @priority or @column == :solved { return }
-  promise = promises.get(priority)
+fn Ticket.prioritize(edit self, priority: Priority, promise: Promise, logged: Logged?) {
   if @replied_at is none { @reply.allow(promise.reply) }
   @solution.allow(promise.solution)
   @priority = priority
-  @log(:prioritized(priority))
+  @log(:promised(priority, promise), logged)
+}
+
+// All that has been done since the baseline, in order.
+pub fn Ticket.deeds(self) -> List<TimedDeed> {
+  @history[@baseline.history_size..].filter_map(entry => entry.deed())
+}
+
+// The ticket as it stood at its baseline.
+pub fn Ticket.rewound(self) -> Ticket {
+  Ticket {
+    ..self,
+    priority: @baseline.priority,
+    column: @baseline.column,
+    replied_at: @baseline.replied_at,
+    reply: Timer.resumed(@reply.ledger.up_to(@baseline.at), @baseline.reply),
+    solution: Timer.resumed(@solution.ledger.up_to(@baseline.at), @baseline.solution),
+    history: @history[..@baseline.history_size],
+  }
 }

@@ -58,6 +58,23 @@ test "a device's clock that goes back takes no time away" {
   expect ticket.age() == 120 and ticket.replied_at == utc(monday, 11)
 }
 
+test "a ticket that's rewound comes back when its deeds are done again" (steps: [(u8, Action); 8]) {
+  var ticket = after([])
+  for (pause, action) in steps {
+    ticket.catch_up(ticket.as_of() + Int(pause) * 3, office())
+    ticket.act(action, usual_promises())
+  }
+
+  var again = ticket.rewound()
+  expect again == Ticket { ..after([]), details: ticket.details }
+  for done in ticket.deeds() {
+    again.catch_up(done.at, office())
+    again.enter(done.deed, done.logged)
+  }
+
+  expect again.at(ticket.as_of(), office()) == ticket
+}
+
 // A plain clock that ticks once a minute, and shares no code with the real one.
 type Ticking { allowed: Int, used: Int = 0, missed_at: Int? = none, reasons: List<Reason> = [] }
 

@@ -37,6 +37,17 @@ pub fn Timer.new(from: Minute, allowed: Allowance) -> Timer {
   Timer { ledger: Ledger(from), allowed, miss: none }
 }
 
+// All that there is to a clock, apart from its ledger.
+pub data Standing is Json { allowed: Allowance, miss: Miss? }
+
+pub fn Timer.standing(self) -> Standing { Standing { allowed: @allowed, miss: @miss } }
+
+pub fn Timer.resumed(take ledger: Ledger, standing: Standing) -> Timer {
+  require ledger.counted <= standing.allowed or standing.miss is not none
+
+  Timer { ledger, allowed: standing.allowed, miss: standing.miss }
+}
+
 // The working minutes that are left, which are below zero once the clock has run over.
 pub fn Timer.left(self) -> Int {
   // Other claims are stated in terms of this.

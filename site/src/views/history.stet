@@ -1,4 +1,5 @@
-import ../rules/ticket { Happening, Ticket }
+import ../rules/history as entries { Happening }
+import ../rules/ticket { Ticket }
 import ../state
 
 // Unfinished notes by ticket, which outlast closing the ticket to look at another.
@@ -10,9 +11,13 @@ fn describe(what: Happening) -> Text {
     :received(priority) => "Received with {priority.name} priority"
     :moved(column) => "Moved to {column.title}"
     :reopened(column) => "Reopened in {column.title}"
-    :replied => "First reply sent"
-    :prioritized(priority) => "Priority changed to {priority.name}"
-    :noted(text) => "“{text}”"
+    :replied | :replied_by_move => "First reply sent"
+    :promised(priority, _) | :prioritized(priority) => "Priority changed to {priority.name}"
+    :noted(text) | :idle(:note(text)) => "“{text}”"
+    :idle(:move(column)) => "Moved to {column.title}, where it already was"
+    :idle(:reply) => "Another reply sent"
+    :idle(:prioritize(priority, _)) =>
+      "Priority changed to {priority.name}, with no effect since it was solved"
   }
 }
 
