@@ -4,6 +4,7 @@ import locale
 import storage
 import ./device { Device }
 import ./rules/calendar { Calendar, nine_to_five }
+import ./rules/correction { max_backdating_days }
 import ./rules/desk { Change, Desk }
 import ./rules/minutes { Minute, day_length }
 import ./rules/promises { Goal }
@@ -13,7 +14,6 @@ import ./wall_clock { WallClock, is_zone, minute_of, read_zone }
 
 // How far ahead the page looks for an expiry or an opening.
 const horizon_days = 2 * 365
-pub const max_backdating_days = 30
 
 pub table Mode | title: Str {
   practice     | "Practice desk"

@@ -1,11 +1,12 @@
 // Everything that's saved, and how it changes.
 import json { Json }
 import ./calendar { Calendar, DayHours, Holiday, Hours }
+import ./correction { Correction, MissChange, miss_changes }
 import ./eras { Calendars, Era }
 import ./ledger { stretches_stay }
 import ./minutes { Day, Minute, Zone }
 import ./promises { Priority, Promises, usual_promises }
-import ./ticket { Action, Details, Ticket, misses_stay }
+import ./ticket { Action, Details, Ticket, misses_stay, misses_stay_on_record }
 
 const first_id = 101
 
@@ -28,6 +29,7 @@ pub Desk is Json { is_saved = true }
 pub type Change =
   | add_ticket(details: Details, priority: Priority, received_at: Minute)
   | act(id: Int, action: Action)
+  | correct(id: Int, correction: Correction, agreed: List<MissChange>)
   | take_back(before: Ticket, after: Ticket, hours_version: Int)
   | set_week(week: List<DayHours>, zone_name: Text)
   | add_holiday(Holiday)
@@ -47,7 +49,7 @@ pub fn Desk.calendars(self, zone: Zone) -> Calendars {
 // Whether every ticket of `earlier` is still here, along with any promise that it missed.
 spec fn keeps_records(tickets: [Ticket], earlier: [Ticket]) -> Bool {
   earlier.size <= tickets.size
-    and every i in 0..earlier.size { misses_stay(earlier[i], tickets[i]) }
+    and every i in 0..earlier.size { misses_stay_on_record(earlier[i], tickets[i]) }
 }
 
 // This is only for claims, which can't call a method that edits.
@@ -71,6 +73,17 @@ spec fn is_undoable(
     and (if has_new_hours { before.as_of() >= current.as_of() })
 }
 
+spec fn is_correctable(
+  current: Ticket,
+  correction: Correction,
+  agreed: [MissChange],
+  now: Minute,
+  calendars: Calendars,
+) -> Bool {
+  correction.refusal(current, now) is none
+    and miss_changes(current, correction.applied_to(current, calendars)) == agreed
+}
+
 spec fn has_ticket(tickets: [Ticket], id: Int) -> Bool {
   any ticket in tickets { ticket.id == id }
 }
@@ -85,6 +98,11 @@ pub fn Desk.apply(edit self, change: Change, now: Minute, zone: Zone) -> Bool {
   // No change of any kind loses a ticket, or erases or alters a missed promise.
   claim keeps_records(@tickets, old @tickets)
 
+  // Only a correction withdraws a miss, and only from its own ticket.
+  claim every i, was in old @tickets {
+    (result and change is :correct(id, _, _) and id == was.id) or misses_stay(was, @tickets[i])
+  }
+
   // The time before a change is counted by the hours from before it. After that, just the ticket
   // that it names is touched.
   spec earlier = Calendar { hours: old @hours, zone }
@@ -94,6 +112,8 @@ pub fn Desk.apply(edit self, change: Change, now: Minute, zone: Zone) -> Bool {
         @tickets[i] == after_action(was.at(now, earlier), action, old @promises)
       :take_back(before, after, _) if result and after.id == was.id =>
         @tickets[i] == before.at(max(now, was.as_of()), earlier)
+      :correct(id, correction, _) if result and id == was.id =>
+        @tickets[i] == correction.applied_to(was.at(now, earlier), (old self).calendars(zone))
       else => @tickets[i] == was.at(now, earlier)
     }
   }
@@ -123,6 +143,11 @@ pub fn Desk.apply(edit self, change: Change, now: Minute, zone: Zone) -> Bool {
   claim match change {
     :act(id, _) => result == has_ticket(old @tickets, id)
     :add_holiday(added) => result != is_holiday(old @hours, added.day)
+    :correct(id, _, _) if not has_ticket(old @tickets, id) => not result
+    :correct(id, correction, agreed) => every was in old @tickets {
+      was.id != id
+        or result == is_correctable(was.at(now, earlier), correction, agreed, now, (old self).calendars(zone))
+    }
     :take_back(_, after, _) if not has_ticket(old @tickets, after.id) => not result
     :take_back(before, after, version) => every was in old @tickets {
       has_new_hours = version != old @hours_version
@@ -138,10 +163,10 @@ pub fn Desk.apply(edit self, change: Change, now: Minute, zone: Zone) -> Bool {
     @hours == old @hours and @zone_name == old @zone_name
   }
 
-  // Time that's saved is never given back, and only Undo can give it another reason.
+  // Time that's saved is never given back, and only Undo or a correction can give it another reason.
   claim every ticket in @tickets { ticket.as_of() >= now }
   claim every i, was in old @tickets { @tickets[i].as_of() >= was.as_of() }
-  claim change is :take_back(_, _, _) or every i, was in old @tickets {
+  claim change is :take_back(_, _, _) | :correct(_, _, _) or every i, was in old @tickets {
     stretches_stay(was.reply.ledger, @tickets[i].reply.ledger)
       and stretches_stay(was.solution.ledger, @tickets[i].solution.ledger)
   }
@@ -158,6 +183,7 @@ pub fn Desk.apply(edit self, change: Change, now: Minute, zone: Zone) -> Bool {
       index = @tickets.find_where(ticket => ticket.id == id) else return false
       @tickets[index].act(action, @promises)
     }
+    :correct(id, correction, agreed) => return @correct(id, correction, agreed, now, zone)
     :take_back(before, after, version) => return @take_back(before, after, version, calendar)
     :set_week(week, zone_name) => {
       @hours.week = week
@@ -212,6 +238,25 @@ pub fn Desk.record_misses(edit self, now: Minute, zone: Zone) {
   for edit ticket in @tickets { ticket.record_misses(now, calendar) }
 }
 
+// Time can pass while the agent decides, so this is refused unless it changes just the misses that
+// were agreed to.
+fn Desk.correct(
+  edit self,
+  id: Int,
+  correction: Correction,
+  agreed: [MissChange],
+  now: Minute,
+  zone: Zone,
+) -> Bool {
+  index = @tickets.find_where(ticket => ticket.id == id) else return false
+  if correction.refusal(@tickets[index], now) is not none { return false }
+
+  corrected = correction.applied_to(@tickets[index], @calendars(zone))
+  if miss_changes(@tickets[index], corrected) != agreed { return false }
+  @tickets[index] = corrected
+  true
+}
+
 // Undoes a slip, unless the ticket has been changed since or that would erase a miss.
 fn Desk.take_back(
   edit self,
@@ -239,7 +284,7 @@ fn Desk.take_back(
   until = @tickets[index].as_of()
   if @tickets[index] != after.at(until, calendar) { return false }
 
-  // The time since the slip has to be counted again, which can't be done if its hours are gone.
+  // The time since the slip has to be counted again, and Undo only does that by the present hours.
   if hours_version != @hours_version and before.as_of() < until { return false }
 
   restored = before.at(until, calendar)

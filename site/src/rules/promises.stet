@@ -17,6 +17,8 @@ pub table Goal | title: Str {
   solution     | "Solution"
 }
 
+pub Goal is Json
+
 pub data Promise is Json { reply: Allowance, solution: Allowance }
 
 pub fn Promise.allowance(self, goal: Goal) -> Allowance {

@@ -6,7 +6,7 @@ import ./history { Deed, Entry, Happening, Logged, TimedDeed }
 import ./ledger { has_reason_since, no_stretch_runs_ahead, stretches_stay }
 import ./minutes { Minute }
 import ./promises { Goal, Priority, Promise, Promises }
-import ./timer { Standing, Timer, has_run_since, is_held_to, is_judged_alike, is_judged_by_count }
+import ./timer { Miss, Standing, Timer, has_run_since, is_held_to, is_judged_alike, is_judged_by_count }
 
 pub data Details is Json { subject: Text, customer: Text }
 
@@ -30,6 +30,9 @@ pub data Baseline is Json {
   solution: Standing,
 } where column.runs_clocks or replied_at is not none
 
+// A miss that a correction removed or altered, and when and why.
+pub data Withdrawal is Json { goal: Goal, miss: Miss, at: Minute, reason: Text }
+
 pub type Ticket {
   pub readonly key id: Int,
   pub readonly details: Details,
@@ -40,6 +43,7 @@ pub type Ticket {
   pub readonly solution: Timer,
   pub readonly history: List<Entry>,
   pub readonly baseline: Baseline,
+  pub readonly withdrawals: List<Withdrawal> = [],
 }
   // Both clocks account for the same span of time.
   claim @reply.ledger.from == @solution.ledger.from and @reply.ledger.to == @solution.ledger.to
@@ -178,9 +182,27 @@ pub fn Ticket.finished_at(self, goal: Goal) -> Minute? {
 
 pub fn Ticket.was_reopened(self) -> Bool { @history.any(entry => entry.what is :reopened(_)) }
 
-// What it means for a missed promise to stay on record.
+// A clock's withdrawn misses, in the order in which they were withdrawn.
+pub fn Ticket.withdrawn(self, goal: Goal) -> List<Withdrawal> {
+  @withdrawals.filter(it => it.goal == goal)
+}
+
+// What it means for a missed promise to stay on record, whether it's standing or withdrawn.
+pub spec fn misses_stay_on_record(before: Ticket, after: Ticket) -> Bool {
+  after.id == before.id
+    and before.withdrawals.is_prefix_of(after.withdrawals)
+    and every goal: Goal {
+      if before.timer(goal).miss is some(miss) {
+        after.timer(goal).miss == miss
+          or any kept in after.withdrawals { kept.goal == goal and kept.miss == miss }
+      }
+    }
+}
+
+// Anything but a correction does more: it leaves each miss standing, and withdraws none.
 pub spec fn misses_stay(before: Ticket, after: Ticket) -> Bool {
   after.id == before.id
+    and after.withdrawals == before.withdrawals
     and (if before.reply.miss is some(missed_reply) { after.reply.miss == missed_reply })
     and (if before.solution.miss is some(missed_solution) {
       after.solution.miss == missed_solution
@@ -190,6 +212,7 @@ pub spec fn misses_stay(before: Ticket, after: Ticket) -> Bool {
 // Whether this is the same ticket as `earlier`, with each of its misses still exactly as recorded.
 pub fn Ticket.keeps_record_of(self, earlier: Ticket) -> Bool {
   @id == earlier.id
+    and @withdrawals == earlier.withdrawals
     and (earlier.reply.miss is none or @reply.miss == earlier.reply.miss)
     and (earlier.solution.miss is none or @solution.miss == earlier.solution.miss)
 }
@@ -415,5 +438,14 @@ pub fn Ticket.rewound(self) -> Ticket {
     reply: Timer.resumed(@reply.ledger.up_to(@baseline.at), @baseline.reply),
     solution: Timer.resumed(@solution.ledger.up_to(@baseline.at), @baseline.solution),
     history: @history[..@baseline.history_size],
+  }
+}
+
+// Puts on record each miss that stood before a recount, and doesn't stand just so after it.
+pub fn Ticket.withdraw_misses_of(edit self, before: Ticket, reason: Str) {
+  for goal in Goal.all {
+    if before.timer(goal).miss is some(miss) and @timer(goal).miss != miss {
+      @withdrawals.push(Withdrawal { goal, miss, at: @as_of(), reason })
+    }
   }
 }

@@ -1,9 +1,10 @@
 import widgets/dialog
 import widgets/toasts
+import ../rules/correction { max_backdating_days }
 import ../rules/minutes { day_length }
 import ../rules/promises { Goal, Priority }
 import ../rules/ticket { Details, Ticket }
-import ../state { max_backdating_days }
+import ../state
 import ../wall_clock { minute_of, span }
 import ./unsaved { UnsavedWork }
 
