@@ -3,13 +3,14 @@
 import json
 import ./calendar { Calendar, DayHours, Holiday, nine_to_five }
 import ./columns { Column }
+import ./correction { Correction, LateDeed, LateEntry, miss_changes }
 import ./desk { Change, Desk }
 import ./helpers { monday, tuesday, utc }
-import ./history { Entry }
+import ./history { Deed, Entry, Happening, Logged }
 import ./ledger { Reason }
 import ./minutes { Shift, Zone }
-import ./promises { Priority, Promise, Promises }
-import ./ticket { Action, Details, Ticket }
+import ./promises { Goal, Priority, Promise, Promises }
+import ./ticket { Action, Details, Ticket, Withdrawal }
 import ./timer { Miss, Timer }
 
 const printer = Details { subject: "Printer", customer: "Ann" }
@@ -45,10 +46,13 @@ table Opening | is_open: Bool | opens: Int | closes: Int {
 type Few = Int where 0 <= it <= 2
 type NearDay = Int where monday - 1 <= it <= monday + 3
 
+type Late { ago: Pause, deed: LateDeed }
+
 type Step =
   | act(which: Few, action: Action)
   | slip(which: Few, action: Action)  // An action that the next Undo takes back.
   | undo
+  | correct(which: Few, first: Late, second: Late?)
   | add(priority: Priority, ago: Pause)
   | set_hours(even_days: Opening, odd_days: Opening, place: Place)
   | add_holiday(NearDay)
@@ -71,6 +75,10 @@ fn promises_of(reply: Few, solution: Few) -> List<Promise> {
   })
 }
 
+fn entries_of(lates: [Late?], now: Int) -> List<LateEntry> {
+  lates.filter_map(it => it).map(it => LateEntry { at: now - it.ago.minutes, deed: it.deed })
+}
+
 type PlainClock { allowed: Int, used: Int = 0, miss: Miss? = none, reasons: List<Reason> = [] }
 
 fn PlainClock.run(edit self, minute: Int, reason: Reason) {
@@ -84,6 +92,8 @@ fn PlainClock.allow(edit self, minute: Int, allowed: Int) {
   if @used > allowed and @miss is none { @miss = Miss { at: minute, allowed } }
 }
 
+type Done { at: Int, action: Action, promises: List<Promise>, logged: Logged? = none }
+
 type PlainTicket {
   priority: Priority,
   reply: PlainClock,
@@ -92,9 +102,25 @@ type PlainTicket {
   details: Details = printer,
   column: Column = :new,
   replied_at: Int? = none,
+  arrival: (Int, Priority, Promise),
+  // What the hours said of each minute as it passed, even if no clock was running.
+  excuses: List<Reason?> = [],
+  done: List<Done> = [],
+  withdrawals: List<Withdrawal> = [],
+}
+
+fn PlainTicket.new(at: Int, priority: Priority, promise: Promise) -> PlainTicket {
+  PlainTicket {
+    priority,
+    reply: PlainClock { allowed: promise.reply },
+    solution: PlainClock { allowed: promise.solution },
+    history: [Entry { at, what: :received(priority) }],
+    arrival: (at, priority, promise),
+  }
 }
 
 fn PlainTicket.tick(edit self, minute: Int, excuse: Reason?) {
+  @excuses.push(excuse)
   running = excuse else Reason.counted(@column)
   if @replied_at is none { @reply.run(minute, running) } else { @reply.reasons.push(:replied) }
   if @column is :customer | :solved {
@@ -104,31 +130,93 @@ fn PlainTicket.tick(edit self, minute: Int, excuse: Reason?) {
   }
 }
 
-fn PlainTicket.act(edit self, at: Int, action: Action, promises: [Promise]) {
+// Returns false if the action does nothing.
+fn PlainTicket.perform(edit self, done: Done) -> Bool {
+  (at, action, logged) = (done.at, done.action, done.logged)
+  var news = List<Happening>()
   if @replied_at is none and action is :reply | :move(:customer) | :move(:solved) {
     @replied_at = at
-    @history.push(Entry { at, what: if action == :reply { :replied } else { :replied_by_move } })
+    news.push(if action == :reply { :replied } else { :replied_by_move })
   }
 
   match action {
     :move(to) if to != @column => {
-      @history.push(Entry { at, what: if @column == :solved { :reopened(to) } else { :moved(to) } })
+      news.push(if @column == :solved { :reopened(to) } else { :moved(to) })
       @column = to
     }
-    :prioritize(chosen) if chosen != @priority and @column != :solved => {
-      @history.push(Entry { at, what: :promised(chosen, promises[Int(chosen)]) })
+    :prioritize(chosen) if @column != :solved => {
+      promise = done.promises[Int(chosen)]
+      news.push(:promised(chosen, promise))
       @priority = chosen
-      if @replied_at is none { @reply.allow(at, promises[Int(chosen)].reply) }
-      @solution.allow(at, promises[Int(chosen)].solution)
+      if @replied_at is none { @reply.allow(at, promise.reply) }
+      @solution.allow(at, promise.solution)
     }
-    :note(text) => @history.push(Entry { at, what: :noted(text) })
-    :rename(details) => @details = details
+    :note(text) => news.push(:noted(text))
     else => {}
+  }
+
+  for what in news { @history.push(Entry { at, what, logged }) }
+  not news.is_empty()
+}
+
+fn PlainTicket.act(edit self, at: Int, action: Action, promises: [Promise]) {
+  if action is :rename(details) { @details = details }
+  done = Done { at, action, promises }
+  if action != :prioritize(@priority) and @perform(done) { @done.push(done) }
+}
+
+fn Done.deed(self) -> Deed {
+  match @action {
+    :reply => :reply
+    :move(to) => :move(to)
+    :prioritize(chosen) => :prioritize(chosen, @promises[Int(chosen)])
+    else => panic("a note always does something, and a new name isn't kept")
   }
 }
 
-// The plain desk never counts a minute twice. For Undo, it keeps a twin of the ticket ticking, to
-// which the slip never happened.
+// Lives the ticket's whole life again, a minute at a time.
+fn PlainTicket.relived(self, entries: [LateEntry], logged: Logged) -> PlainTicket {
+  (from, priority, promise) = @arrival
+  var again = PlainTicket(from, priority, promise)
+  (again.details, again.done, again.withdrawals) = (@details, @done, @withdrawals)
+  for entry in entries {
+    action: Action = if entry.deed is :move(to) { :move(to) } else { :reply }
+    again.done.push(Done { at: entry.at, action, promises: [], logged })
+  }
+
+  everything = copy again.done
+  for minute in from..=logged.at {
+    for done in everything {
+      if done.at == minute and not again.perform(done) {
+        again.history.push(Entry { at: minute, what: :idle(done.deed()), logged: done.logged })
+      }
+    }
+
+    if minute < logged.at { again.tick(minute, @excuses[minute - from]) }
+  }
+
+  again
+}
+
+fn PlainTicket.correct(edit self, entries: [LateEntry], now: Int) -> Bool {
+  if entries.any(entry => entry.at < @arrival.0) { return false }
+  var again = @relived(entries, Logged { at: now, reason: "Phoned" })
+  misses = [
+    (Goal.reply, @reply.miss, again.reply.miss),
+    (Goal.solution, @solution.miss, again.solution.miss),
+  ]
+  for (goal, before, after) in misses {
+    if before is some(miss) and after != before {
+      again.withdrawals.push(Withdrawal { goal, miss, at: now, reason: "Phoned" })
+    }
+  }
+
+  self = again
+  true
+}
+
+// For Undo, the plain desk counts no minute twice. It keeps a twin of the ticket ticking, to which
+// the slip never happened.
 type Twin {
   index: Int,
   ticket: PlainTicket,
@@ -173,13 +261,7 @@ fn PlainDesk.tick(edit self) {
 }
 
 fn PlainDesk.add(edit self, priority: Priority, at: Int) {
-  var ticket = PlainTicket {
-    priority,
-    reply: PlainClock { allowed: @promises[Int(priority)].reply },
-    solution: PlainClock { allowed: @promises[Int(priority)].solution },
-    history: [Entry { at, what: :received(priority) }],
-  }
-
+  var ticket = PlainTicket(at, priority, @promises[Int(priority)])
   for minute in at..@now { ticket.tick(minute, @excuse(minute)) }
   @tickets.push(ticket)
 }
@@ -216,6 +298,8 @@ fn PlainDesk.take_step(edit self, step: Step) -> Bool {
       }
     }
     :undo => return @undo()
+    :correct(which, first, second) =>
+      return @tickets[which % @tickets.size].correct(entries_of([first, second], @now), @now)
     :add(priority, ago) => @add(priority, @now - ago.minutes)
     :set_hours(even_days, odd_days, place) =>
       (@week, @place) = (week_of(even_days, odd_days), place)
@@ -249,6 +333,13 @@ fn Session.take_step(edit self, step: Step, now: Int) -> Bool {
   change: Change = match step {
     :act(which, action) | :slip(which, action) => :act(101 + which % @desk.tickets.size, action)
     :undo => @undo.take() else return false
+    :correct(which, first, second) => {
+      ticket = @shown(now)[which % @desk.tickets.size]
+      correction = Correction { entries: entries_of([first, second], now), reason: "Phoned" }
+      if correction.refusal(ticket, now) is not none { return false }
+      corrected = correction.applied_to(ticket, @desk.calendars(@zone()))
+      :correct(ticket.id, correction, miss_changes(ticket, corrected))
+    }
     :add(priority, ago) => :add_ticket(printer, priority, now - ago.minutes)
     :set_hours(even_days, odd_days, place) => :set_week(week_of(even_days, odd_days), place.name)
     :add_holiday(day) => :add_holiday(Holiday { day, name: "Day {day}" })
@@ -297,6 +388,7 @@ fn expect_agreement(steps: [(Pause, Step)]) {
       expect (ticket.column, ticket.priority) == (model.column, model.priority)
       expect (ticket.details, ticket.history) == (model.details, model.history)
       expect ticket.replied_at.map(at => Int(at)) == model.replied_at
+      expect ticket.withdrawals == model.withdrawals
       expect_same_clock(ticket.reply, model.reply)
       expect_same_clock(ticket.solution, model.solution)
     }
@@ -332,5 +424,32 @@ test "Undo agrees with the plain desk, whatever comes between it and the slip" {
     (pause, between),
     (pause, :undo),
     (:morning, :reload),
+  ])
+}
+
+test "corrections agree with the plain desk, whatever changed since the time that they name" {
+  set_time_limit(120s)
+  since = each(
+    Step.act(0, :prioritize(:low)),
+    Step.slip(0, :move(:colleague)),
+    Step.set_hours(:evening, :shut, :odd_minutes),
+    Step.add_holiday(monday),
+    Step.remove_holiday(tuesday),
+  )
+  deed = each(LateDeed.reply, LateDeed.move(:working), LateDeed.move(:solved))
+  expect_agreement([
+    (:no_time, :add_holiday(tuesday)),
+    (:hour, :act(0, :move(each(Column.working, Column.customer)))),
+    (:morning, since),
+    (:no_time, :add(:high, :morning)),
+    (:hour, :correct(0, Late { ago: each(Pause.hour, Pause.morning), deed }, none)),
+    (:no_time, :undo),
+    (:minute, :set_promises(0, 0)),
+    (:night, :set_hours(:all_day, :morning, :back_at_noon)),
+    (
+      :morning,
+      :correct(each(0, 1), Late { ago: :day, deed: :move(:new) }, Late { ago: :hour, deed }),
+    ),
+    (:day, :reload),
   ])
 }
