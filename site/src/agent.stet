@@ -2,12 +2,16 @@
 import widgets/dialog
 import widgets/toasts
 import ./rules/columns { Column }
+import ./rules/correction { Correction, MissChange }
 import ./rules/promises { Goal, Priority }
 import ./rules/ticket { Action, Ticket }
 import ./state
 
 var opened_id: Int? = none
 pub live opened = state.tickets.first_where(ticket => ticket.id == @opened_id)
+
+// The ticket for which Undo was last offered.
+var undo_id: Int? = none
 
 pub fn open(id: Int) { @opened_id = id }
 pub fn close() { @opened_id = none }
@@ -51,6 +55,14 @@ pub action prioritize(ticket: Ticket, priority: Priority) {
   state.apply(:act(ticket.id, :prioritize(priority)))
 }
 
+// Returns false if it's refused.
+pub fn correct(id: Int, correction: Correction, agreed: List<MissChange>) -> Bool {
+  if not state.apply(:correct(id, correction, agreed)) { return false }
+  if @undo_id == id { act_with_undo.stop() }
+  toasts.show("#{id} is corrected.")
+  true
+}
+
 fn describe_move(ticket: Ticket, to: Column) -> Text {
   news = match to {
     :solved => "is solved"
@@ -72,6 +84,7 @@ action act_with_undo(id: Int, deed: Action, message: Text) {
   hours_version = state.current.hours_version
   if not state.apply(:act(id, deed)) { return }
   after = state.find(id) else return
+  @undo_id = id
   if not await toasts.show_with_button(message, "Undo") { return }
   if state.apply(:take_back(before, after, hours_version)) { return }
 

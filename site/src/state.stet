@@ -62,6 +62,7 @@ live last_day = max(@horizon, @current.tickets.map(it => it.as_of()).max() else 
 live zone = read_zone(@current.zone_name, @first_day - max_backdating_days - 1, @last_day)
 
 pub live opening = Calendar { hours: @current.hours, zone: @zone }
+pub live calendars = @current.calendars(@zone)
 pub live wall = WallClock { zone: @zone, today: @zone.day_at(@now) }
 pub live tickets = @current.tickets.map(it => it.at(@now, @opening))
 

@@ -23,6 +23,12 @@ pub view Account(ticket: Ticket, goal: Goal) {
         "The {span(miss.allowed)} promise was missed on {state.wall.stamp(miss.at)}."
       </p>
     }
+    for index, withdrawal in ticket.withdrawn(goal) key index {
+      <p class="withdrawn">
+        "The {span(withdrawal.miss.allowed)} miss of {state.wall.stamp(withdrawal.miss.at)} "
+        "was withdrawn on {state.wall.stamp(withdrawal.at)}: “{withdrawal.reason}”"
+      </p>
+    }
     <p class="sum">
       <b>{span(timer.ledger.counted)}</b>" counted + "
       <b>{span(timer.ledger.excused)}</b>" excused = "

@@ -94,5 +94,8 @@ pub view Marks(ticket: Ticket) {
     if ticket.timer(goal).miss is not none {
       <span class="badge danger">"Missed {goal.name}"</span>
     }
+    if not ticket.withdrawn(goal).is_empty() {
+      <span class="badge warning">"Withdrawn {goal.name} miss"</span>
+    }
   }
 }

@@ -36,3 +36,28 @@ pub fn add_ticket(tab: BrowserTab, subject: Str, priority: Str = "Normal") {
   fill_ticket(tab, subject, priority)
   tab.click("Start the clocks")
 }
+
+// A minute as it's typed on a device in UTC.
+pub fn typed(at: Minute) -> Text { "{Moment.epoch() + 1m * at}".first_bytes(16) }
+
+// Fills a row for each entry, which is "Reply" or a column's title, adding rows as needed.
+pub fn list_entries(tab: BrowserTab, entries: [(Str, Minute)]) {
+  for index, (what, at) in entries {
+    if tab.count(css(".entry")) <= index { tab.click("Add an entry") }
+    tab.type("Entry {index + 1}", what)
+    tab.type("Time of entry {index + 1}", typed(at))
+  }
+}
+
+// Sends a correction of the ticket that's open, as far as the question.
+pub fn propose(tab: BrowserTab, entries: [(Str, Minute)], reason: Str = "Phoned") {
+  tab.click("Happened earlier?")
+  list_entries(tab, entries)
+  tab.type("Reason", reason)
+  tab.click("Review correction")
+}
+
+pub fn correct(tab: BrowserTab, entries: [(Str, Minute)]) {
+  propose(tab, entries)
+  tab.click("Save correction")
+}

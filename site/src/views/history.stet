@@ -1,4 +1,4 @@
-import ../rules/history as entries { Happening }
+import ../rules/history as entries { Happening, Logged }
 import ../rules/ticket { Ticket }
 import ../state
 
@@ -21,6 +21,11 @@ fn describe(what: Happening) -> Text {
   }
 }
 
+fn describe_logging(logged: Logged) -> Text {
+  why = if logged.reason is some(reason) { ": “{reason}”" } else { ", with the ticket" }
+  "Logged on {state.wall.stamp(logged.at)}{why}"
+}
+
 pub view History(ticket: Ticket) {
   live draft = @drafts.get((state.mode, ticket.id)) else ""
 
@@ -37,6 +42,7 @@ pub view History(ticket: Ticket) {
         <li>
           <span class="muted">"{state.wall.stamp(entry.at)} "</span>
           <span>{describe(entry.what)}</span>
+          if entry.logged is some(logged) { <small class="muted">{describe_logging(logged)}</small> }
         </li>
       }
     </ol>

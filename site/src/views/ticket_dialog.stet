@@ -8,6 +8,7 @@ import ../rules/ticket { Details, Ticket }
 import ../state
 import ./account { Account }
 import ./card { Marks, Standstill }
+import ./correction_form { CorrectionForm }
 import ./history { History }
 import ./new_ticket { DetailFields }
 import ./timeline { Timeline }
@@ -90,6 +91,8 @@ view DetailsForm(ticket: Ticket, on.done) {
 }
 
 view Controls(ticket: Ticket) {
+  var is_correcting = false
+
   <div class="choices">
     <div class="segmented" role="group" aria-label="Column">
       for column in Column.all {
@@ -112,5 +115,17 @@ view Controls(ticket: Ticket) {
     if ticket.replied_at is none {
       <button class="primary" on.click={agent.log_reply(ticket)}>"Log reply"</button>
     }
+    <button id="happened-earlier" aria-expanded={@is_correcting} on.click={@is_correcting = true}>
+      "Happened earlier?"
+    </button>
   </div>
+  if @is_correcting {
+    <CorrectionForm
+      id={ticket.id}
+      on.done={
+        @is_correcting = false
+        Window.focus("happened-earlier")
+      }
+    />
+  }
 }
