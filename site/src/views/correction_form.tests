@@ -33,6 +33,8 @@ fn column_and_priority(tab: BrowserTab) -> List<Text> {
   tab.texts(css(".choices [aria-pressed=true]"))
 }
 
+fn problems(tab: BrowserTab) -> List<Text> { tab.texts(css(".correction .alert")) }
+
 fn question(tab: BrowserTab) -> Text { tab.texts(css("dialog.confirm p")).join(" ") }
 
 test "a phoned reply withdraws its miss, once that's agreed to" {
@@ -86,4 +88,252 @@ test "a reply for the last moment is kept, and one for a minute later leaves the
     ["took 2h 1m", "The 2h promise was missed on Mon, Mar 1, 11:00 AM."],
   ]
   also_reloaded(tab, () => { expect account(tab, :reply) == expected[late_by] })
+}
+
+test "a customer's answer that's noticed late can bring a miss, and only the end result is judged" {
+  set_time_limit(120s)
+  tab = open_ticket("Urgent")
+  set_clock(utc(monday, 10))
+  press(tab, ["Waiting on the customer"])
+  set_clock(utc(tuesday, 10))
+  answer = ("Working", utc(monday, 13))
+  propose(tab, [answer])
+  expect question(tab).contains("Solution: the 4h miss of Mon, Mar 1, 4:00 PM would be recorded.")
+
+  if each(true, false) {
+    tab.click("Save correction")
+    also_reloaded(tab, () => {
+      expect column_and_priority(tab) + account(tab, :solution)
+        == ["Working", "Urgent", "2h over", "The 4h promise was missed on Mon, Mar 1, 4:00 PM."]
+    })
+  } else {
+    tab.click("Go back")
+    correct(tab, [answer, ("Waiting on the customer", utc(monday, 14))])
+    also_reloaded(tab, () => {
+      expect column_and_priority(tab) + account(tab, :reply) + account(tab, :solution)
+        == ["Waiting on the customer", "Urgent", "took 1h", "2h left"]
+    })
+  }
+}
+
+test "a recount goes by the hours and holidays of the time, though the clock was stopped" {
+  set_time_limit(120s)
+  tab = open_ticket("Normal")
+  press(tab, ["Close"])
+  tab.click("Hours & promises")
+  tab.type("Date", "2027-03-02")
+  tab.type("Name", "Fair")
+  for button in ["Add holiday", "Board"] { tab.click(button) }
+  set_clock(utc(monday, 10))
+  press(tab, ["Printer", "Waiting on the customer", "Close"])
+
+  set_clock(utc(wednesday, 18))
+  for button in ["Hours & promises", "Remove Fair"] { tab.click(button) }
+  for day in ["Monday", "Wednesday"] { tab.type("{day} closes", "12:00") }
+  for button in ["Save hours", "Board", "Printer"] { tab.click(button) }
+  correct(tab, [("Working", utc(monday, 15))])
+  also_reloaded(tab, () => {
+    expect tab.texts(css("#account-solution :is(.outlook, .sum)"))
+      == ["Expires on Thu, Mar 4, 2:00 PM.", "11h counted + 46h excused = 57h old"]
+    expect tab.texts(css("#account-solution tr", showing: "Holiday"))
+      == ["Holiday: Fair Tue, Mar 2, 12:00 AM – Wed, Mar 3, 12:00 AM 24h"]
+  })
+}
+
+test "a priority change keeps the promises that it gave, and does nothing in Solved" {
+  set_time_limit(120s)
+  tab = open_ticket("Low")
+  set_clock(utc(monday, 12))
+  press(tab, ["Urgent", "Change it anyway", "Close"])
+  set_clock(utc(monday, 12, 15))
+  tab.click("Hours & promises")
+  tab.type("Urgent first reply", "2")
+  tab.type("Urgent solution", "6")
+  for button in ["Save promises", "Board", "Printer"] { tab.click(button) }
+
+  set_clock(utc(monday, 12, 30))
+  what = each("Reply", "Solved")
+  correct(tab, [(what, utc(monday, 11))])
+  also_reloaded(tab, () => {
+    expect tab.texts(css("#account-reply h3")) + account(tab, :reply) == [
+      "First reply within 8h",
+      "took 2h",
+      "The 1h miss of Mon, Mar 1, 12:00 PM was withdrawn on Mon, Mar 1, 12:30 PM: “Phoned”",
+    ]
+    solution =
+      column_and_priority(tab) + tab.texts(css("#account-solution h3")) + account(tab, :solution)
+    if what == "Reply" {
+      expect solution == ["New", "Urgent", "Solution within 4h", "30m left"]
+    } else {
+      expect solution == ["Solved", "Low", "Solution within 40h", "took 2h"]
+      expect tab.texts(css(".history li:last-child"))
+        == ["Mon, Mar 1, 12:00 PM Priority changed to urgent, with no effect since it was solved"]
+    }
+  })
+}
+
+test "a clock can miss again after a withdrawal, and every withdrawn miss stays" {
+  set_time_limit(120s)
+  tab = open_ticket("Urgent")
+  press(tab, ["Log reply", "Close"])
+  set_clock(utc(monday, 14))
+  tab.drag(css("#ticket-101"), css("#lane-working .cards"))
+  tab.click("Printer")
+  propose(tab, [("Waiting on the customer", utc(monday, 12))])
+  expect tab.is_visible("Undo")
+  tab.click("Save correction")
+  expect not tab.is_visible("Undo")
+  first = "The 4h miss of Mon, Mar 1, 1:00 PM was withdrawn on Mon, Mar 1, 2:00 PM: “Phoned”"
+  also_reloaded(tab, () => {
+    expect column_and_priority(tab) + account(tab, :solution)
+      == ["Working", "Urgent", "1h left", first]
+  })
+
+  set_clock(utc(monday, 15, 1))
+  expect account(tab, :solution)
+    == ["1m over", "The 4h promise was missed on Mon, Mar 1, 3:00 PM.", first]
+
+  set_clock(utc(monday, 16))
+  correct(tab, [("Waiting on the customer", utc(monday, 11, 30))])
+  also_reloaded(tab, () => {
+    expect account(tab, :solution) == [
+      "30m over",
+      "The 4h promise was missed on Mon, Mar 1, 3:30 PM.",
+      first,
+      "The 4h miss of Mon, Mar 1, 3:00 PM was withdrawn on Mon, Mar 1, 4:00 PM: “Phoned”",
+    ]
+  })
+}
+
+test "one bad time or a blank reason refuses it all, and entries follow what's in their minute" {
+  set_time_limit(120s)
+  tab = open_ticket("Normal")
+  set_clock(utc(monday, 15))
+  press(tab, ["Working"])
+  set_clock(utc(monday, 16))
+  saved = tab.stored(:unsent, "desk")
+  colleague = ("Waiting on a colleague", utc(monday, 15))
+  solved = ("Solved", utc(monday, 10))
+  propose(tab, [colleague, solved], reason: " ")
+  expect problems(tab) == ["Give a reason for the correction."]
+  propose(tab, [colleague, solved, ("Reply", utc(monday, 8, 59))])
+  expect problems(tab) == ["Entry 3 is before the ticket arrived, on Mon, Mar 1, 9:00 AM."]
+  propose(tab, [colleague, solved, ("Reply", utc(monday, 16, 1))])
+  expect problems(tab) == ["Entry 3 is later than now."]
+  expect tab.stored(:unsent, "desk") == saved
+
+  tab.click("Remove entry 3")
+  expect problems(tab).is_empty()
+  press(tab, ["Review correction", "Save correction"])
+  also_reloaded(tab, () => {
+    expect tab.texts(css("#lane-colleague :is(strong, .badge)"))
+      == ["14h left", "Normal", "Reopened", "Withdrawn reply miss"]
+    expect account(tab, :reply) == [
+      "took 1h",
+      "The 4h miss of Mon, Mar 1, 1:00 PM was withdrawn on Mon, Mar 1, 4:00 PM: “Phoned”",
+    ]
+  })
+}
+
+// The page saved this on Monday at ten, before it had corrections.
+const old_desk: Str = embed "../desk_before_corrections.json"
+
+test "an old desk's ticket takes no entry from before the saved time that it had" {
+  set_time_limit(120s)
+  tab = open_own_desk()
+  set_clock(utc(tuesday, 10))
+  tab.store(:unsent, "desk", old_desk)
+  tab.reload()
+  tab.click("Scanner")
+  expect tab.texts(css(".history li"))[1] == "Mon, Mar 1, 10:00 AM Priority changed to high"
+  press(tab, ["Close", "Printer"])
+  tab.type("Note", "Rang")
+  tab.click("Add note")
+  also_reloaded(tab, () => {
+    propose(tab, [("Reply", utc(monday, 9, 59))])
+    expect problems(tab)[0].starts_with("Entry 1 is before Mon, Mar 1, 10:00 AM.")
+  })
+
+  correct(tab, [("Reply", utc(monday, 10))])
+  also_reloaded(tab, () => {
+    expect account(tab, :reply) == [
+      "took 1h",
+      "The 4h miss of Mon, Mar 1, 1:00 PM was withdrawn on Tue, Mar 2, 10:00 AM: “Phoned”",
+    ]
+  })
+}
+
+test "a time that's missing or long ago, or a clock that has gone back, is refused with its reason" {
+  set_time_limit(120s)
+  tab = open_ticket("Low")
+  set_clock(utc(monday + 30, 10))
+  press(tab, ["Solved", "Happened earlier?", "Review correction"])
+  expect problems(tab) == ["Entry 1 needs a time."]
+  for time in ["2027-03-01T09:59", "1927-03-01T09:00"] {
+    tab.type("Time of entry 1", time)
+    tab.click("Review correction")
+    expect problems(tab) == ["Entry 1 needs a time within the last 30 days."]
+  }
+
+  propose(tab, [("Reply", utc(monday, 10))])
+  Device.minute -= 1
+  tab.click("Save correction")
+  expect problems(tab) == [
+    "This ticket's saved time, Wed, Mar 31, 10:00 AM, is later than now. Check this device's clock.",
+  ]
+}
+
+test "the page asks again just if the misses have changed meanwhile" {
+  set_time_limit(120s)
+  tab = open_ticket("High")
+  set_clock(utc(monday, 10, 59))
+  propose(tab, [("Reply", utc(monday, 9, 20))])
+  pause = each(1, 2)
+  Device.minute += pause
+  tab.click("Save correction")
+  if pause == 2 {
+    expect question(tab).contains("the 2h miss of Mon, Mar 1, 11:00 AM would be withdrawn.")
+    expect account(tab, :reply)[0] == "1m over"
+    tab.click("Save correction")
+  }
+
+  expect account(tab, :reply)[0] == "took 20m" and account(tab, :reply).size == pause
+}
+
+test "two tabs that correct one ticket keep both entries, and withdraw its miss once" {
+  set_time_limit(120s)
+  first = open_ticket("High")
+  second = open_tab("/")
+  second.click("Printer")
+  set_clock(utc(monday, 12))
+  propose(first, [("Reply", utc(monday, 9, 20))], reason: "Emailed")
+  correct(second, [("Reply", utc(monday, 10))])
+  first.click("Save correction")
+  expect question(first).contains("No miss would come or be withdrawn.")
+  first.click("Save correction")
+  expect second.count(css(".withdrawn")) == 1
+  expect second.texts(css(".history li"))[1..] == [
+    "Mon, Mar 1, 9:20 AM First reply sent Logged on Mon, Mar 1, 12:00 PM: “Emailed”",
+    "Mon, Mar 1, 10:00 AM Another reply sent Logged on Mon, Mar 1, 12:00 PM: “Phoned”",
+  ]
+}
+
+test "a correction leaves another ticket's Undo, and a later Undo leaves the correction" {
+  set_time_limit(120s)
+  tab = open_own_desk()
+  for subject in ["Printer", "Scanner"] { add_ticket(tab, subject, "High") }
+  set_clock(utc(monday, 12))
+  press(tab, ["Log reply to #102", "Printer"])
+  correct(tab, [("Reply", utc(monday, 10))])
+  press(tab, ["Undo", "Solved", "Undo"])
+  expect tab.texts(css("#lane-new .badges"))
+    == ["High Missed reply Log reply", "High Withdrawn reply miss"]
+}
+
+test "a half-written correction isn't lost without a warning" {
+  tab = open_ticket("Low")
+  tab.click("Happened earlier?")
+  tab.type("Reason", "Phoned")
+  tab.reload()
+  expect tab.browser_messages() == ["Leave site?"]
 }

@@ -2,6 +2,7 @@ import icons { Icon }
 import locale
 import time { Date }
 import ../rules/calendar { Holiday }
+import ../rules/correction { max_backdating_days }
 import ../state
 import ../wall_clock { date_of }
 import ./unsaved { UnsavedWork }
@@ -10,8 +11,10 @@ pub view Holidays() {
   var date: Date? = none
   var name = ""
 
-  live coming =
-    state.current.hours.holidays.filter(it => it.day >= state.wall.today).sorted_by(it => it.day)
+  // One that has passed is listed for as long as a new ticket can be backdated over it.
+  live listed = state.current.hours.holidays
+    .filter(it => it.day >= state.wall.today - max_backdating_days)
+    .sorted_by(it => it.day)
   live problem = if @date is some(chosen) { problem_with(chosen) } else { none }
 
   fn add() {
@@ -22,11 +25,12 @@ pub view Holidays() {
   }
 
   <div class="stack">
-    if @coming.is_empty() { <p class="empty">"No holidays are coming up."</p> }
+    if @listed.all(it => it.day < state.wall.today) { <p class="empty">"No holidays are coming up."</p> }
     <ul class="list" tabindex="-1">
-      for holiday in @coming {
+      for holiday in @listed {
         <li>
           <div>"{holiday.name} "<small>{locale.date(date_of(holiday.day), :full)}</small></div>
+          if holiday.day < state.wall.today { <span class="badge">"Passed"</span> }
           <button
             class="ghost icon"
             aria-label="Remove {holiday.name}"
