@@ -46,7 +46,15 @@ pub fn tally(tickets: [Ticket], goal: Goal) -> Tally {
   claim result.missed == tickets.count(ticket => ticket.timer(goal).miss is not none)
   claim result.kept + result.missed + result.owed == tickets.size
 
-  outcomes = tickets.map(ticket => outcome(ticket, goal))
+  add_up(tickets.map(ticket => outcome(ticket, goal)))
+}
+
+// The tally if every clock that has a withdrawn miss counted as missed, even one that's still owed.
+pub fn strict_tally(tickets: [Ticket], goal: Goal) -> Tally {
+  add_up(tickets.map(ticket => if ticket.has_withdrawn(goal) { :missed } else { outcome(ticket, goal) }))
+}
+
+fn add_up(outcomes: [Outcome]) -> Tally {
   Tally {
     kept: outcomes.count(it => it == :kept),
     missed: outcomes.count(it => it == :missed),

@@ -187,6 +187,8 @@ pub fn Ticket.withdrawn(self, goal: Goal) -> List<Withdrawal> {
   @withdrawals.filter(it => it.goal == goal)
 }
 
+pub fn Ticket.has_withdrawn(self, goal: Goal) -> Bool { @withdrawals.any(it => it.goal == goal) }
+
 // What it means for a missed promise to stay on record, whether it's standing or withdrawn.
 pub spec fn misses_stay_on_record(before: Ticket, after: Ticket) -> Bool {
   after.id == before.id

@@ -94,7 +94,7 @@ pub view Marks(ticket: Ticket) {
     if ticket.timer(goal).miss is not none {
       <span class="badge danger">"Missed {goal.name}"</span>
     }
-    if not ticket.withdrawn(goal).is_empty() {
+    if ticket.has_withdrawn(goal) {
       <span class="badge warning">"Withdrawn {goal.name} miss"</span>
     }
   }

@@ -6,7 +6,7 @@ import icons { Icon }
 import extra/data_table { DataTable }
 import ../agent
 import ../rules/promises { Goal }
-import ../rules/record { Outcome, judged_by, outcome, tally }
+import ../rules/record { Outcome, judged_by, outcome, strict_tally, tally }
 import ../rules/ticket { Ticket }
 import ../state
 import ../wall_clock { span }
@@ -23,10 +23,20 @@ data Row {
   solution: Text,
   solution_minutes: Int,
   solution_promise_minutes: Int,
+  reply_withdrawn_misses: Int,
+  solution_withdrawn_misses: Int,
+  withdrawn: Text = "",  // This is only for the filter.
 }
 
 Row is Fields
-Row is csv.Csv
+Row is csv.Csv { skip withdrawn }
+
+table which_clocks(reply: Bool, solution: Bool) -> Str {
+  false | false => "None"
+  true  | false => "First reply only"
+  false | true  => "Solution only"
+  true  | true  => "Both clocks"
+}
 
 fn row_for(ticket: Ticket) -> Row {
   Row {
@@ -41,6 +51,9 @@ fn row_for(ticket: Ticket) -> Row {
     solution: outcome(ticket, :solution).title,
     solution_minutes: ticket.solution.ledger.counted,
     solution_promise_minutes: judged_by(ticket, :solution),
+    reply_withdrawn_misses: ticket.withdrawn(:reply).size,
+    solution_withdrawn_misses: ticket.withdrawn(:solution).size,
+    withdrawn: which_clocks(ticket.has_withdrawn(:reply), ticket.has_withdrawn(:solution)),
   }
 }
 
@@ -62,6 +75,7 @@ pub view Report() {
     data_table.column("reply_minutes", "Reply time", searchable: false),
     data_table.column("solution", "Solution", filter: true),
     data_table.column("solution_minutes", "Solution time", searchable: false),
+    data_table.column("withdrawn", "Withdrawn miss", filter: true, hidden: true, searchable: false),
   ]
   live rows = state.tickets.map(row_for)
   live table = data_table.table(@rows, row => "{row.number}", @columns, default_sort: "-number")
@@ -81,8 +95,8 @@ pub view Report() {
           <button class="link" on.click={agent.open(row.number)}>{row.subject}</button>
           <small class="muted">" {row.customer}"</small>
         }
-        "reply" => <Verdict title={row.reply}/>
-        "solution" => <Verdict title={row.solution}/>
+        "reply" => <Verdict title={row.reply} withdrawn={row.reply_withdrawn_misses}/>
+        "solution" => <Verdict title={row.solution} withdrawn={row.solution_withdrawn_misses}/>
         "reply_minutes" => <Against took={row.reply_minutes} promised={row.reply_promise_minutes}/>
         "solution_minutes" => <Against
           took={row.solution_minutes}
@@ -99,7 +113,7 @@ pub view Report() {
   </DataTable>
 }
 
-view Verdict(title: Str) {
+view Verdict(title: Str, withdrawn: Int) {
   <span
     class="badge"
     class.danger={title == Outcome.missed.title}
@@ -107,6 +121,10 @@ view Verdict(title: Str) {
   >
     {title}
   </span>
+  if withdrawn > 0 {
+    " "
+    <span class="badge warning">{withdrawn.with_noun("withdrawn miss", "withdrawn misses")}</span>
+  }
 }
 
 view Against(took: Int, promised: Int) {
@@ -115,6 +133,7 @@ view Against(took: Int, promised: Int) {
 
 view Score(goal: Goal) {
   score = tally(state.tickets, goal)
+  corrected = state.tickets.count(ticket => ticket.has_withdrawn(goal))
 
   <section class="score">
     <h2>{goal.title}</h2>
@@ -126,5 +145,11 @@ view Score(goal: Goal) {
       <span class="missed" style.flex-grow="{score.missed}"></span>
     </div>
     <p>"{score.kept} kept · {score.missed} missed · {score.owed} still owed"</p>
+    if corrected > 0 and strict_tally(state.tickets, goal).percent_kept() is some(percent) {
+      <p>
+        "{corrected} with a withdrawn miss · "
+        "{percent}% kept if {if corrected == 1 { "that" } else { "those" }} counted as missed"
+      </p>
+    }
   </section>
 }

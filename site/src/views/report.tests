@@ -3,7 +3,7 @@ import ../device { Device }
 import ../rules/helpers as days { monday, office, utc }
 import ../rules/promises { Priority, usual_promises }
 import ../rules/ticket { Action, Details }
-import ./helpers { FakeDevice, add_ticket, open_own_desk, set_clock }
+import ./helpers { FakeDevice, add_ticket, correct, open_own_desk, set_clock }
 
 with test_tabs
 
@@ -73,9 +73,9 @@ test "the record gives the promise that a reply kept" with Device = FakeDevice {
   (cells, lines) = read_record(tab)
   expect cells == ["Kept", "2h 59m against 8h", "Still owed", "2h 59m against 4h"]
   expect lines[0].ends_with(
-    ",reply,reply_minutes,reply_promise_minutes,solution,solution_minutes,solution_promise_minutes"
+    ",reply,reply_minutes,reply_promise_minutes,solution,solution_minutes,solution_promise_minutes,reply_withdrawn_misses,solution_withdrawn_misses"
   )
-  expect lines[1] == "101,Printer,Ann,Urgent,New,Kept,179,480,Still owed,179,240"
+  expect lines[1] == "101,Printer,Ann,Urgent,New,Kept,179,480,Still owed,179,240,0,0"
 }
 
 test "the record gives the promise that a reply missed" with Device = FakeDevice {} {
@@ -88,7 +88,7 @@ test "the record gives the promise that a reply missed" with Device = FakeDevice
 
   (cells, lines) = read_record(tab)
   expect cells == ["Missed", "1h 30m against 1h", "Still owed", "1h 30m against 16h"]
-  expect lines[1] == "101,Printer,Ann,Normal,New,Missed,90,60,Still owed,90,960"
+  expect lines[1] == "101,Printer,Ann,Normal,New,Missed,90,60,Still owed,90,960,0,0"
 }
 
 test "each outcome follows from the figures beside it" (first: Priority, steps: [(u8, Action); 6]) {
@@ -104,4 +104,59 @@ test "each outcome follows from the figures beside it" (first: Priority, steps: 
     expect (row.reply == "Missed") == (row.reply_minutes > row.reply_promise_minutes)
     expect (row.solution == "Missed") == (row.solution_minutes > row.solution_promise_minutes)
   }
+}
+
+test "a reply whose miss was withdrawn is kept, and marked" with Device = FakeDevice {} {
+  set_time_limit(120s)
+  tab = open_own_desk()
+  add_ticket(tab, "Printer", "High")
+  set_clock(utc(monday, 17, 10))
+  tab.click("Printer")
+  correct(tab, [("Reply", utc(monday, 9, 20))])
+  tab.reload()
+  tab.click("Printer")
+
+  (cells, lines) = read_record(tab)
+  expect cells == ["Kept 1 withdrawn miss", "20m against 2h", "Still owed", "8h against 8h"]
+  expect lines[1] == "101,Printer,Ann,High,New,Kept,20,120,Still owed,480,480,1,0"
+  expect tab.texts(css(".score")) == [
+    "First reply 100% kept 1 kept · 0 missed · 0 still owed 1 with a withdrawn miss · 0% kept if that counted as missed",
+    "Solution None decided yet 0 kept · 0 missed · 1 still owed",
+  ]
+}
+
+test "a total counts each corrected clock once, and the filter finds them"
+    with Device = FakeDevice {} {
+  set_time_limit(120s)
+  tab = open_own_desk()
+  for subject in ["Printer", "Scanner", "Toner"] {
+    add_ticket(tab, subject, "Urgent")
+    for button in [subject, "Log reply", "Close"] { tab.click(role(:button, button)) }
+  }
+
+  for button in ["Toner", "Solved", "Close"] { tab.click(role(:button, button)) }
+  set_clock(utc(monday, 14))
+  for button in ["Printer", "Working"] { tab.click(role(:button, button)) }
+  correct(tab, [("Waiting on the customer", utc(monday, 12))])
+  set_clock(utc(monday, 16))
+  correct(tab, [("Waiting on the customer", utc(monday, 11, 30))])
+  for button in ["Close", "Scanner"] { tab.click(button) }
+  correct(tab, [("Waiting on the customer", utc(monday, 10))])
+
+  for button in ["Close", "Record"] { tab.click(button) }
+  expect tab.texts(css(".score:last-child :is(strong, p)")) == [
+    "50% kept",
+    "1 kept · 1 missed · 1 still owed",
+    "2 with a withdrawn miss · 33% kept if those counted as missed",
+  ]
+
+  for button in ["Filter by Withdrawn miss", "Solution only"] { tab.click(button) }
+  tab.press("escape")
+  expect tab.texts(css("tbody td:nth-child(7)"))
+    == ["Still owed 1 withdrawn miss", "Missed 2 withdrawn misses"]
+  tab.click("Download CSV")
+  expect tab.downloads()[0].text().lines()[1..] == [
+    "102,Scanner,Ann,Urgent,Waiting on the customer,Kept,0,60,Still owed,60,240,0,1",
+    "101,Printer,Ann,Urgent,Working,Kept,0,60,Missed,270,240,0,2",
+  ]
 }
