@@ -20,7 +20,7 @@ fn move_to_new_york(tab: BrowserTab) {
 test "setting the clock back gives back no saved time" {
   var desk = Desk("UTC", nine_to_five())
   details = Details { subject: "Printer", customer: "Ann" }
-  expect desk.apply(:add_ticket(details, :urgent, utc(monday, 9)), utc(monday, 10, 10), Zone {})
+  expect desk.apply(:add_ticket(details, :urgent, utc(monday, 9), []), utc(monday, 10, 10), Zone {})
   tab = open_own_desk()
   tab.store(:unsent, "desk", json.encode(desk))
   add_ticket(tab, "Scanner")

@@ -6,6 +6,7 @@ import ./minutes { Minute, day_length }
 import ./promises { Goal }
 import ./ticket { Ticket }
 import ./timer { Miss }
+import ./calendar { Calendar }
 
 pub const max_backdating_days = 30
 
@@ -58,27 +59,34 @@ fn interleaved(deeds: [TimedDeed], added: [TimedDeed]) -> List<TimedDeed> {
   (deeds + added).sorted_by(it => it.at)
 }
 
-// The ticket as it would be at `logged.at`, had each entry been logged at its time.
-pub fn recounted(
-  ticket: Ticket,
-  entries: [LateEntry],
-  logged: Logged,
-  calendars: Calendars,
-) -> Ticket {
-  var again = ticket.rewound()
-  for done in interleaved(ticket.deeds(), entries.map(it => it.timed(logged))) {
-    calendars.catch_up(edit again, done.at)
-    again.enter(done.deed, done.logged)
+// Does each deed at its time, as if it had been logged then, and goes on to `now`.
+fn replayed(start: Ticket, deeds: [TimedDeed], now: Minute, calendars: Calendars) -> Ticket {
+  var ticket = start
+  for done in deeds {
+    calendars.catch_up(edit ticket, done.at)
+    ticket.enter(done.deed, done.logged)
   }
 
-  calendars.catch_up(edit again, logged.at)
-  again
+  calendars.catch_up(edit ticket, now)
+  ticket
+}
+
+// A new ticket, from its arrival up to now. It has no record yet, so there's no miss to withdraw.
+pub fn backdated(
+  received: Ticket,
+  entries: [LateEntry],
+  now: Minute,
+  calendar: Calendar,
+) -> Ticket {
+  added = entries.map(it => it.timed(Logged { at: now, reason: none }))
+  replayed(received, interleaved([], added), now, Calendars { past: [], present: calendar })
 }
 
 // The outcome for a ticket that has been brought up to now, and doesn't refuse this.
 pub fn Correction.applied_to(self, ticket: Ticket, calendars: Calendars) -> Ticket {
   now = ticket.as_of()
-  var corrected = recounted(ticket, @entries, Logged { at: now, reason: @reason }, calendars)
+  added = @entries.map(it => it.timed(Logged { at: now, reason: @reason }))
+  var corrected = replayed(ticket.rewound(), interleaved(ticket.deeds(), added), now, calendars)
   corrected.withdraw_misses_of(ticket, @reason)
   corrected
 }

@@ -10,7 +10,7 @@ import ./ticket { Details, Withdrawal }
 fn desk_after(priority: Priority, changes: [(Int, Change)]) -> Desk {
   var desk = Desk("UTC", nine_to_five())
   details = Details { subject: "Printer", customer: "Ann" }
-  expect desk.apply(:add_ticket(details, priority, utc(monday, 9)), utc(monday, 9), Zone {})
+  expect desk.apply(:add_ticket(details, priority, utc(monday, 9), []), utc(monday, 9), Zone {})
   for (hours, change) in changes { expect desk.apply(change, utc(monday, hours), Zone {}) }
   desk
 }

@@ -1,7 +1,7 @@
 // Everything that's saved, and how it changes.
 import json { Json }
 import ./calendar { Calendar, DayHours, Holiday, Hours }
-import ./correction { Correction, MissChange, miss_changes }
+import ./correction { Correction, LateEntry, MissChange, backdated, bad_entry, miss_changes }
 import ./eras { Calendars, Era }
 import ./ledger { stretches_stay }
 import ./minutes { Day, Minute, Zone }
@@ -27,7 +27,7 @@ pub type Desk {
 pub Desk is Json { is_saved = true }
 
 pub type Change =
-  | add_ticket(details: Details, priority: Priority, received_at: Minute)
+  | add_ticket(details: Details, priority: Priority, received_at: Minute, entries: List<LateEntry>)
   | act(id: Int, action: Action)
   | correct(id: Int, correction: Correction, agreed: List<MissChange>)
   | take_back(before: Ticket, after: Ticket, hours_version: Int)
@@ -118,10 +118,10 @@ pub fn Desk.apply(edit self, change: Change, now: Minute, zone: Zone) -> Bool {
     }
   }
 
-  claim if change is :add_ticket(details, priority, received_at) {
+  claim if result and change is :add_ticket(details, priority, received_at, entries) {
     received = Ticket(old @next_id(), details, priority, old @promises, min(received_at, now))
     @tickets.size == old @tickets.size + 1
-      and @tickets[old @tickets.size] == received.at(now, earlier)
+      and @tickets[old @tickets.size] == backdated(received, entries, now, earlier)
   } else {
     @tickets.size == old @tickets.size
   }
@@ -141,12 +141,21 @@ pub fn Desk.apply(edit self, change: Change, now: Minute, zone: Zone) -> Bool {
 
   // Nothing is refused but these.
   claim match change {
+    :add_ticket(_, _, received_at, entries) => result == every entry in entries {
+      min(received_at, now) <= entry.at <= now and now - entry.at <= 30 * 24 * 60
+    }
     :act(id, _) => result == has_ticket(old @tickets, id)
     :add_holiday(added) => result != is_holiday(old @hours, added.day)
     :correct(id, _, _) if not has_ticket(old @tickets, id) => not result
     :correct(id, correction, agreed) => every was in old @tickets {
       was.id != id
-        or result == is_correctable(was.at(now, earlier), correction, agreed, now, (old self).calendars(zone))
+        or result == is_correctable(
+          was.at(now, earlier),
+          correction,
+          agreed,
+          now,
+          (old self).calendars(zone),
+        )
     }
     :take_back(_, after, _) if not has_ticket(old @tickets, after.id) => not result
     :take_back(before, after, version) => every was in old @tickets {
@@ -163,7 +172,8 @@ pub fn Desk.apply(edit self, change: Change, now: Minute, zone: Zone) -> Bool {
     @hours == old @hours and @zone_name == old @zone_name
   }
 
-  // Time that's saved is never given back, and only Undo or a correction can give it another reason.
+  // Time that's saved is never given back, and only Undo or a correction can give it another
+  // reason.
   claim every ticket in @tickets { ticket.as_of() >= now }
   claim every i, was in old @tickets { @tickets[i].as_of() >= was.as_of() }
   claim change is :take_back(_, _, _) | :correct(_, _, _) or every i, was in old @tickets {
@@ -175,9 +185,10 @@ pub fn Desk.apply(edit self, change: Change, now: Minute, zone: Zone) -> Bool {
   catch_up(edit @tickets, now, calendar)
 
   match change {
-    :add_ticket(details, priority, received_at) => {
+    :add_ticket(details, priority, received_at, entries) => {
       received = Ticket(@next_id(), details, priority, @promises, min(received_at, now))
-      @tickets.push(received.at(now, calendar))
+      if bad_entry(received, entries, now) is not none { return false }
+      @tickets.push(backdated(received, entries, now, calendar))
     }
     :act(id, action) => {
       index = @tickets.find_where(ticket => ticket.id == id) else return false

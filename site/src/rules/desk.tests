@@ -7,7 +7,7 @@ fn Desk.at_hour(edit self, hours: Int, change: Change) -> ignorable Bool {
 }
 
 fn printer(hours: Int) -> Change {
-  :add_ticket(Details { subject: "Printer", customer: "Ann" }, :normal, utc(monday, hours))
+  :add_ticket(Details { subject: "Printer", customer: "Ann" }, :normal, utc(monday, hours), [])
 }
 
 fn desk_with_a_ticket() -> Desk {

@@ -53,7 +53,7 @@ type Step =
   | slip(which: Few, action: Action)  // An action that the next Undo takes back.
   | undo
   | correct(which: Few, first: Late, second: Late?)
-  | add(priority: Priority, ago: Pause)
+  | add(priority: Priority, ago: Pause, entry: Late?)
   | set_hours(even_days: Opening, odd_days: Opening, place: Place)
   | add_holiday(NearDay)
   | remove_holiday(NearDay)
@@ -260,10 +260,12 @@ fn PlainDesk.tick(edit self) {
   @now += 1
 }
 
-fn PlainDesk.add(edit self, priority: Priority, at: Int) {
+fn PlainDesk.add(edit self, priority: Priority, at: Int, entries: [LateEntry]) -> Bool {
+  if entries.any(entry => entry.at < at) { return false }
   var ticket = PlainTicket(at, priority, @promises[Int(priority)])
   for minute in at..@now { ticket.tick(minute, @excuse(minute)) }
-  @tickets.push(ticket)
+  @tickets.push(ticket.relived(entries, Logged { at: @now, reason: none }))
+  true
 }
 
 fn PlainDesk.undo(edit self) -> Bool {
@@ -300,7 +302,8 @@ fn PlainDesk.take_step(edit self, step: Step) -> Bool {
     :undo => return @undo()
     :correct(which, first, second) =>
       return @tickets[which % @tickets.size].correct(entries_of([first, second], @now), @now)
-    :add(priority, ago) => @add(priority, @now - ago.minutes)
+    :add(priority, ago, entry) =>
+      return @add(priority, @now - ago.minutes, entries_of([entry], @now))
     :set_hours(even_days, odd_days, place) =>
       (@week, @place) = (week_of(even_days, odd_days), place)
     :add_holiday(day) if @holidays.has(day) => return false
@@ -340,7 +343,8 @@ fn Session.take_step(edit self, step: Step, now: Int) -> Bool {
       corrected = correction.applied_to(ticket, @desk.calendars(@zone()))
       :correct(ticket.id, correction, miss_changes(ticket, corrected))
     }
-    :add(priority, ago) => :add_ticket(printer, priority, now - ago.minutes)
+    :add(priority, ago, entry) =>
+      :add_ticket(printer, priority, now - ago.minutes, entries_of([entry], now))
     :set_hours(even_days, odd_days, place) => :set_week(week_of(even_days, odd_days), place.name)
     :add_holiday(day) => :add_holiday(Holiday { day, name: "Day {day}" })
     :remove_holiday(day) => :remove_holiday(day)
@@ -377,7 +381,7 @@ fn expect_same_clock(timer: Timer, plain: PlainClock) {
 // Both desks begin on Monday at nine, with an urgent ticket.
 fn expect_agreement(steps: [(Pause, Step)]) {
   var plain = PlainDesk(), session = Session { desk: Desk("utc", nine_to_five()) }
-  opening: List<(Pause, Step)> = [(:no_time, :add(:urgent, :no_time))]
+  opening: List<(Pause, Step)> = [(:no_time, :add(:urgent, :no_time, none))]
   for (pause, step) in opening + steps {
     for _ in 0..pause.minutes { plain.tick() }
     expect session.take_step(step, plain.now) == plain.take_step(step)
@@ -409,7 +413,7 @@ test "Undo agrees with the plain desk, whatever comes between it and the slip" {
   between = each(
     Step.act(0, :note("Rang")),
     Step.act(0, :rename(Details { ..printer, customer: "Bo" })),
-    Step.add(:high, :day),
+    Step.add(:high, :day, none),
     Step.set_hours(:evening, :shut, :odd_minutes),
     Step.add_holiday(monday),
     Step.remove_holiday(monday),
@@ -441,7 +445,7 @@ test "corrections agree with the plain desk, whatever changed since the time tha
     (:no_time, :add_holiday(tuesday)),
     (:hour, :act(0, :move(each(Column.working, Column.customer)))),
     (:morning, since),
-    (:no_time, :add(:high, :morning)),
+    (:no_time, :add(:high, :morning, Late { ago: :hour, deed })),
     (:hour, :correct(0, Late { ago: each(Pause.hour, Pause.morning), deed }, none)),
     (:no_time, :undo),
     (:minute, :set_promises(0, 0)),

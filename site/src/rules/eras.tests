@@ -5,7 +5,7 @@ import ./minutes { Zone }
 import ./ticket { Details }
 
 const printer = Details { subject: "Printer", customer: "Ann" }
-const arrival: Change = :add_ticket(printer, :normal, utc(monday, 9))
+const arrival: Change = :add_ticket(printer, :normal, utc(monday, 9), [])
 const snow: Change = :add_holiday(Holiday { day: monday, name: "Snow" })
 
 // Makes each change at its hour on Monday, and then counts each ticket's hours afresh up to five.

@@ -80,7 +80,7 @@ pub fn sample_desk(zone_name: Text, zone: Zone, now: Minute) -> Desk {
   var desk = Desk(zone_name, hours), changes = List<(Minute, Change)>()
   for index, told in stories {
     received_at = working[told.ago - 1]
-    changes.push((received_at, :add_ticket(told.details, told.priority, received_at)))
+    changes.push((received_at, :add_ticket(told.details, told.priority, received_at, [])))
     for (ago, action) in told.steps {
       changes.push((working[ago - 1], :act(desk.next_id() + index, action)))
     }

@@ -1,21 +1,34 @@
 import widgets/dialog
 import widgets/toasts
-import ../rules/correction { max_backdating_days }
+import ../rules/correction { backdated, bad_entry, max_backdating_days }
 import ../rules/minutes { day_length }
 import ../rules/promises { Goal, Priority }
 import ../rules/ticket { Details, Ticket }
 import ../state
 import ../wall_clock { minute_of, span }
+import ./late_entries { EntryRow, EntryRows, Problem, problem_for, read_entries }
 import ./unsaved { UnsavedWork }
 
 pub view NewTicket(on.close) {
   var details = Details { subject: "", customer: "" }
   var priority = Priority.normal
   var received: Moment? = none
+  var rows = List<EntryRow>()
   var problem = ""
+
+  task clear_problem {
+    restart on @received, @rows
+
+    @problem = ""
+  }
 
   action add() {
     skip if running
+
+    entries = read_entries(@rows) catch Problem(refused) {
+      @problem = refused.text
+      return
+    }
 
     // Another promise can run out while the question is up, so each answer is followed by a new
     // look.
@@ -29,12 +42,21 @@ pub view NewTicket(on.close) {
       }
 
       id = state.current.next_id()
-      trial = Ticket(id, @details.trimmed(), @priority, state.current.promises, received_at)
-        .at(state.now, state.opening)
+      arrived = Ticket(id, @details.trimmed(), @priority, state.current.promises, received_at)
+      if bad_entry(arrived, entries, state.now) is some(refusal) {
+        @problem = problem_for(refusal, arrived).text
+        return
+      }
+
+      trial = backdated(arrived, entries, state.now, state.opening)
       spent = Goal.all.filter(goal => trial.is_out_of_time(goal))
       if spent.all(goal => agreed.has(goal)) {
-        state.apply(:add_ticket(trial.details, trial.priority, received_at))
-        toasts.show("#{id} is in New.")
+        // It's only refused if the minute has just turned, and the next look then says why.
+        is_added =
+          state.apply(:add_ticket(trial.details, trial.priority, received_at, copy entries))
+        if not is_added { continue }
+
+        toasts.show("#{id} is in {trial.column.title}.")
         await on.close()
         return
       }
@@ -62,11 +84,20 @@ pub view NewTicket(on.close) {
       </label>
       <label>
         "Received earlier?"
-        <input id="received" type="datetime-local" value={edit @received} on.input={@problem = ""}/>
+        <input id="received" type="datetime-local" value={edit @received}/>
         <small>"In this device's time. Leave it blank to start the clocks now."</small>
       </label>
+      if @received is not none or not @rows.is_empty() {
+        <fieldset>
+          <legend>"Replied or moved since?"</legend>
+          <EntryRows rows={edit @rows}/>
+        </fieldset>
+      }
       if not @problem.is_empty() { <p class="alert danger" role="alert">{@problem}</p> }
-      if not (@details.subject + @details.customer).is_blank() { <UnsavedWork/> }
+      if not (@details.subject + @details.customer).is_blank()
+          or @rows.any(row => row.at is not none) {
+        <UnsavedWork/>
+      }
       <footer>
         <button type="button" on.click={on.close()}>"Cancel"</button>
         <button class="primary" disabled={not @details.is_complete()}>"Start the clocks"</button>

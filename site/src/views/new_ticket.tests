@@ -1,8 +1,9 @@
 import test_tabs { BrowserTab, css, open_tab, wait }
 import ../device { Device }
-import ../rules/helpers as days { monday, utc }
+import ../rules/helpers as days { monday, tuesday, utc }
+import ../rules/minutes { Minute }
 import ../rules/promises { Goal }
-import ./helpers { FakeDevice, add_ticket, fill_ticket, open_own_desk, set_clock }
+import ./helpers { FakeDevice, add_ticket, fill_ticket, list_entries, open_own_desk, set_clock }
 
 with test_tabs
 
@@ -114,4 +115,46 @@ test "a new ticket is out of time on just the promises that were named"
   spent = readings.filter(it => it.ends_with(" over") or it.ends_with(" 0m left"))
   expect readings.size == 2
   expect agreed == goals_in(spent)
+}
+
+// On Tuesday at ten, sends the form for a High ticket from Monday at nine.
+fn enter_call(entries: [(Str, Minute)]) -> BrowserTab {
+  tab = open_own_desk()
+  set_clock(utc(tuesday, 10))
+  fill_ticket(tab, "Printer", "High")
+  tab.type(css("#received"), "2027-03-01T09:00")
+  list_entries(tab, entries)
+  tab.click("Start the clocks")
+  tab
+}
+
+test "a finished call is entered in one go, with no question" with Device = FakeDevice {} {
+  set_time_limit(120s)
+  tab = enter_call([("Reply", utc(monday, 9, 5)), ("Solved", utc(monday, 9, 40))])
+  expect tab.count(css("dialog")) == 0 and tab.has_text(css(".toast"), "#101 is in Solved.")
+  if each(false, true) { tab.reload() }
+  expect tab.texts(css("#lane-solved :is(.pressing, .other, .badge)"))
+    == ["Solution took 40m", "First reply took 5m", "High"]
+  tab.click("Printer")
+  expect tab.texts(css(".history li"))[1..] == [
+    "Mon, Mar 1, 9:05 AM First reply sent Logged on Tue, Mar 2, 10:00 AM, with the ticket",
+    "Mon, Mar 1, 9:40 AM Moved to Solved Logged on Tue, Mar 2, 10:00 AM, with the ticket",
+  ]
+}
+
+test "the question names just what's out of time after the entries" with Device = FakeDevice {} {
+  (what, at, missed) =
+    each(("Reply", utc(monday, 9, 5), Goal.solution), ("Solved", utc(monday, 11, 1), Goal.reply))
+  tab = enter_call([(what, at)])
+  expect named(tab) == [missed]
+  tab.click("Add it anyway")
+  tab.reload()
+  expect tab.texts(css(".ticket .badge")) == ["High", "Missed {missed.name}"]
+}
+
+test "an entry from before the arrival refuses the new ticket" with Device = FakeDevice {} {
+  tab = enter_call([("Reply", utc(monday, 8, 59))])
+  expect tab.texts(css("dialog .alert"))
+    == ["Entry 1 is before the ticket arrived, on Mon, Mar 1, 9:00 AM."]
+  expect tab.count(css(".ticket")) == 0
 }
