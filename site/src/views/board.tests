@@ -138,3 +138,13 @@ test "a ticket is due soon from exactly an hour" {
   wait(1m)
   expect tab.texts(css(".summary b")) == ["0", "1", "0"]
 }
+
+test "a long subject is cut to three lines on its card, and is whole once that's opened" {
+  subject = "{each("Printer jams ", "W").repeat(100)}again"
+  tab = open_own_desk()
+  for text in ["Printer", subject] { add_ticket(tab, text) }
+  heights = tab.bounding_boxes(css(".ticket h3 span")).map(it => it.height)
+  expect 2.9 < heights[1] / heights[0] < 3.1
+  tab.click(subject)
+  expect tab.texts(css("dialog h2")) == [subject]
+}

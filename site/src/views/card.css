@@ -20,4 +20,5 @@ h3 { font: 600 0.9rem/1.3 var(--font-sans); padding-inline-end: 1.1rem; overflow
 .badges { display: flex; flex-wrap: wrap; gap: 0.25rem; margin-top: 0.5rem }
 .badges .reply { margin-inline-start: auto; font-size: 0.75rem }
 h3 button { font: inherit; text-align: start; white-space: normal }
+h3 span { display: -webkit-box; -webkit-box-orient: vertical; -webkit-line-clamp: 3; overflow: hidden }
 .ticket:hover h3 button { text-decoration: underline }
