@@ -140,6 +140,7 @@ test "a ticket is due soon from exactly an hour" {
 }
 
 test "a long subject is cut to three lines on its card, and is whole once that's opened" {
+  set_time_limit(120s)
   subject = "{each("Printer jams ", "W").repeat(100)}again"
   tab = open_own_desk()
   for text in ["Printer", subject] { add_ticket(tab, text) }

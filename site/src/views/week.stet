@@ -1,15 +1,18 @@
 // The next seven days' opening hours, with a pin wherever a running promise expires.
 import locale
+import widgets/menus
 import ../agent
 import ../rules/calendar { DayHours }
+import ../rules/crowding { pin_rows, spots_for }
 import ../rules/minutes { Day, Minute, weekday }
 import ../rules/promises { Goal }
 import ../state
 import ../wall_clock { date_of, time_of_day }
 import ../wording { Tone, tone }
 
-// Neighboring pins take turns among these rows, so that they seldom cover each other.
-const pin_rows = 3
+// Widths are in hundredths of a rem. This is the least that week.css gives a day's hours, so pins
+// that are apart there are apart on any screen.
+const narrowest_hours = 820
 
 data Pin { id: Int, subject: Text, goal: Goal, at: Minute, tone: Tone }
 
@@ -17,6 +20,14 @@ data Pin { id: Int, subject: Text, goal: Goal, at: Minute, tone: Tone }
 // at an opening belongs to the day that opens.
 fn Pin.last_minute(self) -> Minute {
   if state.now < @at and state.opening.status_at(@at - 1) is :open { @at - 1 } else { @at }
+}
+
+fn Pin.news(self) -> Text { "{@goal.title} for #{@id} expires {state.wall.brief(@at)}" }
+
+// This fits the longest number or count that a day could show.
+fn pin_width(pins: [Pin]) -> Int {
+  longest = max("{pins.map(pin => pin.id).max() else 0}".size, "+{pins.size}".size)
+  70 + 38 * longest
 }
 
 fn all_pins() -> List<Pin> {
@@ -55,9 +66,13 @@ pub view Week() {
   </section>
 }
 
+// How many minutes along a day's hours a moment is drawn.
+fn place(hours: DayHours, at: Minute) -> Int {
+  state.wall.zone.time_at(at).clamp(hours.opens, hours.closes) - hours.opens
+}
+
 fn percent(hours: DayHours, at: Minute) -> F64 {
-  time = state.wall.zone.time_at(at).clamp(hours.opens, hours.closes)
-  F64(time - hours.opens) * 100.0 / F64(hours.closes - hours.opens)
+  F64(place(hours, at)) * 100.0 / F64(hours.closes - hours.opens)
 }
 
 view DayCell(day: Day, pins: List<Pin>) {
@@ -87,19 +102,51 @@ view DayCell(day: Day, pins: List<Pin>) {
       if is_today and is_open {
         <div class="gone" style.width="{percent(hours, state.now)}%"></div>
       }
-      for index, pin in pins key (pin.id, pin.goal) {
-        news = "{pin.goal.title} for #{pin.id} expires {state.wall.brief(pin.at)}"
+      <Pins pins={pins} hours={hours}/>
+    </div>
+  </div>
+}
+
+view Pins(pins: List<Pin>, hours: DayHours) {
+  width = pin_width(pins)
+  minutes_covered = (width * (hours.closes - hours.opens)).ceil_div(narrowest_hours)
+  spots = spots_for(pins, minutes_covered, pin => place(hours, pin.last_minute()))
+
+  for index, spot in spots key (spot.pins[0].id, spot.pins[0].goal) {
+    pin = spot.pins[0]
+    <div
+      class="spot tone-{pin.tone.name}"
+      style.left="{percent(hours, pin.last_minute())}%"
+      style.top="{index % pin_rows * 100 / pin_rows}%"
+      style.width="{F64(width) / 100.0}rem"
+    >
+      if spot.pins.size == 1 {
         <button
-          class="plain pin {pin.goal.name} tone-{pin.tone.name}"
-          style.left="{percent(hours, pin.last_minute())}%"
-          style.top="{index % pin_rows * 100 / pin_rows}%"
-          aria-label={news}
-          data-tip="{news}: {pin.subject}"
+          class="plain pin {pin.goal.name}"
+          aria-label={pin.news()}
+          data-tip="{pin.news()}: {pin.subject}"
           on.click={agent.open(pin.id)}
         >
           "{pin.id}"
         </button>
+      } else {
+        <Crowd pins={spot.pins}/>
       }
     </div>
-  </div>
+  }
+}
+
+view Crowd(pins: List<Pin>) {
+  <menus.Menu
+    class="plain pin crowd"
+    popup_class="crowd-list"
+    aria-label="{pins.size} more expire from {state.wall.brief(pins[0].at)}"
+  >
+    view label() { "+{pins.size}" }
+    for pin in pins key (pin.id, pin.goal) {
+      <menus.MenuItem on.click={agent.open(pin.id)}>
+        <span class="listed">"{pin.subject} "<small class="muted">{pin.news()}</small></span>
+      </menus.MenuItem>
+    }
+  </menus.Menu>
 }

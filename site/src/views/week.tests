@@ -43,3 +43,23 @@ test "a promise that expires at midnight is pinned to the day that's ending" {
   tab.click("Board")
   expect tab.texts(css(".week .day"))[0] == "Today 8:00 PM – 12:00 AM 101"
 }
+
+test "pins that would hide each other become a count, which leads to their tickets" {
+  set_time_limit(120s)
+  tab = open_own_desk()
+  tab.resize(each(1280, 360), 800)
+  for subject in ["Printer", "Scanner", "Toner", "Cable"] { add_ticket(tab, subject, "Urgent") }
+  add_ticket(tab, "Mouse", "High")
+  expect tab.texts(css(".pin")) == ["101", "102", "+3", "101", "102", "+2", "105"]
+  boxes = tab.bounding_boxes(css(".pin"))
+  for index, box in boxes { expect not boxes[..index].any(other => other.overlaps(box)) }
+
+  tab.click("3 more expire from today 10:00 AM")
+  expect tab.texts(css("[role=menuitem]")) == [
+    "Toner First reply for #103 expires today 10:00 AM",
+    "Cable First reply for #104 expires today 10:00 AM",
+    "Mouse First reply for #105 expires today 11:00 AM",
+  ]
+  tab.click("Cable First reply for #104 expires today 10:00 AM")
+  expect tab.is_visible(role(:dialog, "Ticket 104"))
+}
