@@ -19,7 +19,7 @@
 .pin { display: block; min-height: 0; padding: 0; text-align: center; font-size: 0.68rem; font-weight: 650; line-height: 0.95rem; width: 100%; white-space: nowrap }
 .spot:focus-within { z-index: 1 }
 .crowd { border: 1.5px solid var(--tone); border-radius: 4px; background: var(--lane); color: var(--tone) }
-.crowd-list { max-width: min(24rem, 90vw); max-height: 20rem; overflow-y: auto }
+.crowd-list { max-width: min(24rem, 90vw) }
 .listed { min-width: 0; padding-block: 0.2rem; font-size: 0.85rem; overflow: hidden; text-overflow: ellipsis; white-space: nowrap }
 .listed small { display: block; font-size: 0.75rem }
 .reply, .solution { border: 1.5px solid var(--tone); border-radius: 1rem }
