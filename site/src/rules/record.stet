@@ -51,7 +51,11 @@ pub fn tally(tickets: [Ticket], goal: Goal) -> Tally {
 
 // The tally if every clock that has a withdrawn miss counted as missed, even one that's still owed.
 pub fn strict_tally(tickets: [Ticket], goal: Goal) -> Tally {
-  add_up(tickets.map(ticket => if ticket.has_withdrawn(goal) { :missed } else { outcome(ticket, goal) }))
+  add_up(tickets.map(ticket => if ticket.has_withdrawn(goal) {
+    :missed
+  } else {
+    outcome(ticket, goal)
+  }))
 }
 
 fn add_up(outcomes: [Outcome]) -> Tally {

@@ -18,7 +18,9 @@ pub view Card(ticket: Ticket) {
   >
     // The whole card opens on a click, and this button lets the keyboard do the same.
     <h3>
-      <button class="plain" on.click={agent.open(ticket.id)}><span>{ticket.details.subject}</span></button>
+      <button class="plain" on.click={agent.open(ticket.id)}>
+        <span>{ticket.details.subject}</span>
+      </button>
     </h3>
     <p class="who">"#{ticket.id} · {ticket.details.customer}"</p>
     <p class="pressing">

@@ -42,7 +42,9 @@ pub view History(ticket: Ticket) {
         <li>
           <span class="muted">"{state.wall.stamp(entry.at)} "</span>
           <span>{describe(entry.what)}</span>
-          if entry.logged is some(logged) { <small class="muted">{describe_logging(logged)}</small> }
+          if entry.logged is some(logged) {
+            <small class="muted">{describe_logging(logged)}</small>
+          }
         </li>
       }
     </ol>

@@ -25,7 +25,9 @@ pub view Holidays() {
   }
 
   <div class="stack">
-    if @listed.all(it => it.day < state.wall.today) { <p class="empty">"No holidays are coming up."</p> }
+    if @listed.all(it => it.day < state.wall.today) {
+      <p class="empty">"No holidays are coming up."</p>
+    }
     <ul class="list" tabindex="-1">
       for holiday in @listed {
         <li>

@@ -19,7 +19,8 @@ pub fn read_entries(rows: [EntryRow]) -> List<LateEntry> {
   var entries = List<LateEntry>()
   for index, row in rows {
     typed = row.at else fail Problem { text: "Entry {index + 1} needs a time." }
-    at = Minute.of(minute_of(typed)) else fail Problem { text: "Entry {index + 1} {choose_a_time}." }
+    at = Minute.of(minute_of(typed))
+      else fail Problem { text: "Entry {index + 1} {choose_a_time}." }
     deed: LateDeed = if row.column is some(to) { :move(to) } else { :reply }
     entries.push(LateEntry { at, deed })
   }
@@ -29,16 +30,14 @@ pub fn read_entries(rows: [EntryRow]) -> List<LateEntry> {
 
 pub fn problem_for(refusal: Refusal, ticket: Ticket) -> Problem {
   text: Text = match refusal {
-    :saved_ahead =>
-      "This ticket's saved time, {state.wall.stamp(ticket.as_of())}, is later than now. Check this device's clock."
+    :saved_ahead => "This ticket's saved time, {state.wall.stamp(ticket.as_of())}, is later than now. Check this device's clock."
     :no_entries => "List at least one reply or move."
     :no_reason => "Give a reason for the correction."
     :bad_time(index, :in_future) => "Entry {index + 1} is later than now."
     :bad_time(index, :too_long_ago) => "Entry {index + 1} {choose_a_time}."
     :bad_time(index, :before_arrival) =>
       "Entry {index + 1} is before the ticket arrived, on {state.wall.stamp(ticket.received_at())}."
-    :bad_time(index, :before_baseline) =>
-      "Entry {index + 1} is before {state.wall.stamp(ticket.baseline.at)}. This ticket's hours weren't kept until then, so that time can't be counted again."
+    :bad_time(index, :before_baseline) => "Entry {index + 1} is before {state.wall.stamp(ticket.baseline.at)}. This ticket's hours weren't kept until then, so that time can't be counted again."
   }
 
   Problem { text }
