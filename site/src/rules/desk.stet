@@ -23,6 +23,9 @@ pub type Desk {
   claim every i, ticket in @tickets { ticket.id == first_id + i }
   // This covers any way to change a desk that's added later.
   claim every method { keeps_records(@tickets, old @tickets) }
+  claim every method except [apply, correct] {
+    every i, was in old @tickets { misses_stay(was, @tickets[i]) }
+  }
 
 pub Desk is Json { is_saved = true }
 
@@ -224,6 +227,7 @@ fn Desk.retire(edit self, calendar: Calendar, now: Minute) {
 fn catch_up(edit tickets: List<Ticket>, now: Minute, calendar: Calendar) {
   claim keeps_records(tickets, old tickets)
   claim tickets.size == old tickets.size
+  claim every i, was in old tickets { misses_stay(was, tickets[i]) }
   claim every i, was in old tickets { tickets[i] == was.at(now, calendar) }
   claim every i, was in old tickets {
     tickets[i].as_of() == max(now, was.as_of())
@@ -259,6 +263,21 @@ fn Desk.correct(
   now: Minute,
   zone: Zone,
 ) -> Bool {
+  spec calendars = (old self).calendars(zone)
+  claim if result { has_ticket(old @tickets, id) }
+  claim every was in old @tickets {
+    was.id != id or result == is_correctable(was, correction, agreed, now, calendars)
+  }
+
+  claim identical(self, Desk { ..old self, tickets: @tickets })
+  claim @tickets.size == old @tickets.size
+  claim every i, was in old @tickets {
+    @tickets[i]
+      == (if result and was.id == id { correction.applied_to(was, calendars) } else { was })
+  }
+
+  claim every i, was in old @tickets { @tickets[i].as_of() >= was.as_of() }
+
   index = @tickets.find_where(ticket => ticket.id == id) else return false
   if correction.refusal(@tickets[index], now) is not none { return false }
 

@@ -2,8 +2,9 @@
 // the ones that applied to it.
 import json { Json }
 import ./calendar { Calendar }
+import ./ledger { stretches_stay }
 import ./minutes { Minute }
-import ./ticket { Ticket }
+import ./ticket { Ticket, differs_only_in_clocks }
 
 data SavedTime is Json { id: Int, at: Minute }
 
@@ -35,6 +36,12 @@ pub data Calendars { past: List<Era>, present: Calendar }
 
 // Accounts for a ticket's time up to `to`, with each minute under the calendar that applied to it.
 pub fn Calendars.catch_up(self, edit ticket: Ticket, to: Minute) {
+  claim ticket.as_of() == max(to, old ticket.as_of())
+  claim if @past.is_empty() { ticket == (old ticket).at(to, @present) }
+  claim differs_only_in_clocks(old ticket, ticket)
+  claim stretches_stay(old ticket.reply.ledger, ticket.reply.ledger)
+  claim stretches_stay(old ticket.solution.ledger, ticket.solution.ledger)
+
   for era in @past {
     if era.end_for(ticket.id) is some(end) { ticket.catch_up(min(to, end), era.calendar) }
   }

@@ -92,13 +92,24 @@ pub fn Ledger.extend(edit self, to: Minute, reason: Reason) {
 // The ledger as it was at an earlier minute.
 pub fn Ledger.up_to(self, at: Minute) -> Ledger {
   require @from <= at <= @to
+  claim result.to == at and stretches_stay(result, self)
 
   var earlier = Ledger(@from)
   for stretch in @stretches {
-    if earlier.to < at { earlier.extend(min(stretch.to, at), stretch.reason) }
+    if earlier.to == at { break }
+    earlier.append(Stretch { ..stretch, to: min(stretch.to, at) })
   }
 
   earlier
+}
+
+fn Ledger.append(edit self, stretch: Stretch) {
+  require stretch.from == @to
+
+  @stretches.push(stretch)
+  @counted += stretch.counted()
+  @excused += stretch.excused()
+  @to = stretch.to
 }
 
 // The moment when the counted minutes came to `amount`, if they have.

@@ -6,7 +6,9 @@ import ./history { Deed, Entry, Happening, Logged, TimedDeed }
 import ./ledger { has_reason_since, no_stretch_runs_ahead, stretches_stay }
 import ./minutes { Minute }
 import ./promises { Goal, Priority, Promise, Promises }
-import ./timer { Miss, Standing, Timer, has_run_since, is_held_to, is_judged_alike, is_judged_by_count }
+import ./timer {
+  Miss, Standing, Timer, has_run_since, is_held_to, is_judged_alike, is_judged_by_count,
+}
 
 pub data Details is Json { subject: Text, customer: Text }
 
@@ -50,6 +52,9 @@ pub type Ticket {
   claim @column.runs_clocks or @replied_at is not none
   claim @solution.ledger.from <= @baseline.at <= @solution.ledger.to
   claim @baseline.history_size <= @history.size
+  claim every i in @baseline.history_size..@history.size {
+    @baseline.at <= @history[i].at <= @solution.ledger.to
+  }
 
 pub Ticket is Json {
   version = 2
@@ -217,6 +222,14 @@ pub fn Ticket.keeps_record_of(self, earlier: Ticket) -> Bool {
     and @withdrawals == earlier.withdrawals
     and (earlier.reply.miss is none or @reply.miss == earlier.reply.miss)
     and (earlier.solution.miss is none or @solution.miss == earlier.solution.miss)
+}
+
+pub spec fn differs_only_in_clocks(before: Ticket, after: Ticket) -> Bool {
+  (after.id, after.details, after.priority, after.column, after.replied_at)
+      == (before.id, before.details, before.priority, before.column, before.replied_at)
+    and after.history == before.history
+    and after.baseline == before.baseline
+    and after.withdrawals == before.withdrawals
 }
 
 // Accounts for the time up to `now`. If the device's clock has gone back, this does nothing.
@@ -390,8 +403,33 @@ fn Ticket.ignores(self, deed: Deed) -> Bool {
   }
 }
 
+pub spec fn is_a_reply(deed: Deed) -> Bool { deed is :reply | :move(:customer) | :move(:solved) }
+
 // Does a deed at the ticket's own time. An action and a recount both come through here.
 pub fn Ticket.enter(edit self, deed: Deed, logged: Logged?) {
+  claim identical(@reply.ledger, old @reply.ledger)
+    and identical(@solution.ledger, old @solution.ledger)
+  claim @column == (if deed is :move(to) { to } else { old @column })
+  claim @replied_at
+    == (if is_a_reply(deed) and old @replied_at is none { some(@as_of()) } else { old @replied_at })
+
+  // A priority gives the promises that came with it, unless it falls in Solved.
+  claim if deed is :prioritize(chosen, promise) and old @column != :solved {
+    @priority == chosen
+      and is_held_to(promise.solution, old @solution, @solution)
+      and (if @replied_at is none {
+        is_held_to(promise.reply, old @reply, @reply)
+      } else {
+        identical(@reply, old @reply)
+      })
+  } else {
+    @priority == old @priority
+      and identical(@reply, old @reply)
+      and identical(@solution, old @solution)
+  }
+
+  claim @details == old @details and @baseline == old @baseline and misses_stay(old self, self)
+
   if @ignores(deed) { return @log(:idle(deed), logged) }
 
   match deed {
@@ -427,11 +465,17 @@ fn Ticket.prioritize(edit self, priority: Priority, promise: Promise, logged: Lo
 
 // All that has been done since the baseline, in order.
 pub fn Ticket.deeds(self) -> List<TimedDeed> {
+  claim every done in result { @baseline.at <= done.at <= @as_of() }
+
   @history[@baseline.history_size..].filter_map(entry => entry.deed())
 }
 
 // The ticket as it stood at its baseline.
 pub fn Ticket.rewound(self) -> Ticket {
+  claim result.as_of() == @baseline.at
+  claim stretches_stay(result.reply.ledger, @reply.ledger)
+  claim stretches_stay(result.solution.ledger, @solution.ledger)
+
   Ticket {
     ..self,
     priority: @baseline.priority,
@@ -443,8 +487,24 @@ pub fn Ticket.rewound(self) -> Ticket {
   }
 }
 
+// What a clock adds to the withdrawn misses, when a recount turns `before` into `after`.
+pub spec fn withdrawn_by(before: Ticket, after: Ticket, goal: Goal, reason: Text) -> [Withdrawal] {
+  miss = before.timer(goal).miss else return []
+  if after.timer(goal).miss == miss {
+    []
+  } else {
+    [Withdrawal { goal, miss, at: after.as_of(), reason }]
+  }
+}
+
 // Puts on record each miss that stood before a recount, and doesn't stand just so after it.
-pub fn Ticket.withdraw_misses_of(edit self, before: Ticket, reason: Str) {
+pub fn Ticket.withdraw_misses_of(edit self, before: Ticket, reason: Text) {
+  claim identical(self, Ticket { ..old self, withdrawals: @withdrawals })
+  claim @withdrawals
+    == old @withdrawals
+      + withdrawn_by(before, self, :reply, reason)
+      + withdrawn_by(before, self, :solution, reason)
+
   for goal in Goal.all {
     if before.timer(goal).miss is some(miss) and @timer(goal).miss != miss {
       @withdrawals.push(Withdrawal { goal, miss, at: @as_of(), reason })
