@@ -5,6 +5,7 @@ import ./history { Deed, Logged, TimedDeed }
 import ./ledger { stretches_stay }
 import ./minutes { Minute, day_length }
 import ./promises { Goal }
+import ./recount { follows_from, replayed }
 import ./ticket { Ticket, misses_stay_on_record, withdrawn_by }
 import ./timer { Miss }
 import ./calendar { Calendar }
@@ -60,44 +61,22 @@ pub fn Correction.refusal(self, ticket: Ticket, now: Minute) -> Refusal? {
   none
 }
 
-fn LateEntry.timed(self, logged: Logged) -> TimedDeed {
-  deed: Deed = match @deed {
-    :reply => :reply
-    :move(to) => :move(to)
-  }
-
-  TimedDeed { at: @at, deed, logged }
+fn timed(entries: [LateEntry], now: Minute, reason: Text?) -> List<TimedDeed> {
+  entries.map(entry => {
+    deed: Deed = if entry.deed is :move(to) { :move(to) } else { :reply }
+    TimedDeed { at: entry.at, deed, logged: Logged { at: now, reason } }
+  })
 }
 
 // The sort is stable, so within a minute the entries follow what's there, in the order listed.
 fn interleaved(deeds: [TimedDeed], added: [TimedDeed]) -> List<TimedDeed> {
   claim is_permutation(result, deeds + added)
-  claim every i in 1..result.size { result[i - 1].at <= result[i].at }
+  claim keeps_ties(result, deeds + added, (a, b) => a.at < b.at)
+  claim every later in 0..result.size {
+    every i in 0..later { result[i].at <= result[later].at }
+  }
 
   (deeds + added).sorted_by(it => it.at)
-}
-
-// Does each deed at its time, as if it had been logged then, and goes on to `now`.
-fn replayed(start: Ticket, deeds: [TimedDeed], now: Minute, calendars: Calendars) -> Ticket {
-  claim result.id == start.id and result.details == start.details
-  claim result.baseline == start.baseline and result.withdrawals == start.withdrawals
-  claim stretches_stay(start.reply.ledger, result.reply.ledger)
-  claim stretches_stay(start.solution.ledger, result.solution.ledger)
-  claim if deeds.is_empty() and calendars.past.is_empty() {
-    result == start.at(now, calendars.present)
-  }
-
-  claim result.as_of() >= now
-  claim if start.as_of() <= now and every done in deeds { done.at <= now } { result.as_of() == now }
-
-  var ticket = start
-  for done in deeds {
-    calendars.catch_up(edit ticket, done.at)
-    ticket.enter(done.deed, done.logged)
-  }
-
-  calendars.catch_up(edit ticket, now)
-  ticket
 }
 
 // A new ticket, from its arrival up to now. It has no record yet, so there's no miss to withdraw.
@@ -107,16 +86,29 @@ pub fn backdated(
   now: Minute,
   calendar: Calendar,
 ) -> Ticket {
+  require received.as_of() <= now and every entry in entries { received.as_of() <= entry.at <= now }
+  claim follows_from(result, received, interleaved([], timed(entries, now, none)), Calendars {
+    past: [],
+    present: calendar,
+  })
+
   claim result.id == received.id and result.withdrawals == received.withdrawals
-  claim result.received_at() == received.received_at() and result.as_of() >= now
+  claim result.received_at() == received.received_at() and result.as_of() == now
   claim if entries.is_empty() { result == received.at(now, calendar) }
 
-  added = entries.map(it => it.timed(Logged { at: now, reason: none }))
-  replayed(received, interleaved([], added), now, Calendars { past: [], present: calendar })
+  deeds = interleaved([], timed(entries, now, none))
+  replayed(received, deeds, now, Calendars { past: [], present: calendar })
+}
+
+fn Correction.among_deeds_of(self, ticket: Ticket) -> List<TimedDeed> {
+  interleaved(ticket.deeds(), timed(@entries, ticket.as_of(), @reason))
 }
 
 // The outcome for a ticket that has been brought up to now, and doesn't refuse this.
 pub fn Correction.applied_to(self, ticket: Ticket, calendars: Calendars) -> Ticket {
+  require @entries.all(entry => ticket.baseline.at <= entry.at <= ticket.as_of())
+  claim follows_from(result, ticket.rewound(), @among_deeds_of(ticket), calendars)
+  claim result.deeds() == @among_deeds_of(ticket)
   claim misses_stay_on_record(ticket, result)
   claim result.withdrawals
     == ticket.withdrawals
@@ -125,16 +117,13 @@ pub fn Correction.applied_to(self, ticket: Ticket, calendars: Calendars) -> Tick
   claim result.details == ticket.details and result.baseline == ticket.baseline
 
   // No minute is gained or lost.
-  claim result.received_at() == ticket.received_at() and result.as_of() >= ticket.as_of()
-  claim if are_in_range(ticket, @entries, ticket.as_of()) { result.as_of() == ticket.as_of() }
+  claim result.received_at() == ticket.received_at() and result.as_of() == ticket.as_of()
 
   // What came before the baseline stays as it is.
   claim stretches_stay(ticket.rewound().reply.ledger, result.reply.ledger)
   claim stretches_stay(ticket.rewound().solution.ledger, result.solution.ledger)
 
-  now = ticket.as_of()
-  added = @entries.map(it => it.timed(Logged { at: now, reason: @reason }))
-  var corrected = replayed(ticket.rewound(), interleaved(ticket.deeds(), added), now, calendars)
+  var corrected = replayed(ticket.rewound(), @among_deeds_of(ticket), ticket.as_of(), calendars)
   corrected.withdraw_misses_of(ticket, @reason)
   corrected
 }
@@ -143,6 +132,11 @@ pub fn Correction.applied_to(self, ticket: Ticket, calendars: Calendars) -> Tick
 pub data MissChange { goal: Goal, withdrawn: Miss?, gained: Miss? }
 
 pub fn miss_changes(before: Ticket, after: Ticket) -> List<MissChange> {
+  claim every goal: Goal {
+    (was, will_be) = (before.timer(goal).miss, after.timer(goal).miss)
+    result.has(MissChange { goal, withdrawn: was, gained: will_be }) == (was != will_be)
+  }
+
   Goal.all
     .map(goal => MissChange {
       goal,

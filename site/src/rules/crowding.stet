@@ -8,9 +8,18 @@ pub data Spot<T> { place: Int, pins: List<T> }
 
 // Gives each pin a spot of its own if the next row has room, and otherwise adds it to the last
 // spot.
-pub fn spots_for<T: Owned + Copy>(pins: [T], width: Size, place_of: fn(T) -> Int) -> List<Spot<T>> {
+pub fn spots_for<T: Owned + Copy + Equal>(
+  pins: [T],
+  width: Size,
+  place_of: fn(T) -> Int,
+) -> List<Spot<T>> {
+  claim result.flat_map(spot => spot.pins) == pins
+  claim every i in pin_rows..result.size { result[i - pin_rows].place + width <= result[i].place }
+
   var spots = List<Spot<T>>()
-  for pin in pins {
+  for index, pin in pins {
+    invariant spots.flat_map(spot => spot.pins) == pins[..index]
+
     place = place_of(pin)
     if spots.size >= pin_rows and place < spots[spots.size - pin_rows].place + width {
       spots[spots.size - 1].pins.push(pin)

@@ -175,6 +175,17 @@ pub fn Desk.apply(edit self, change: Change, now: Minute, zone: Zone) -> Bool {
     @hours == old @hours and @zone_name == old @zone_name
   }
 
+  // Hours that are replaced are kept, for each ticket up to the time that they counted it to.
+  claim if @hours_version == old @hours_version or @tickets.is_empty() {
+    @eras == old @eras
+  } else {
+    @eras.last() is some(era)
+      and @eras == old @eras + [era]
+      and era.calendar == earlier
+      and era.end_for(@next_id()) is none
+      and every ticket in @tickets { era.end_for(ticket.id) == ticket.as_of() }
+  }
+
   // Time that's saved is never given back, and only Undo or a correction can give it another
   // reason.
   claim every ticket in @tickets { ticket.as_of() >= now }
@@ -220,6 +231,8 @@ pub fn Desk.apply(edit self, change: Change, now: Minute, zone: Zone) -> Bool {
 }
 
 fn Desk.retire(edit self, calendar: Calendar, now: Minute) {
+  proved require every ticket in @tickets { ticket.as_of() >= now }
+
   @hours_version += 1
   if not @tickets.is_empty() { @eras.push(Era(calendar, now, @tickets, @next_id())) }
 }

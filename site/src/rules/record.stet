@@ -51,6 +51,12 @@ pub fn tally(tickets: [Ticket], goal: Goal) -> Tally {
 
 // The tally if every clock that has a withdrawn miss counted as missed, even one that's still owed.
 pub fn strict_tally(tickets: [Ticket], goal: Goal) -> Tally {
+  claim result.kept
+    == tickets.count(it => outcome(it, goal) == :kept and not it.has_withdrawn(goal))
+  claim result.missed
+    == tickets.count(it => it.timer(goal).miss is not none or it.has_withdrawn(goal))
+  claim result.kept + result.missed + result.owed == tickets.size
+
   add_up(tickets.map(ticket => if ticket.has_withdrawn(goal) {
     :missed
   } else {

@@ -101,6 +101,7 @@ pub fn Ticket.new(
   at: Minute,
 ) -> Ticket {
   claim result.id == id and result.details == details and result.priority == priority
+  claim result.baseline.at == at and result.withdrawals.is_empty()
   claim result.column == :new and result.replied_at is none
   claim result.history == [Entry { at, what: :received(priority) }]
 
@@ -428,6 +429,7 @@ pub fn Ticket.enter(edit self, deed: Deed, logged: Logged?) {
       and identical(@solution, old @solution)
   }
 
+  claim @deeds() == old @deeds() + [TimedDeed { at: @as_of(), deed, logged }]
   claim @details == old @details and @baseline == old @baseline and misses_stay(old self, self)
 
   if @ignores(deed) { return @log(:idle(deed), logged) }
@@ -472,7 +474,7 @@ pub fn Ticket.deeds(self) -> List<TimedDeed> {
 
 // The ticket as it stood at its baseline.
 pub fn Ticket.rewound(self) -> Ticket {
-  claim result.as_of() == @baseline.at
+  claim result.as_of() == @baseline.at and result.deeds().is_empty()
   claim stretches_stay(result.reply.ledger, @reply.ledger)
   claim stretches_stay(result.solution.ledger, @solution.ledger)
 
