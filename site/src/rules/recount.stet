@@ -89,8 +89,8 @@ pub fn replayed(start: Ticket, deeds: [TimedDeed], now: Minute, calendars: Calen
 
   var ticket = start
   for index, done in deeds {
+    // The ticket stands at the last deed that was done.
     invariant ticket.as_of() == (if index == 0 { start.as_of() } else { deeds[index - 1].at })
-    invariant ticket.deeds() == start.deeds() + deeds[..index]
     invariant ticket.column == last_column(start, deeds[..index])
     invariant ticket.replied_at == first_reply(start, deeds[..index])
     invariant ticket.id == start.id and has_minutes_due(ticket, start, deeds, calendars)

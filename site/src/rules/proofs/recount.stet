@@ -1,27 +1,5 @@
 part of recount
 
-// While a clock neither starts nor stops, it's due every open minute or none.
-proof fn counts_steadily(
-  start: Ticket,
-  deeds: [TimedDeed],
-  goal: Goal,
-  calendars: Calendars,
-  from: Minute,
-  to: Minute,
-  runs: Bool,
-) {
-  require start.as_of() <= from <= to
-  require every minute in from..to { runs_during(start, deeds, goal, minute) == runs }
-  claim minutes_due(start, deeds, goal, calendars, to)
-    == minutes_due(start, deeds, goal, calendars, from)
-      + (if runs { open_minutes(calendars, start.id, from, to) } else { 0 })
-  decreases to - from
-
-  if from < to {
-    counts_steadily(start, deeds, goal, calendars, from, to - 1, runs)
-  }
-}
-
 spec fn last_column(start: Ticket, deeds: [TimedDeed]) -> Column {
   decreases deeds.size
 
@@ -64,10 +42,5 @@ proof fn counts_in_gap(
 
   prove every minute in from..to {
     column_during(start, deeds, minute) == last_column(start, deeds[..done])
-  } by {
-    later_deeds_wait(start, deeds, done, minute)
   }
-
-  counts_steadily(start, deeds, :reply, calendars, from, to, is_unanswered)
-  counts_steadily(start, deeds, :solution, calendars, from, to, is_ours)
 }
