@@ -1,4 +1,4 @@
-import test_tabs { BrowserTab, css, open_tab, role, wait }
+import test_tabs { BrowserTab, css, open_blank_tab, open_tab, role, wait }
 import ../device { Device }
 import ../rules/helpers as days { monday, tuesday, utc, wednesday }
 import ./helpers { FakeDevice, add_ticket, correct, open_own_desk, propose, set_clock }
@@ -336,4 +336,25 @@ test "a half-written correction isn't lost without a warning" {
   tab.type("Reason", "Phoned")
   tab.reload()
   expect tab.browser_messages() == ["Leave site?"]
+}
+
+test "an entry is typed in the device's zone, and counted by the one that the desk had then" {
+  set_time_limit(120s)
+  tab = open_blank_tab()
+  tab.set_time_zone("Europe/Berlin")
+  tab.visit("/")
+  tab.click("My desk")
+  add_ticket(tab, "Printer")
+  set_clock(utc(monday, 11))
+  tab.click("Hours & promises")
+  tab.type("Time zone", "America/New_York")
+  for button in ["Save hours", "Board"] { tab.click(button) }
+  set_clock(utc(monday, 18))
+  tab.reload()
+  tab.click("Printer")
+
+  // That's 10:00 to noon in Berlin, and then 9:00 to 9:30 in New York.
+  correct(tab, [("Reply", utc(monday, 15, 30))])
+  expect tab.texts(css("#account-reply :is(strong, .outlook)"))
+    == ["took 2h 30m", "Replied on Mon, Mar 1, 9:30 AM, as promised."]
 }
