@@ -18,12 +18,18 @@ pub type Desk {
   // This goes up with each change of the hours, the zone or the holidays.
   pub readonly hours_version: Int = 0,
   pub readonly eras: List<Era> = [],
+  // A deleted ticket has still used up its number.
+  deleted_count: Size = 0,
 }
   // No two tickets share a number, so a change can't reach the wrong one.
-  claim every i, ticket in @tickets { ticket.id == first_id + i }
-  // This covers any way to change a desk that's added later.
-  claim every method { keeps_records(@tickets, old @tickets) }
-  claim every method except [apply, correct] {
+  claim every i in 1..@tickets.size { @tickets[i - 1].id < @tickets[i].id }
+  claim every ticket in @tickets {
+    first_id <= ticket.id < first_id + @tickets.size + @deleted_count
+  }
+  // These cover any way to change a desk that's added later.
+  claim every method { reuses_no_number(old self, self) }
+  claim every method except [delete] { keeps_records(@tickets, old @tickets) }
+  claim every method except [apply, correct, delete] {
     every i, was in old @tickets { misses_stay(was, @tickets[i]) }
   }
 
@@ -43,7 +49,11 @@ pub fn Desk.new(zone_name: Text, hours: Hours) -> Desk {
   Desk { zone_name, hours, promises: usual_promises(), tickets: [] }
 }
 
-pub fn Desk.next_id(self) -> Int { first_id + @tickets.size }
+pub fn Desk.next_id(self) -> Int { first_id + @tickets.size + @deleted_count }
+
+pub fn Desk.has_deleted(self, id: Int) -> Bool {
+  first_id <= id < @next_id() and not @tickets.any(ticket => ticket.id == id)
+}
 
 pub fn Desk.calendars(self, zone: Zone) -> Calendars {
   Calendars { past: @eras, present: Calendar { hours: @hours, zone } }
@@ -53,6 +63,14 @@ pub fn Desk.calendars(self, zone: Zone) -> Calendars {
 spec fn keeps_records(tickets: [Ticket], earlier: [Ticket]) -> Bool {
   earlier.size <= tickets.size
     and every i in 0..earlier.size { misses_stay_on_record(earlier[i], tickets[i]) }
+}
+
+// Whether each number that has been given stays used up. So no new ticket can have one, and a
+// deleted ticket can't come back.
+spec fn reuses_no_number(before: Desk, after: Desk) -> Bool {
+  after.next_id() >= before.next_id() and every ticket in after.tickets {
+    ticket.id >= before.next_id() or has_ticket(before.tickets, ticket.id)
+  }
 }
 
 // This is only for claims, which can't call a method that edits.
@@ -100,6 +118,9 @@ spec fn is_holiday(hours: Hours, day: Day) -> Bool {
 pub fn Desk.apply(edit self, change: Change, now: Minute, zone: Zone) -> Bool {
   // No change of any kind loses a ticket, or erases or alters a missed promise.
   claim keeps_records(@tickets, old @tickets)
+
+  // None brings back a deleted ticket, though Undo holds a whole copy of one.
+  claim every id: Int { @has_deleted(id) == (old self).has_deleted(id) }
 
   // Only a correction withdraws a miss, and only from its own ticket.
   claim every i, was in old @tickets {
@@ -249,6 +270,21 @@ fn catch_up(edit tickets: List<Ticket>, now: Minute, calendar: Calendar) {
   }
 
   for edit ticket in tickets { ticket.catch_up(now, calendar) }
+}
+
+// Returns false if there's no such ticket. This isn't a Change, since each of those moves every
+// ticket's saved time on.
+pub fn Desk.delete(edit self, id: Int) -> Bool {
+  claim result == has_ticket(old @tickets, id)
+  claim if result { @has_deleted(id) } else { identical(self, old self) }
+  claim @tickets == (old @tickets).filter(ticket => ticket.id != id)
+  claim @next_id() == old @next_id()
+  claim identical(self, Desk { ..old self, tickets: @tickets, deleted_count: @deleted_count })
+
+  index = @tickets.find_where(ticket => ticket.id == id) else return false
+  _ = @tickets.remove(index)
+  @deleted_count += 1
+  true
 }
 
 // Takes in the misses that time alone has brought, while nobody was changing the desk.

@@ -110,6 +110,33 @@ test "a saved desk is refused if two tickets share a number" {
   expect json.try_decode<Desk>(json.encode(desk).replace(`"id":102`, `"id":101`)) is none
 }
 
+test "a saved desk is refused if it would give a ticket's number again" {
+  var desk = desk_with_a_ticket()
+  desk.at_hour(10, printer(10))
+  expect desk.delete(101)
+  saved = json.encode(desk)
+  expect json.try_decode<Desk>(saved) == desk
+  expect json.try_decode<Desk>(saved.replace(`"deleted_count":1`, `"deleted_count":0`)) is none
+}
+
+test "nothing can be done to a deleted ticket, even once there's a new one" {
+  var desk = desk_with_a_ticket()
+  before = copy desk.tickets[0]
+  expect desk.delete(101)
+  desk.at_hour(9, printer(9))
+  phoned = Correction {
+    entries: [LateEntry { at: utc(monday, 9), deed: :reply }],
+    reason: "Phoned",
+  }
+
+  expect not desk.at_hour(9, :act(101, :note("Rang")))
+  expect not desk.at_hour(9, :correct(101, phoned, []))
+  expect not desk.at_hour(9, :take_back(before, before, 0))
+  expect not desk.delete(101)
+  expect desk.tickets.map(it => (it.id, it.history)) == [(102, before.history)]
+  expect [100, 101, 102, 103].filter(id => desk.has_deleted(id)) == [101]
+}
+
 const old_desk: Str = embed "../old_desk.json"
 
 test "a ticket from before corrections rewinds only to the saved time that it had then" {
@@ -120,4 +147,16 @@ test "a ticket from before corrections rewinds only to the saved time that it ha
   reloaded = json.decode<Desk>(json.encode(desk))
   expect reloaded.tickets.map(it => it.rewound()) == original.tickets
   expect reloaded.tickets[1].baseline.at == utc(monday, 17, 5)
+}
+
+const desk_before_deletions: Str = embed "../desk_before_deletions.json"
+
+test "a desk from any earlier version takes a deletion, and keeps the rest as it was" {
+  original = json.decode<Desk>(each(old_desk, desk_before_deletions))
+  var desk = copy original
+  id = each(101, 102)
+  expect desk.delete(id)
+  reloaded = json.decode<Desk>(json.encode(desk))
+  expect reloaded.tickets == original.tickets.filter(it => it.id != id)
+  expect reloaded.next_id() == 101 + original.tickets.size
 }

@@ -54,6 +54,7 @@ type Step =
   | undo
   | correct(which: Few, first: Late, second: Late?)
   | add(priority: Priority, ago: Pause, entry: Late?)
+  | delete(which: Few)
   | set_hours(even_days: Opening, odd_days: Opening, place: Place)
   | add_holiday(NearDay)
   | remove_holiday(NearDay)
@@ -231,7 +232,10 @@ type PlainDesk {
   week: List<DayHours>,
   promises: List<Promise>,
   holidays: Set<Int> = Set(),
+  // A deleted ticket keeps its place here, which gives its number, so later steps can still name
+  // it.
   tickets: List<PlainTicket> = [],
+  deleted: Set<Int> = Set(),
   twin: Twin? = none,
 }
 
@@ -270,6 +274,7 @@ fn PlainDesk.add(edit self, priority: Priority, at: Int, entries: [LateEntry]) -
 
 fn PlainDesk.undo(edit self) -> Bool {
   twin = @twin.take() else return false
+  if @deleted.has(twin.index) { return false }
   edit ticket = @tickets[twin.index]
   if (ticket.details, ticket.history) != twin.left_as { return false }
   if twin.has_new_hours and twin.slipped_at < @now { return false }
@@ -287,6 +292,7 @@ fn PlainDesk.take_step(edit self, step: Step) -> Bool {
   match step {
     :act(which, action) | :slip(which, action) => {
       index = which % @tickets.size
+      if @deleted.has(index) { return false }
       edit ticket = @tickets[index]
       untouched = copy ticket
       ticket.act(@now, action, @promises)
@@ -300,6 +306,8 @@ fn PlainDesk.take_step(edit self, step: Step) -> Bool {
       }
     }
     :undo => return @undo()
+    :delete(which) | :correct(which, _, _) if @deleted.has(which % @tickets.size) => return false
+    :delete(which) => _ = @deleted.add(which % @tickets.size)
     :correct(which, first, second) =>
       return @tickets[which % @tickets.size].correct(entries_of([first, second], @now), @now)
     :add(priority, ago, entry) =>
@@ -332,12 +340,17 @@ fn Session.shown(self, now: Int) -> List<Ticket> {
   @desk.tickets.map(it => it.at(now, Calendar { hours: @desk.hours, zone: @zone() }))
 }
 
+fn Session.id_of(self, which: Few) -> Int { 101 + which % (@desk.next_id() - 101) }
+
+fn numbered(tickets: [Ticket], id: Int) -> Ticket? { tickets.first_where(it => it.id == id) }
+
 fn Session.take_step(edit self, step: Step, now: Int) -> Bool {
   change: Change = match step {
-    :act(which, action) | :slip(which, action) => :act(101 + which % @desk.tickets.size, action)
+    :act(which, action) | :slip(which, action) => :act(@id_of(which), action)
+    :delete(which) => return @desk.delete(@id_of(which))
     :undo => @undo.take() else return false
     :correct(which, first, second) => {
-      ticket = @shown(now)[which % @desk.tickets.size]
+      ticket = numbered(@shown(now), @id_of(which)) else return false
       correction = Correction { entries: entries_of([first, second], now), reason: "Phoned" }
       if correction.refusal(ticket, now) is not none { return false }
       corrected = correction.applied_to(ticket, @desk.calendars(@zone()))
@@ -362,9 +375,10 @@ fn Session.take_step(edit self, step: Step, now: Int) -> Bool {
 
   before = @shown(now)
   is_made = @desk.apply(change, now, @zone())
-  if step is :slip(which, _) {
-    index = which % before.size
-    @undo = :take_back(before[index], @desk.tickets[index], @desk.hours_version)
+  if step is :slip(which, _)
+      and numbered(before, @id_of(which)) is some(untouched)
+      and numbered(@desk.tickets, @id_of(which)) is some(slipped) {
+    @undo = :take_back(untouched, slipped, @desk.hours_version)
   }
 
   is_made
@@ -385,10 +399,11 @@ fn expect_agreement(steps: [(Pause, Step)]) {
   for (pause, step) in opening + steps {
     for _ in 0..pause.minutes { plain.tick() }
     expect session.take_step(step, plain.now) == plain.take_step(step)
-    expect session.desk.tickets.size == plain.tickets.size
+    left = List.filled_by(plain.tickets.size, i => i).filter(i => not plain.deleted.has(i))
+    expect session.desk.tickets.map(it => it.id) == left.map(i => 101 + i)
 
-    for index, ticket in session.shown(plain.now) {
-      model = plain.tickets[index]
+    for ticket in session.shown(plain.now) {
+      model = plain.tickets[ticket.id - 101]
       expect (ticket.column, ticket.priority) == (model.column, model.priority)
       expect (ticket.details, ticket.history) == (model.details, model.history)
       expect ticket.replied_at.map(at => Int(at)) == model.replied_at
@@ -455,5 +470,21 @@ test "corrections agree with the plain desk, whatever changed since the time tha
       :correct(each(0, 1), Late { ago: :day, deed: :move(:new) }, Late { ago: :hour, deed }),
     ),
     (:day, :reload),
+  ])
+}
+
+test "a deletion leaves the other tickets their Undo, their old hours and their numbers" {
+  set_time_limit(120s)
+  expect_agreement([
+    (:no_time, :add(:low, :no_time, none)),
+    (:morning, :set_hours(:evening, :evening, :utc)),
+    (:minute, :slip(each(0, 1), :move(:solved))),
+    (:minute, :delete(each(0, 1))),
+    (:minute, :delete(each(0, 1))),
+    (:no_time, each(Step.reload, Step.add_holiday(monday))),
+    (:no_time, :add(:low, :morning, none)),
+    (:minute, :undo),
+    (:hour, :correct(each(0, 1, 2), Late { ago: :morning, deed: :reply }, none)),
+    (:morning, :reload),
   ])
 }

@@ -20,9 +20,8 @@ pub type Era {
 pub Era is Json
 
 pub fn Era.new(calendar: Calendar, now: Minute, tickets: [Ticket], next_id: Int) -> Era {
-  proved require every i, ticket in tickets {
-    ticket.id == next_id - tickets.size + i and ticket.as_of() >= now
-  }
+  proved require every i in 1..tickets.size { tickets[i - 1].id < tickets[i].id }
+  proved require every ticket in tickets { ticket.id < next_id and ticket.as_of() >= now }
 
   claim result.calendar == calendar
   claim every ticket in tickets { result.end_for(ticket.id) == ticket.as_of() }
