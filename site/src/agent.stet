@@ -4,7 +4,7 @@ import widgets/toasts
 import ./rules/columns { Column }
 import ./rules/correction { Correction, MissChange }
 import ./rules/promises { Goal, Priority }
-import ./rules/ticket { Action, Ticket }
+import ./rules/ticket { Action, Details, Ticket }
 import ./state
 
 var opened_id: Int? = none
@@ -61,6 +61,63 @@ pub fn correct(id: Int, correction: Correction, agreed: List<MissChange>) -> Boo
   if @undo_id == id { act_with_undo.stop() }
   toasts.show("#{id} is corrected.")
   true
+}
+
+pub action delete(id: Int) {
+  skip if running
+
+  // Another tab can rename the ticket while the question is up, and then it's asked again.
+  state.refresh()
+  while state.find(id)?.details is some(named) {
+    if not await confirm_deletion(id, named) { return }
+    state.refresh()
+    if state.find(id)?.details != named { continue }
+
+    match state.delete(id) {
+      :done => {
+        close()
+        toasts.show("#{id} is deleted.")
+      }
+      :not_saved => toasts.show(
+        "#{id} wasn't deleted, since that couldn't be saved. This browser's storage is full or turned off, or this tab needs reloading.",
+        kind: :error,
+        duration: 15s,
+      )
+      :already_gone => break
+    }
+
+    return
+  }
+
+  close_missing(id)
+}
+
+fn confirm_deletion(id: Int, details: Details) -> Bool {
+  await dialog.confirm(
+    "Delete #{id}?",
+    detail: "“{details.subject}”, from {details.customer}, will leave the board and Record, along with its notes and any misses. There's no Undo.",
+    accept: "Delete it",
+    decline: "Keep it",
+    is_destructive: true,
+  )
+}
+
+// A ticket can also go when another tab resets the practice desk.
+fn close_missing(id: Int) {
+  close()
+  news = if state.current.has_deleted(id) {
+    "was deleted in another tab"
+  } else {
+    "is no longer on this desk"
+  }
+
+  toasts.show("#{id} {news}.", kind: :warning)
+}
+
+task end_undo_of_deleted {
+  run while @undo_id is some(id) and state.current.has_deleted(id)
+
+  act_with_undo.stop()
 }
 
 fn describe_move(ticket: Ticket, to: Column) -> Text {

@@ -18,14 +18,18 @@ import ./views/week { Week }
 
 with Device = RealDevice {}
 
-// No handler can go around `Desk.apply`, by saving a desk in some way of its own.
+// No handler can go around the desk's rules, by saving a desk in some way of its own.
 claim never uses Storage.set except [
   state.apply,
+  state.delete,
   state.save_misses,
   state.skip,
   state.switch_to,
   state.reset_practice,
 ]
+
+// No handler deletes a ticket without a yes.
+claim before state.delete(_) { last dialog.confirm returned true }
 
 table Screen | title: Str {
   board      | "Board"

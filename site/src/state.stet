@@ -1,6 +1,7 @@
 // The two desks that the browser keeps, and the time.
 import json { Json }
 import locale
+import page
 import storage
 import ./device { Device }
 import ./rules/calendar { Calendar, nine_to_five }
@@ -112,6 +113,36 @@ pub fn apply(change: Change) -> ignorable Bool {
   } else {
     @own.change(it => it.apply(change, at, desk_zone))
   }
+}
+
+pub type Deletion = done | already_gone | not_saved
+
+// Any other change stays in this tab if it can't be saved. A deletion is taken back instead, since
+// its ticket would return with the next reload.
+pub fn delete(id: Int) -> Deletion {
+  if @is_practice {
+    before = @practice.change(it => delete_from(edit it.desk, id)) else return :already_gone
+    if not @practice.has_failed { return finish_deleting(:local, "practice")  }
+    @practice.change(it => it.desk = copy before)
+  } else {
+    before = @own.change(it => delete_from(edit it, id)) else return :already_gone
+    if not @own.has_failed { return finish_deleting(:unsent, "desk")  }
+    @own.change(it => it = copy before)
+  }
+
+  :not_saved
+}
+
+// Returns the desk as it was, or none if it has no such ticket.
+fn delete_from(edit desk: Desk, id: Int) -> Desk? {
+  before = copy desk
+  if desk.delete(id) { before } else { none }
+}
+
+// A slot sets aside any text that it can't write back in full, and that would still have the ticket.
+fn finish_deleting(area: page.StorageArea, key: Str) -> Deletion {
+  _ = Storage.set(area, "{key}.replaced", none)
+  :done
 }
 
 live has_unsaved_miss =

@@ -18,13 +18,14 @@ pub type Desk {
   // This goes up with each change of the hours, the zone or the holidays.
   pub readonly hours_version: Int = 0,
   pub readonly eras: List<Era> = [],
-  // A deleted ticket has still used up its number.
-  deleted_count: Size = 0,
+  // A deleted ticket has still used up its number. This is none until the first, so that a desk
+  // from before deletions can be put back as the very text that it was saved as.
+  deleted_count: Size? = none,
 }
   // No two tickets share a number, so a change can't reach the wrong one.
   claim every i in 1..@tickets.size { @tickets[i - 1].id < @tickets[i].id }
   claim every ticket in @tickets {
-    first_id <= ticket.id < first_id + @tickets.size + @deleted_count
+    first_id <= ticket.id < first_id + @tickets.size + (@deleted_count else 0)
   }
   // These cover any way to change a desk that's added later.
   claim every method { reuses_no_number(old self, self) }
@@ -49,7 +50,7 @@ pub fn Desk.new(zone_name: Text, hours: Hours) -> Desk {
   Desk { zone_name, hours, promises: usual_promises(), tickets: [] }
 }
 
-pub fn Desk.next_id(self) -> Int { first_id + @tickets.size + @deleted_count }
+pub fn Desk.next_id(self) -> Int { first_id + @tickets.size + (@deleted_count else 0) }
 
 pub fn Desk.has_deleted(self, id: Int) -> Bool {
   first_id <= id < @next_id() and not @tickets.any(ticket => ticket.id == id)
@@ -283,7 +284,7 @@ pub fn Desk.delete(edit self, id: Int) -> Bool {
 
   index = @tickets.find_where(ticket => ticket.id == id) else return false
   _ = @tickets.remove(index)
-  @deleted_count += 1
+  @deleted_count = (@deleted_count else 0) + 1
   true
 }
 

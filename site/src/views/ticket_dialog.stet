@@ -118,6 +118,9 @@ view Controls(ticket: Ticket) {
     <button id="happened-earlier" aria-expanded={@is_correcting} on.click={@is_correcting = true}>
       "Happened earlier?"
     </button>
+    <button class="ghost danger end" on.click={agent.delete(ticket.id)}>
+      <Icon name={icons.trash_2}/>"Delete ticket"
+    </button>
   </div>
   if @is_correcting {
     <CorrectionForm

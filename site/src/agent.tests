@@ -1,0 +1,249 @@
+// Deleting a ticket, on the page.
+import test_tabs { BrowserTab, css, open_tab, role, wait }
+import ./device { Device }
+import ./rules/helpers as days { monday, utc }
+import ./views/helpers { FakeDevice, add_ticket, fill_ticket, open_own_desk, set_clock, typed }
+
+with test_tabs
+with Device = FakeDevice {}
+
+fn press(tab: BrowserTab, buttons: [Str]) {
+  for button in buttons { tab.click(role(:button, button)) }
+}
+
+fn delete_ticket(tab: BrowserTab, subject: Str) {
+  press(tab, [subject, "Delete ticket", "Delete it"])
+}
+
+fn desk_with(subjects: [Str], priority: Str = "Normal") -> BrowserTab {
+  tab = open_own_desk()
+  for subject in subjects { add_ticket(tab, subject, priority) }
+  tab
+}
+
+fn also_reloaded(tab: BrowserTab, check: fn()) {
+  check()
+  tab.reload()
+  check()
+}
+
+fn numbers(tab: BrowserTab) -> List<Text> {
+  tab.texts(css(".ticket .who")).map(it => "{it.cut(' ').0}").sorted()
+}
+
+fn is_open(tab: BrowserTab) -> Bool { tab.is_visible(css(".ticket-dialog")) }
+
+fn question(tab: BrowserTab) -> List<Text> { tab.texts(css("dialog.confirm :is(h2, p)")) }
+
+fn all_saved(tab: BrowserTab) -> Text {
+  own = tab.stored_keys(:unsent).filter_map(key => tab.stored(:unsent, key))
+  (own + tab.stored_keys(:local).filter_map(key => tab.stored(:local, key))).join("\n")
+}
+
+test "deleting asks first, and then takes the ticket off every screen and out of storage" {
+  set_time_limit(120s)
+  tab = desk_with(["Printer", "Win a prize"])
+  set_clock(utc(monday, 9, 30))
+  press(tab, ["Win a prize", "Edit details"])
+  tab.type("Customer", "The prize office")
+  tab.click("Save")
+  tab.type("Note", "No prize")
+  tab.click("Add note")
+  saved = all_saved(tab)
+  tab.click("Delete ticket")
+  expect question(tab) == [
+    "Delete #102?",
+    "“Win a prize”, from The prize office, will leave the board and Record, along with its notes and any misses. There's no Undo.",
+  ]
+
+  tab.click("Keep it")
+  expect is_open(tab) and all_saved(tab) == saved and saved.contains("prize")
+
+  press(tab, ["Delete ticket", "Delete it"])
+  expect not is_open(tab) and tab.is_visible("#102 is deleted.")
+  also_reloaded(tab, () => {
+    expect numbers(tab) == ["#101"] and tab.texts(css(".pin")) == ["101", "101"]
+    expect tab.texts(css(".lane .count")) == ["1", "0", "0", "0", "0"]
+    tab.type("Find a ticket", "prize")
+    expect tab.is_visible("No ticket matches.") and not all_saved(tab).contains("prize")
+
+    tab.click("Record")
+    expect tab.texts(css("tbody .link")) == ["Printer"]
+    expect tab.texts(css(".score p")) == List.filled(2, "0 kept · 0 missed · 1 still owed")
+    tab.press_in("Download CSV", "enter")
+    sheet = tab.downloads().last() else panic("nothing was downloaded")
+    expect sheet.text().lines()[1..]
+      == ["101,Printer,Ann,Normal,New,Still owed,30,240,Still owed,30,960,0,0"]
+  })
+
+  add_ticket(tab, "Scanner")
+  expect tab.is_visible("#103 is in New.")
+}
+
+test "a solved ticket that's deleted from Record no longer flatters the totals" {
+  set_time_limit(120s)
+  tab = desk_with(["Printer"], "Urgent")
+  for subject in ["Scanner", "Spam"] { add_ticket(tab, subject) }
+  set_clock(utc(monday, 9, 30))
+  press(tab, ["Scanner", "Solved", "Close", "Spam", "Solved", "Close"])
+  set_clock(utc(monday, 10, 30))
+  press(tab, ["Printer", "Solved", "Close"])
+  tab.click("Record")
+  expect tab.texts(css(".score strong"))[0] == "66% kept"
+
+  delete_ticket(tab, "Spam")
+  also_reloaded(tab, () => {
+    tab.click("Record")
+    expect tab.texts(css(".score")) == [
+      "First reply 50% kept 1 kept · 1 missed · 0 still owed",
+      "Solution 100% kept 2 kept · 0 missed · 0 still owed",
+    ]
+  })
+}
+
+test "a drag after a deletion moves the card that was dragged" {
+  set_time_limit(120s)
+  tab = desk_with(["Spam", "Printer", "Scanner"])
+  delete_ticket(tab, "Spam")
+  set_clock(utc(monday, 10))
+  tab.drag(css("#ticket-103"), css("#lane-customer .cards"))
+  set_clock(utc(monday, 11))
+  also_reloaded(tab, () => {
+    expect tab.texts(css("#lane-customer #ticket-103 .pressing")) == ["Solution 15h left"]
+    expect tab.texts(css("#lane-new #ticket-102 .other")) == ["Solution 14h left"]
+  })
+}
+
+test "deleting the only ticket leaves an empty desk, which doesn't give its number again" {
+  set_time_limit(120s)
+  tab = open_own_desk()
+  empty = tab.texts(css("main"))
+  add_ticket(tab, "Spam")
+  delete_ticket(tab, "Spam")
+  also_reloaded(tab, () => {
+    expect tab.texts(css("main")) == empty
+    tab.click("Record")
+    expect tab.texts(css(".score strong")) == ["None decided yet", "None decided yet"]
+  })
+
+  add_ticket(tab, "Printer")
+  expect tab.is_visible("#102 is in New.")
+}
+
+test "deleting a ticket ends its Undo, and leaves another's" {
+  set_time_limit(120s)
+  dragged = each(101, 102)
+  tab = desk_with(["Printer", "Spam"])
+  set_clock(utc(monday, 9, 10))
+  tab.drag(css("#ticket-{dragged}"), css("#lane-working .cards"))
+  press(tab, ["Spam", "Delete ticket"])
+  expect tab.is_visible("Undo")
+  tab.click("Delete it")
+  expect tab.is_visible("Undo") == (dragged == 101)
+  if dragged == 101 { tab.click("Undo") }
+  also_reloaded(tab, () => {
+    expect numbers(tab) == ["#101"] and tab.is_visible(css("#lane-new #ticket-101"))
+  })
+}
+
+test "a ticket that's added after a deletion doesn't run under the old hours" {
+  set_time_limit(120s)
+  tab = desk_with(["Printer", "Spam"], "Low")
+  set_clock(utc(monday, 12))
+  tab.click("Hours & promises")
+  tab.type("Monday opens", "11:00")
+  for button in ["Save hours", "Board"] { tab.click(button) }
+  delete_ticket(tab, "Spam")
+  fill_ticket(tab, "Scanner", "Low")
+  tab.type(css("#received"), typed(utc(monday, 9)))
+  tab.click("Start the clocks")
+  also_reloaded(tab, () => { expect tab.texts(css("#ticket-103 strong")) == ["7h left"] })
+
+  set_clock(utc(monday, 13))
+  for subject in ["Printer", "Scanner"] {
+    tab.click(subject)
+    helpers.correct(tab, [("Reply", utc(monday, 11, 30))])
+    tab.click("Close")
+  }
+
+  also_reloaded(tab, () => {
+    expect tab.texts(css("#ticket-101 .other")) == ["First reply took 2h 30m"]
+    expect tab.texts(css("#ticket-103 .other")) == ["First reply took 30m"]
+  })
+}
+
+// The page saved this on Monday at nine, before it had deletions.
+const old_desk: Str = embed "desk_before_deletions.json"
+
+test "a desk from before deletions takes one, and no copy of it keeps the ticket" {
+  tab = open_own_desk()
+  set_clock(utc(monday, 9, 30))
+  for key in ["desk", "desk.replaced"] { tab.store(:unsent, key, old_desk) }
+  tab.reload()
+  delete_ticket(tab, "Win a prize")
+  also_reloaded(tab, () => {
+    expect numbers(tab) == ["#101"] and not all_saved(tab).contains("prize")
+    tab.click("Printer")
+    expect tab.texts(css(".sum")) == List.filled(2, "30m counted + 0m excused = 30m old")
+    tab.click("Close")
+  })
+
+  add_ticket(tab, "Scanner")
+  expect numbers(tab) == ["#101", "#103"]
+}
+
+test "the practice desk takes a deletion in each column, and a reset brings back its sample" {
+  set_time_limit(120s)
+  tab = open_tab("/")
+  sample = tab.texts(css(".ticket"))
+  for column in Column.all {
+    delete_ticket(tab, tab.texts(css("#lane-{column.name} h3"))[0])
+  }
+
+  also_reloaded(tab, () => {
+    expect tab.texts(css(".lane .count")) == ["2", "2", "1", "1", "1"]
+  })
+
+  press(tab, ["Reset", "Reset it"])
+  expect tab.texts(css(".ticket")) == sample
+  add_ticket(tab, "Printer")
+  expect tab.is_visible("#113 is in New.")
+}
+
+type Saved = practice | own | own_from_before
+
+test "a deletion that can't be saved says why, and changes nothing" {
+  set_time_limit(120s)
+  which = each(Saved.all)
+  tab = if which == :practice { open_tab("/") } else { open_own_desk() }
+  if which == :own_from_before {
+    tab.store(:unsent, "desk", old_desk.trim())
+  } else {
+    add_ticket(tab, "Printer")
+  }
+
+  (saved, shown) = (all_saved(tab), tab.texts(css("main")))
+  tab.set_storage_full(true)
+  delete_ticket(tab, "Printer")
+  expect is_open(tab) and tab.has_text(css("body"), "wasn't deleted, since that couldn't be saved")
+  expect (all_saved(tab), tab.texts(css("main"))) == (saved, shown)
+
+  // The next save mustn't carry it through.
+  tab.set_storage_full(false)
+  press(tab, ["Working"])
+  tab.reload()
+  expect tab.texts(css("#lane-working h3")).has("Printer") and tab.browser_messages().is_empty()
+}
+
+test "a deletion loses no unsaved work, whether or not it goes through" {
+  set_time_limit(120s)
+  tab = desk_with(["Spam"])
+  tab.set_storage_full(true)
+  add_ticket(tab, "Printer")
+  press(tab, ["Spam", "Working", "Delete ticket", "Delete it"])
+  expect numbers(tab) == ["#101", "#102"] and tab.is_visible("Undo")
+
+  tab.set_storage_full(false)
+  press(tab, ["Delete ticket", "Delete it"])
+  also_reloaded(tab, () => { expect numbers(tab) == ["#102"] })
+}
