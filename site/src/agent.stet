@@ -114,6 +114,14 @@ fn close_missing(id: Int) {
   toasts.show("#{id} {news}.", kind: :warning)
 }
 
+task close_missing_card {
+  run while @opened_id is not none and @opened is none
+
+  prioritize.stop()
+  delete.stop()
+  if @opened_id is some(id) { close_missing(id) }
+}
+
 task end_undo_of_deleted {
   run while @undo_id is some(id) and state.current.has_deleted(id)
 
@@ -144,6 +152,9 @@ action act_with_undo(id: Int, deed: Action, message: Text) {
   @undo_id = id
   if not await toasts.show_with_button(message, "Undo") { return }
   if state.apply(:take_back(before, after, hours_version)) { return }
+  if state.current.has_deleted(id) {
+    return toasts.show("That can't be undone, since #{id} was deleted.", kind: :warning)
+  }
 
   has_new_hours = state.current.hours_version != hours_version
   changed = if has_new_hours { "the hours or holidays have" } else { "#{id} has" }
@@ -156,5 +167,6 @@ task leave_desk {
 
   act_with_undo.stop()
   prioritize.stop()
+  delete.stop()
   close()
 }

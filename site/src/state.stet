@@ -115,6 +115,10 @@ pub fn apply(change: Change) -> ignorable Bool {
   }
 }
 
+pub fn is_deleted(desk: Mode, id: Int) -> Bool {
+  if desk == :practice { @practice.value.desk.has_deleted(id) } else { @own.value.has_deleted(id) }
+}
+
 pub type Deletion = done | already_gone | not_saved
 
 // Any other change stays in this tab if it can't be saved. A deletion is taken back instead, since

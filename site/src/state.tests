@@ -5,7 +5,7 @@ import ./rules/columns { Column }
 import ./rules/helpers as days { monday, tuesday, utc }
 import ./rules/minutes { Zone }
 import ./rules/ticket { Details }
-import ./views/helpers { FakeDevice, add_ticket, fill_ticket, open_own_desk, set_clock }
+import ./views/helpers { FakeDevice, add_ticket, fill_ticket, open_own_desk, set_clock, unheard_by }
 
 with test_tabs
 
@@ -68,15 +68,6 @@ test "a ticket that's backdated over the night when the clocks went back has tha
     "Outside opening hours Sun, Nov 7, 1:00 AM – 1:30 AM 30m",
     "New Sun, Nov 7, 1:30 AM – 2:00 AM 30m",
   ]
-}
-
-// Takes steps in another tab, whose saves `tab` doesn't hear of, as if it had been frozen.
-fn unheard_by(tab: BrowserTab, steps: fn(BrowserTab)) {
-  other = open_tab("/", browser: "other")
-  other.store(:unsent, "desk", tab.stored(:unsent, "desk"))
-  steps(other)
-  tab.store(:unsent, "desk", other.stored(:unsent, "desk"), is_heard: false)
-  tab.store(:local, "practice", other.stored(:local, "practice"), is_heard: false)
 }
 
 test "Undo doesn't erase a change that another tab made just before the slip" {

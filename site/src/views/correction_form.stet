@@ -14,6 +14,7 @@ pub view CorrectionForm(id: Int, on.done) {
   var rows: List<EntryRow> = [EntryRow {}]
   var reason = ""
   var problem = ""
+  var is_saving = false
 
   task clear_problem {
     restart on @rows, @reason
@@ -21,19 +22,21 @@ pub view CorrectionForm(id: Int, on.done) {
     @problem = ""
   }
 
-  action save() {
-    skip if running
+  // A task stops with its view, so the question goes if another tab deletes the ticket.
+  task save {
+    run while @is_saving
 
     @problem = ""
     is_saved = await ask_and_correct(id, @rows, @reason) catch Problem(refused) {
       @problem = refused.text
-      return
+      false
     }
 
-    if is_saved { await on.done() }
+    @is_saving = false
+    if is_saved { on.done() }
   }
 
-  <form class="correction" aria-label="Correction" on.submit={save()}>
+  <form class="correction" aria-label="Correction" on.submit={@is_saving = true}>
     <hgroup>
       <h3>"What happened earlier?"</h3>
       <p>"List each reply or move, in this device's time. They're saved together."</p>

@@ -61,3 +61,12 @@ pub fn correct(tab: BrowserTab, entries: [(Str, Minute)]) {
   propose(tab, entries)
   tab.click("Save correction")
 }
+
+// Takes steps in another tab, whose saves `tab` doesn't hear of, as if it had been frozen.
+pub fn unheard_by(tab: BrowserTab, steps: fn(BrowserTab)) {
+  other = open_tab("/", browser: "other")
+  other.store(:unsent, "desk", tab.stored(:unsent, "desk"))
+  steps(other)
+  tab.store(:unsent, "desk", other.stored(:unsent, "desk"), is_heard: false)
+  tab.store(:local, "practice", other.stored(:local, "practice"), is_heard: false)
+}

@@ -6,6 +6,13 @@ import ../state
 var drafts = Map<(state.Mode, Int), Text>()
 pub live has_drafts = @drafts.any((_, text) => not text.is_blank())
 
+// Nobody could finish or clear these, so the browser would always ask before leaving.
+task drop_drafts_of_deleted {
+  run while @drafts.any((owner, _) => state.is_deleted(owner.0, owner.1))
+
+  @drafts.retain((owner, _) => not state.is_deleted(owner.0, owner.1))
+}
+
 fn describe(what: Happening) -> Text {
   match what {
     :received(priority) => "Received with {priority.name} priority"
