@@ -28,8 +28,9 @@ claim never uses Storage.set except [
   state.reset_practice,
 ]
 
-// No handler deletes a ticket without a yes.
-claim before state.delete(_) { last dialog.confirm returned true }
+// No handler can go around the question that's asked before a deletion.
+claim before state.delete(_) { dialog.confirm returned true }
+claim never uses state.delete except [agent.delete]
 
 table Screen | title: Str {
   board      | "Board"

@@ -126,11 +126,11 @@ pub type Deletion = done | already_gone | not_saved
 pub fn delete(id: Int) -> Deletion {
   if @is_practice {
     before = @practice.change(it => delete_from(edit it.desk, id)) else return :already_gone
-    if not @practice.has_failed { return finish_deleting(:local, "practice")  }
+    if not @practice.has_failed { return finish_deleting(:local, "practice") }
     @practice.change(it => it.desk = copy before)
   } else {
     before = @own.change(it => delete_from(edit it, id)) else return :already_gone
-    if not @own.has_failed { return finish_deleting(:unsent, "desk")  }
+    if not @own.has_failed { return finish_deleting(:unsent, "desk") }
     @own.change(it => it = copy before)
   }
 
@@ -143,7 +143,8 @@ fn delete_from(edit desk: Desk, id: Int) -> Desk? {
   if desk.delete(id) { before } else { none }
 }
 
-// A slot sets aside any text that it can't write back in full, and that would still have the ticket.
+// A slot sets aside any text that it can't write back in full, and that would still have the
+// ticket.
 fn finish_deleting(area: page.StorageArea, key: Str) -> Deletion {
   _ = Storage.set(area, "{key}.replaced", none)
   :done

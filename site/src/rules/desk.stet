@@ -74,6 +74,12 @@ spec fn reuses_no_number(before: Desk, after: Desk) -> Bool {
   }
 }
 
+pub proof fn numbers_differ(desk: Desk) {
+  claim every i, one in desk.tickets {
+    every j, other in desk.tickets { i == j or one.id != other.id }
+  }
+}
+
 // This is only for claims, which can't call a method that edits.
 fn after_action(ticket: Ticket, action: Action, promises: Promises) -> Ticket {
   var changed = ticket
@@ -218,6 +224,7 @@ pub fn Desk.apply(edit self, change: Change, now: Minute, zone: Zone) -> Bool {
   }
 
   calendar = Calendar { hours: @hours, zone }
+  proof numbers_differ(self)
   catch_up(edit @tickets, now, calendar)
 
   match change {
@@ -280,6 +287,10 @@ pub fn Desk.delete(edit self, id: Int) -> Bool {
   claim if result { @has_deleted(id) } else { identical(self, old self) }
   claim @tickets == (old @tickets).filter(ticket => ticket.id != id)
   claim @next_id() == old @next_id()
+  claim every other: Int {
+    other == id or @has_deleted(other) == (old self).has_deleted(other)
+  }
+
   claim identical(self, Desk { ..old self, tickets: @tickets, deleted_count: @deleted_count })
 
   index = @tickets.find_where(ticket => ticket.id == id) else return false
@@ -391,6 +402,7 @@ pub fn undo_leaves_no_trace(
   before = desk.tickets[index].at(slipped_at, calendar)
   if not desk.apply(:act(before.id, slip), slipped_at, zone) { return false }
 
+  proof numbers_differ(desk)
   after = copy desk.tickets[index]
   has_new_miss = not before.keeps_record_of(after.at(undone_at, calendar))
   is_undone = desk.apply(:take_back(before, after, hours_version), undone_at, zone)
