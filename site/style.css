@@ -47,7 +47,7 @@
 .shade-done { background-color: color-mix(in srgb, var(--calm) 18%, var(--card)) }
 .swatch { display: inline-block; width: 0.75rem; height: 0.75rem; margin-inline-end: 0.4rem; border-radius: 3px; vertical-align: -0.08rem }
 
-dialog.confirm p { white-space: pre-line }
+dialog.confirm p { white-space: pre-line; overflow-wrap: anywhere }
 
 .masthead [role="tablist"] { margin: 0; border: 0; box-shadow: none }
 main [role="tabpanel"] { margin: 0; padding: 0 }

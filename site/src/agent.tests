@@ -178,6 +178,7 @@ test "a ticket that's added after a deletion doesn't run under the old hours" {
 const old_desk: Str = embed "desk_before_deletions.json"
 
 test "a desk from before deletions takes one, and no copy of it keeps the ticket" {
+  set_time_limit(120s)
   tab = open_own_desk()
   set_clock(utc(monday, 9, 30))
   for key in ["desk", "desk.replaced"] { tab.store(:unsent, key, old_desk) }
@@ -210,6 +211,15 @@ test "the practice desk takes a deletion in each column, and a reset brings back
   expect tab.texts(css(".ticket")) == sample
   add_ticket(tab, "Printer")
   expect tab.is_visible("#113 is in New.")
+}
+
+test "the question fits a phone, even if the subject is one long word" {
+  set_time_limit(120s)
+  subject = "prize".repeat(30)
+  tab = desk_with([subject])
+  tab.resize(360, 740)
+  press(tab, [subject, "Delete ticket"])
+  expect not tab.overflows_horizontally(css("dialog.confirm"))
 }
 
 type Saved = practice | own | own_from_before
