@@ -60,6 +60,6 @@ In a scratch copy I planted these slips together, and `stet prove` still passed.
 - A late move always goes to Solved. A late entry has the wrong time of logging, has no reason, and comes first in its minute.
 - A recount is given none of the desk's earlier hours.
 - Record's second total takes the other clock's withdrawn misses.
-- Saving the misses moves every ticket's saved time up to now.
+- Saving the misses moves every ticket's saved time up to now. All 186 tests pass with this one too.
 - Saving the misses also deletes #101, with no question.
 - The week's pins are grouped by the wrong places.
