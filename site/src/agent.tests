@@ -385,3 +385,106 @@ test "a deletion drops its own half-written note, and not the other desk's for t
   press(tab, ["Close", "My desk", "Printer"])
   expect tab.value("Note") == "Rang"
 }
+
+fn is_kept_for_miss(tab: BrowserTab, id: Int) -> Bool {
+  refusal = "#{id} can't be deleted, since it has a miss. A missed promise stays on record, even once it's withdrawn."
+  tab.is_visible(refusal) and question(tab).is_empty() and tab.is_visible(css("#ticket-{id}"))
+}
+
+fn expect_refusal(tab: BrowserTab, subject: Str, id: Int) {
+  tab.click(role(:button, subject))
+  before = (all_saved(tab), tab.texts(css("main")))
+  tab.click("Delete ticket")
+  expect is_kept_for_miss(tab, id) and (all_saved(tab), tab.texts(css("main"))) == before
+  tab.click("Close")
+}
+
+test "a ticket with a miss can't be deleted, even once that's withdrawn" {
+  set_time_limit(120s)
+  tab = desk_with(["Printer"], "Urgent")
+  add_ticket(tab, "Scanner")
+  tab.click("Log reply to #102")
+  set_clock(utc(monday, 10, 30))
+  expect_refusal(tab, "Printer", 101)
+  also_reloaded(tab, () => {
+    tab.click("Record")
+    expect tab.texts(css(".score strong"))[0] == "50% kept"
+    tab.press_in("Download CSV", "enter")
+    sheet = tab.downloads().last() else panic("nothing was downloaded")
+    expect sheet.text().contains("101,Printer,Ann,Urgent,New,Missed,90,60,")
+  })
+
+  press(tab, ["Printer"])
+  helpers.correct(tab, [("Reply", utc(monday, 9, 45))])
+  tab.click("Close")
+  tab.click("Board")
+  expect_refusal(tab, "Printer", 101)
+  delete_ticket(tab, "Scanner")
+  tab.click("Record")
+  expect tab.texts(css("tbody .link")) == ["Printer"]
+  expect tab.texts(css(".score p"))[1].starts_with("1 with a withdrawn miss")
+}
+
+test "a missed solution keeps its ticket, though that's then given more time and solved" {
+  set_time_limit(120s)
+  tab = desk_with(["Printer"], "Urgent")
+  tab.click("Log reply to #101")
+  set_clock(utc(monday, 13, 1))
+  press(tab, ["Printer", "Low", "Solved", "Close"])
+  expect tab.texts(css(".ticket .danger")) == ["Missed solution"]
+  expect_refusal(tab, "Printer", 101)
+}
+
+test "a sample ticket with a miss can't be deleted, but a reset still clears the practice desk" {
+  set_time_limit(120s)
+  tab = open_tab("/")
+  sample = tab.texts(css(".ticket"))
+  expect_refusal(tab, "Reminders are sent twice", 103)
+  tab.click("+1h")
+  expect_refusal(tab, "Discount code is refused", 108)
+  press(tab, ["Reset", "Reset it"])
+  expect tab.texts(css(".ticket")) == sample
+}
+
+test "a deletion is judged at the yes, by misses that aren't yet saved or even shown" {
+  set_time_limit(120s)
+  tab = desk_with(["Spam", "Printer", "Scanner"], "Urgent")
+  set_clock(utc(monday, 10))
+  expect tab.texts(css(".pressing strong")) == List.filled(3, "0m left")
+  delete_ticket(tab, "Spam")
+  press(tab, ["Printer", "Delete ticket"])
+  saved = all_saved(tab)
+  Device.minute += 1
+  tab.click("Delete it")
+  expect is_kept_for_miss(tab, 102)
+  expect tab.texts(css("#account-reply .miss"))
+    == ["The 1h promise was missed on Mon, Mar 1, 10:00 AM."]
+
+  tab.click("Close")
+  expect_refusal(tab, "Scanner", 103)
+  expect all_saved(tab) == saved
+  also_reloaded(tab, () => { expect numbers(tab) == ["#102", "#103"] })
+}
+
+type Hearing = heard | unheard | has_unsaved_changes
+
+test "a miss that another tab saves while the question is up keeps the ticket" {
+  set_time_limit(120s)
+  hearing = each(Hearing.all)
+  tab = desk_with(["Printer"])
+  set_clock(utc(monday, 10, 30))
+  tab.set_storage_full(hearing == :has_unsaved_changes)
+  press(tab, ["Printer", "Working", "Delete ticket"])
+  tab.set_storage_full(false)
+  hurry = ["My desk", "Printer", "Urgent", "Change it anyway"]
+  if hearing == :unheard {
+    unheard_by(tab, other => press(other, hurry))
+  } else {
+    press(open_tab("/"), hurry)
+  }
+
+  tab.click("Delete it")
+  if hearing != :has_unsaved_changes { expect is_kept_for_miss(tab, 101) }
+  tab.reload()
+  expect tab.texts(css("#ticket-101 .danger")) == ["Missed reply"]
+}
