@@ -5,7 +5,7 @@ import ./correction { Correction, LateEntry, MissChange, backdated, bad_entry, m
 import ./eras { Calendars, Era }
 import ./ledger { stretches_stay }
 import ./minutes { Day, Minute, Zone }
-import ./promises { Priority, Promises, usual_promises }
+import ./promises { Goal, Priority, Promises, usual_promises }
 import ./ticket { Action, Details, Ticket, misses_stay, misses_stay_on_record }
 
 const first_id = 101
@@ -29,6 +29,7 @@ pub type Desk {
   }
   // These cover any way to change a desk that's added later.
   claim every method { reuses_no_number(old self, self) }
+  claim every method { loses_no_miss(@tickets, old @tickets) }
   claim every method except [delete] { keeps_records(@tickets, old @tickets) }
   claim every method except [apply, correct, delete] {
     every i, was in old @tickets { misses_stay(was, @tickets[i]) }
@@ -64,6 +65,17 @@ pub fn Desk.calendars(self, zone: Zone) -> Calendars {
 spec fn keeps_records(tickets: [Ticket], earlier: [Ticket]) -> Bool {
   earlier.size <= tickets.size
     and every i in 0..earlier.size { misses_stay_on_record(earlier[i], tickets[i]) }
+}
+
+spec fn never_missed(ticket: Ticket) -> Bool {
+  ticket.withdrawals.is_empty() and every goal: Goal { ticket.timer(goal).miss is none }
+}
+
+// Whether every promise that was missed in `earlier` is still on record, whatever else has gone.
+spec fn loses_no_miss(tickets: [Ticket], earlier: [Ticket]) -> Bool {
+  every was in earlier {
+    never_missed(was) or any ticket in tickets { misses_stay_on_record(was, ticket) }
+  }
 }
 
 // Whether each number that has been given stays used up. So no new ticket can have one, and a

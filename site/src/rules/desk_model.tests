@@ -307,7 +307,12 @@ fn PlainDesk.take_step(edit self, step: Step) -> Bool {
     }
     :undo => return @undo()
     :delete(which) | :correct(which, _, _) if @deleted.has(which % @tickets.size) => return false
-    :delete(which) => _ = @deleted.add(which % @tickets.size)
+    :delete(which) => {
+      ticket = @tickets[which % @tickets.size]
+      if ticket.reply.miss is not none or ticket.solution.miss is not none { return false }
+      if not ticket.withdrawals.is_empty() { return false }
+      _ = @deleted.add(which % @tickets.size)
+    }
     :correct(which, first, second) =>
       return @tickets[which % @tickets.size].correct(entries_of([first, second], @now), @now)
     :add(priority, ago, entry) =>
@@ -477,6 +482,7 @@ test "a deletion leaves the other tickets their Undo, their old hours and their 
   set_time_limit(120s)
   expect_agreement([
     (:no_time, :add(:low, :no_time, none)),
+    (:no_time, :act(0, :prioritize(each(Priority.low, Priority.urgent)))),
     (:morning, :set_hours(:evening, :evening, :utc)),
     (:minute, :slip(each(0, 1), :move(:solved))),
     (:minute, :delete(each(0, 1))),
@@ -486,5 +492,24 @@ test "a deletion leaves the other tickets their Undo, their old hours and their 
     (:minute, :undo),
     (:hour, :correct(each(0, 1, 2), Late { ago: :morning, deed: :reply }, none)),
     (:morning, :reload),
+  ])
+}
+
+test "only a ticket that has never missed a promise can be deleted" {
+  set_time_limit(120s)
+  since = each(
+    Step.reload,
+    Step.record_misses,
+    Step.act(0, :prioritize(:low)),
+    Step.act(0, :move(:solved)),
+    Step.correct(0, Late { ago: :hour, deed: :move(:solved) }, none),
+    Step.correct(0, Late { ago: :morning, deed: :move(:solved) }, none),
+  )
+  expect_agreement([
+    (:no_time, each(Step.reload, Step.act(0, :reply))),
+    (each(Pause.hour, Pause.morning), :reload),
+    (each(Pause.no_time, Pause.minute), since),
+    (each(Pause.no_time, Pause.minute), :delete(0)),
+    (:no_time, :reload),
   ])
 }
