@@ -68,10 +68,11 @@ pub action delete(id: Int) {
 
   // Another tab can rename the ticket while the question is up, and then it's asked again.
   state.refresh()
-  while state.find(id)?.details is some(named) {
-    if not await confirm_deletion(id, named) { return }
+  while state.find(id) is some(named) {
+    if named.has_miss() { return refuse_deletion(id) }
+    if not await confirm_deletion(id, named.details) { return }
     state.refresh()
-    if state.find(id)?.details != named { continue }
+    if state.find(id)?.details != named.details { continue }
 
     match state.delete(id) {
       :done => {
@@ -83,7 +84,8 @@ pub action delete(id: Int) {
         kind: :error,
         duration: 15s,
       )
-      :already_gone => break
+      :refused(:has_miss) => refuse_deletion(id)
+      :refused(:already_gone) => break
     }
 
     return
@@ -95,10 +97,18 @@ pub action delete(id: Int) {
 fn confirm_deletion(id: Int, details: Details) -> Bool {
   await dialog.confirm(
     "Delete #{id}?",
-    detail: "“{details.subject}”, from {details.customer}, will leave the board and Record, along with its notes and any misses. There's no Undo.",
+    detail: "“{details.subject}”, from {details.customer}, will leave the board and Record, along with its notes. There's no Undo.",
     accept: "Delete it",
     decline: "Keep it",
     is_destructive: true,
+  )
+}
+
+fn refuse_deletion(id: Int) {
+  toasts.show(
+    "#{id} can't be deleted, since it has a miss. A missed promise stays on record, even once it's withdrawn.",
+    kind: :warning,
+    duration: 15s,
   )
 }
 

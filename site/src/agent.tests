@@ -55,7 +55,7 @@ test "deleting asks first, and then takes the ticket off every screen and out of
   tab.click("Delete ticket")
   expect question(tab) == [
     "Delete #102?",
-    "“Win a prize”, from The prize office, will leave the board and Record, along with its notes and any misses. There's no Undo.",
+    "“Win a prize”, from The prize office, will leave the board and Record, along with its notes. There's no Undo.",
   ]
 
   tab.click("Keep it")
@@ -200,7 +200,7 @@ test "the practice desk takes a deletion in each column, and a reset brings back
   tab = open_tab("/")
   sample = tab.texts(css(".ticket"))
   for column in Column.all {
-    delete_ticket(tab, tab.texts(css("#lane-{column.name} h3"))[0])
+    delete_ticket(tab, tab.texts(css("#lane-{column.name} .ticket:not(:has(.danger)) h3"))[0])
   }
 
   also_reloaded(tab, () => {

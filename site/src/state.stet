@@ -6,7 +6,7 @@ import storage
 import ./device { Device }
 import ./rules/calendar { Calendar, nine_to_five }
 import ./rules/correction { max_backdating_days }
-import ./rules/desk { Change, Desk }
+import ./rules/desk { Change, Desk, Undeletable }
 import ./rules/minutes { Minute, day_length }
 import ./rules/promises { Goal }
 import ./rules/sample { sample_desk }
@@ -104,6 +104,24 @@ pub fn coming_expiry(ticket: Ticket, goal: Goal) -> Minute? {
   timer.due_at(@opening, @horizon)
 }
 
+// Where this tab's desk is saved, and whether its latest save failed.
+live place: (page.StorageArea, Text) = if @is_practice {
+  (:local, "practice")
+} else {
+  (:unsent, "desk")
+}
+
+live has_failed = if @is_practice { @practice.has_failed } else { @own.has_failed }
+
+// Changes the desk that this tab is on, and tries to save it.
+fn change_desk<R: Owned, E>(make_change: pure fn(edit Desk) -> R fails E) -> R fails E {
+  if @is_practice {
+    @practice.change(it => make_change(edit it.desk))
+  } else {
+    @own.change(make_change)
+  }
+}
+
 // Returns false if the change is refused.
 pub fn apply(change: Change) -> ignorable Bool {
   refresh()
@@ -119,33 +137,30 @@ pub fn is_deleted(desk: Mode, id: Int) -> Bool {
   if desk == :practice { @practice.value.desk.has_deleted(id) } else { @own.value.has_deleted(id) }
 }
 
-pub type Deletion = done | already_gone | not_saved
+pub type Deletion = done | refused(Undeletable) | not_saved
 
 // Any other change stays in this tab if it can't be saved. A deletion is taken back instead, since
 // its ticket would return with the next reload.
 pub fn delete(id: Int) -> Deletion {
-  if @is_practice {
-    before = @practice.change(it => delete_from(edit it.desk, id)) else return :already_gone
-    if not @practice.has_failed { return finish_deleting(:local, "practice") }
-    @practice.change(it => it.desk = copy before)
-  } else {
-    before = @own.change(it => delete_from(edit it, id)) else return :already_gone
-    if not @own.has_failed { return finish_deleting(:unsent, "desk") }
-    @own.change(it => it = copy before)
+  refresh()
+  (at, desk_zone) = (@now, @zone)
+  before = change_desk((edit desk) => {
+    was = copy desk
+    desk.delete(id, at, desk_zone)
+    was
+  }) catch why {
+    return :refused(why)
   }
 
+  if not @has_failed { return finish_deleting() }
+  change_desk((edit desk) => desk = copy before)
   :not_saved
-}
-
-// Returns the desk as it was, or none if it has no such ticket.
-fn delete_from(edit desk: Desk, id: Int) -> Desk? {
-  before = copy desk
-  if desk.delete(id) { before } else { none }
 }
 
 // A slot sets aside any text that it can't write back in full, and that would still have the
 // ticket.
-fn finish_deleting(area: page.StorageArea, key: Str) -> Deletion {
+fn finish_deleting() -> Deletion {
+  (area, key) = @place
   _ = Storage.set(area, "{key}.replaced", none)
   :done
 }

@@ -292,12 +292,15 @@ fn catch_up(edit tickets: List<Ticket>, now: Minute, calendar: Calendar) {
   for edit ticket in tickets { ticket.catch_up(now, calendar) }
 }
 
-// Returns false if there's no such ticket. This isn't a Change, since each of those moves every
-// ticket's saved time on.
-pub fn Desk.delete(edit self, id: Int) -> Bool {
-  claim result == has_ticket(old @tickets, id)
-  claim if result { @has_deleted(id) } else { identical(self, old self) }
-  claim @tickets == (old @tickets).filter(ticket => ticket.id != id)
+pub type Undeletable = already_gone | has_miss
+
+// A miss that has come by `now` counts, though it may not have been taken in. This isn't a Change,
+// since each of those moves every ticket's saved time on.
+pub fn Desk.delete(edit self, id: Int, now: Minute, zone: Zone) {
+  spec opening = Calendar { hours: old @hours, zone }
+  claim succeeds == any was in old @tickets { was.id == id and never_missed(was.at(now, opening)) }
+  claim if succeeds { @has_deleted(id) } else { identical(self, old self) }
+  claim if succeeds { @tickets == (old @tickets).filter(ticket => ticket.id != id) }
   claim @next_id() == old @next_id()
   claim every other: Int {
     other == id or @has_deleted(other) == (old self).has_deleted(other)
@@ -305,10 +308,13 @@ pub fn Desk.delete(edit self, id: Int) -> Bool {
 
   claim identical(self, Desk { ..old self, tickets: @tickets, deleted_count: @deleted_count })
 
-  index = @tickets.find_where(ticket => ticket.id == id) else return false
+  index = @tickets.find_where(ticket => ticket.id == id) else fail Undeletable.already_gone
+  if @tickets[index].at(now, Calendar { hours: @hours, zone }).has_miss() {
+    fail Undeletable.has_miss
+  }
+
   _ = @tickets.remove(index)
   @deleted_count = (@deleted_count else 0) + 1
-  true
 }
 
 // Takes in the misses that time alone has brought, while nobody was changing the desk.

@@ -113,7 +113,7 @@ test "a saved desk is refused if two tickets share a number" {
 test "a saved desk is refused if it would give a ticket's number again" {
   var desk = desk_with_a_ticket()
   desk.at_hour(10, printer(10))
-  expect desk.delete(101)
+  desk.delete(101, utc(monday, 10), Zone {})
   saved = json.encode(desk)
   expect json.try_decode<Desk>(saved) == desk
   expect json.try_decode<Desk>(saved.replace(`"deleted_count":1`, `"deleted_count":0`)) is none
@@ -122,7 +122,7 @@ test "a saved desk is refused if it would give a ticket's number again" {
 test "nothing can be done to a deleted ticket, even once there's a new one" {
   var desk = desk_with_a_ticket()
   before = copy desk.tickets[0]
-  expect desk.delete(101)
+  desk.delete(101, utc(monday, 9), Zone {})
   desk.at_hour(9, printer(9))
   phoned = Correction {
     entries: [LateEntry { at: utc(monday, 9), deed: :reply }],
@@ -132,7 +132,7 @@ test "nothing can be done to a deleted ticket, even once there's a new one" {
   expect not desk.at_hour(9, :act(101, :note("Rang")))
   expect not desk.at_hour(9, :correct(101, phoned, []))
   expect not desk.at_hour(9, :take_back(before, before, 0))
-  expect not desk.delete(101)
+  expect desk.delete(101, utc(monday, 9), Zone {}) fails :already_gone
   expect desk.tickets.map(it => (it.id, it.history)) == [(102, before.history)]
   expect [100, 101, 102, 103].filter(id => desk.has_deleted(id)) == [101]
 }
@@ -149,14 +149,21 @@ test "a ticket from before corrections rewinds only to the saved time that it ha
   expect reloaded.tickets[1].baseline.at == utc(monday, 17, 5)
 }
 
+const desk_before_corrections: Str = embed "../desk_before_corrections.json"
 const desk_before_deletions: Str = embed "../desk_before_deletions.json"
 
 test "a desk from any earlier version takes a deletion, and keeps the rest as it was" {
-  original = json.decode<Desk>(each(old_desk, desk_before_deletions))
+  original = json.decode<Desk>(each(desk_before_corrections, desk_before_deletions))
   var desk = copy original
   id = each(101, 102)
-  expect desk.delete(id)
+  desk.delete(id, utc(monday, 10), Zone {})
   reloaded = json.decode<Desk>(json.encode(desk))
   expect reloaded.tickets == original.tickets.filter(it => it.id != id)
   expect reloaded.next_id() == 101 + original.tickets.size
+}
+
+test "a miss that an earlier version saved keeps its ticket, even if the clock is set back" {
+  var desk = json.decode<Desk>(old_desk)
+  expect desk.delete(each(101, 102), utc(monday, each(9, 18)), Zone {}) fails :has_miss
+  expect desk == json.decode<Desk>(old_desk)
 }

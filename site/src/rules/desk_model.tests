@@ -352,7 +352,10 @@ fn numbered(tickets: [Ticket], id: Int) -> Ticket? { tickets.first_where(it => i
 fn Session.take_step(edit self, step: Step, now: Int) -> Bool {
   change: Change = match step {
     :act(which, action) | :slip(which, action) => :act(@id_of(which), action)
-    :delete(which) => return @desk.delete(@id_of(which))
+    :delete(which) => {
+      @desk.delete(@id_of(which), now, @zone()) catch _ { return false }
+      return true
+    }
     :undo => @undo.take() else return false
     :correct(which, first, second) => {
       ticket = numbered(@shown(now), @id_of(which)) else return false

@@ -195,6 +195,11 @@ pub fn Ticket.withdrawn(self, goal: Goal) -> List<Withdrawal> {
 
 pub fn Ticket.has_withdrawn(self, goal: Goal) -> Bool { @withdrawals.any(it => it.goal == goal) }
 
+// Whether either clock has a miss, standing or withdrawn.
+pub fn Ticket.has_miss(self) -> Bool {
+  @reply.miss is not none or @solution.miss is not none or not @withdrawals.is_empty()
+}
+
 // What it means for a missed promise to stay on record, whether it's standing or withdrawn.
 pub spec fn misses_stay_on_record(before: Ticket, after: Ticket) -> Bool {
   after.id == before.id

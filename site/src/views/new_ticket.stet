@@ -115,7 +115,7 @@ fn confirm_late(ticket: Ticket, spent: [Goal]) -> Bool {
 
   await dialog.confirm(
     "This ticket would arrive out of time",
-    detail: "It was received on {state.wall.stamp(ticket.received_at())}. {news.join(" ")} A miss stays on record, unless its ticket is deleted.",
+    detail: "It was received on {state.wall.stamp(ticket.received_at())}. {news.join(" ")} A miss stays on record, and a ticket that has one can't be deleted.",
     accept: "Add it anyway",
     decline: "Go back",
     is_destructive: true,
