@@ -1,5 +1,7 @@
 import test_tabs { BrowserTab, css, open_tab, wait }
-import ./helpers { add_ticket, open_own_desk }
+import ../device { Device }
+import ../rules/helpers as days { monday, utc }
+import ./helpers { FakeDevice, add_ticket, open_own_desk, set_clock }
 
 with test_tabs
 
@@ -148,4 +150,46 @@ test "a long subject is cut to three lines on its card, and is whole once that's
   expect 2.9 < heights[1] / heights[0] < 3.1
   tab.click(subject)
   expect tab.texts(css("dialog h2")) == [subject]
+}
+
+type Pointer = mouse | finger
+
+// Drags a card, and lets go at a point that's measured from the target's top left corner.
+fn Pointer.drag(self, tab: BrowserTab, id: Int, target: Str, x: F64, y: F64) {
+  card = css("#ticket-{id}")
+  match self {
+    :mouse => {
+      tab.point_at(card, 20.0, 50.0)
+      tab.pointer_down()
+      tab.point_at(target, x, y)
+      tab.pointer_up()
+    }
+    :finger => {
+      tab.finger_down(card, 20.0, 50.0)
+      wait(1s)
+      tab.finger_move(target, x, y)
+      tab.finger_up()
+    }
+  }
+
+  wait(1s)
+}
+
+test "a card that's let go outside the board goes back" with Device = FakeDevice {} {
+  set_time_limit(120s)
+  tab = open_own_desk()
+  tab.resize(1280, 1200)
+  for subject in ["Printer", "Scanner"] { add_ticket(tab, subject) }
+  saved = tab.stored(:unsent, "desk")
+  Pointer.mouse.drag(tab, 101, "New ticket", 40.0, 15.0)
+  Pointer.mouse.drag(tab, 101, css("#lane-customer"), 100.0, 700.0)
+  expect tab.texts(css("#lane-new h3")) == ["Printer", "Scanner"]
+  expect tab.stored(:unsent, "desk") == saved and tab.count(css("dialog")) == 0
+  set_clock(utc(monday, 13, 1))
+  expect tab.texts(css("#ticket-101 .danger")) == ["Missed reply"]
+
+  Pointer.mouse.drag(tab, 102, css("#lane-working h2"), 20.0, 10.0)
+  expect tab.texts(css("#lane-working h3")) == ["Scanner"]
+  Pointer.mouse.drag(tab, 102, css("#lane-solved"), 100.0, 250.0)
+  expect tab.texts(css("#lane-solved h3")) == ["Scanner"]
 }
