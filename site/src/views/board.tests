@@ -1,6 +1,11 @@
-import test_tabs { BrowserTab, css, open_tab, wait }
+import json
+import test_tabs { BrowserTab, css, open_blank_tab, open_tab, wait }
 import ../device { Device }
+import ../rules/calendar { nine_to_five }
+import ../rules/desk { Desk }
 import ../rules/helpers as days { monday, utc }
+import ../rules/minutes { Zone }
+import ../rules/ticket { Details }
 import ./helpers { FakeDevice, add_ticket, open_own_desk, set_clock }
 
 with test_tabs
@@ -192,4 +197,61 @@ test "a card that's let go outside the board goes back" with Device = FakeDevice
   expect tab.texts(css("#lane-working h3")) == ["Scanner"]
   Pointer.mouse.drag(tab, 102, css("#lane-solved"), 100.0, 250.0)
   expect tab.texts(css("#lane-solved h3")) == ["Scanner"]
+}
+
+// Six tickets are solved, so "Show older" is drawn. The rest are in New, with #107 on top.
+fn open_busy_board(new_count: Int) -> BrowserTab {
+  var desk = Desk("UTC", nine_to_five())
+  now = utc(monday, 9)
+  for id in 101..107 + new_count {
+    details = Details { subject: "Case {id}", customer: "Ann" }
+    expect desk.apply(:add_ticket(details, :normal, now, []), now, Zone {})
+    if id < 107 { expect desk.apply(:act(id, :move(:solved)), now, Zone {}) }
+  }
+
+  tab = open_blank_tab()
+  tab.add_touch_screen()
+  tab.set_frame_rate(10)
+  tab.visit("/")
+  tab.store(:unsent, "desk", json.encode(desk))
+  tab.click("My desk")
+  tab
+}
+
+// Drags #107 to a point of the page, and returns the column that this put it in, if it moved.
+fn Pointer.try_drop(self, tab: BrowserTab, x: F64, y: F64) -> Column? {
+  saved = tab.stored(:unsent, "desk")
+  @drag(tab, 107, css("html"), x, y)
+  column = Column.all.first_where(it => tab.count(css("#lane-{it.name} #ticket-107")) == 1)
+  if column != :new { tab.click("Undo") }
+  expect tab.stored(:unsent, "desk") == saved and tab.count(css("dialog")) == 0
+  if column == :new { none } else { column }
+}
+
+// With one new ticket the card's gap would make the board taller, and with seven, shorter.
+test "a drop goes to the column that it's in, right up to the edges, and otherwise nowhere" {
+  set_time_limit(120s)
+  (pointer, new_count) = (each(Pointer.all), each(1, 7))
+  tab = open_busy_board(new_count)
+  tab.resize(1280, 1900)
+  lanes = tab.bounding_boxes(css(".lane"))
+  for index, lane in lanes {
+    column = if index == 0 { none } else { some(Column.all[index]) }
+    for x in [lane.x + 2.0, lane.x + lane.width - 2.0] {
+      (top, bottom) = (lane.y, lane.y + lane.height)
+      for y in [top + 2.0, bottom - 2.0] { expect pointer.try_drop(tab, x, y) == column }
+      for y in [top - 2.0, bottom + 2.0] { expect pointer.try_drop(tab, x, y) is none }
+    }
+  }
+
+  expect pointer.try_drop(tab, lanes[4].x + lanes[4].width + 2.0, lanes[4].y + 200.0) is none
+}
+
+test "a column that's scrolled out of sight takes no drop" {
+  set_time_limit(120s)
+  pointer = each(Pointer.all)
+  tab = open_busy_board(1)
+  tab.resize(600, 900)
+  board = tab.bounding_box(css(".board"))
+  expect pointer.try_drop(tab, board.x + board.width + 2.0, board.y + 100.0) is none
 }
