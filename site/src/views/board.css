@@ -2,11 +2,13 @@
   position: relative;
   display: grid;
   grid-template-columns: repeat(5, minmax(14.25rem, 1fr));
-  gap: 0.625rem;
+  grid-template-rows: auto minmax(0, 1fr) auto;
+  column-gap: 0.625rem;
   overflow-x: auto;
 }
 
-.lane { display: flex; flex-direction: column; border: 1px solid transparent; border-radius: 12px; background: var(--lane) }
+/* The lists all start and end level, so the nearest to any point of a lane is its own. */
+.lane { display: grid; grid-template: subgrid / minmax(0, 1fr); grid-row: span 3; border: 1px solid transparent; border-radius: 12px; background: var(--lane) }
 #lane-customer, #lane-solved { background: none; border: 1px dashed var(--track) }
 
 .lane > header { display: grid; grid-template-columns: 1fr auto; padding: 0.7rem 0.8rem 0.2rem }
@@ -14,7 +16,7 @@ h2 { margin: 0; font: 650 0.9rem/1.5 var(--font-sans) }
 .count { color: var(--muted-foreground) }
 .lane > header p { grid-column: 1 / -1; margin: 0; font-size: 0.75rem; color: var(--muted-foreground) }
 
-.cards { flex: 1; display: flex; flex-direction: column; gap: 0.5rem; min-height: 14rem; padding: 0.5rem }
+.cards { display: flex; flex-direction: column; gap: 0.5rem; min-height: 14rem; padding: 0.5rem; overflow-y: clip }
 
 .cards > :global(li) {
   position: relative;
@@ -24,6 +26,11 @@ h2 { margin: 0; font: 650 0.9rem/1.5 var(--font-sans) }
   background: var(--card);
   box-shadow: 0 1px 2px #0000000d;
 }
+
+/* A dragged card's gap takes only the room that its list has, since the board doesn't grow. */
+.cards > :global(.sortable-gap) { flex-shrink: 1; min-height: 0; padding: 0 }
+.board:not(.outside) .lane:has(:global(.sortable-gap)) { box-shadow: inset 0 0 0 1px var(--calm) }
+.outside :global(.sortable-gap) { visibility: hidden }
 
 /* This is the handle, by which a card is moved with the keys or by tapping. */
 .cards > :global(li > button) { position: absolute; top: 0.3rem; right: 0.1rem }

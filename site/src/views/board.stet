@@ -1,3 +1,5 @@
+import browser
+import page
 import text_search
 import extra/sortable
 import widgets/toasts
@@ -30,7 +32,33 @@ pub view Board() {
     cards
   })
 
-  live board = sortable.board(@lists, it => it.id, it => it.details.subject, on.move: drop(value))
+  // Whether a card is held outside the board. The sortable board would give it to the nearest list.
+  var is_outside = false
+
+  // A drag keeps this height, or the card's gap would move the board's edge past the pointer.
+  var held_height: F64? = none
+
+  live board =
+    sortable.board(@lists, it => it.id, it => it.details.subject, on.move: drop(value, @is_outside))
+
+  // These capture, so as to hear the pointer before the sortable board acts on it.
+  fn watch_drags() {
+    window.on_pointermove(it => follow(it), capture: true)
+    window.on_pointerup(it => if @board.holding is not none { follow(it) }, capture: true)
+  }
+
+  fn follow(pointer: browser.PointerEvent) {
+    if not @board.is_pressed { return }
+    edges = page.rect(".board") else return
+    @held_height = @held_height else edges.height
+    @is_outside = not is_showing_at(edges, pointer.client_x, pointer.client_y)
+  }
+
+  task end_drag {
+    run while not @board.is_pressed
+
+    (@is_outside, @held_height) = (false, none)
+  }
 
   <div class="above">
     <Summary/>
@@ -50,7 +78,12 @@ pub view Board() {
       value={edit @search}
     />
   </div>
-  <div class="board">
+  <div
+    class="board"
+    class.outside={@is_outside}
+    style.height={if @held_height is some(height) { "{height}px" } else { none }}
+    on.mount={watch_drags()}
+  >
     for index, column in Column.all key column {
       count = @found.count(ticket => ticket.column == column)
       <section class="lane" id="lane-{column.name}">
@@ -89,7 +122,18 @@ fn matches(ticket: Ticket, search: Str) -> Bool {
     )
 }
 
-fn drop(move: sortable.Move<Int>) {
+// Whether a point is on a part of the box that's in the window.
+fn is_showing_at(box: page.Rect, x: F64, y: F64) -> Bool {
+  (width, height) = Window.size()
+  max(box.x, 0.0) <= x <= min(box.x + box.width, F64(width))
+    and max(box.y, 0.0) <= y <= min(box.y + box.height, F64(height))
+}
+
+fn drop(move: sortable.Move<Int>, is_outside: Bool) {
+  if is_outside {
+    return toasts.show("#{move.id} stays in {Column.all[move.from.list].title}.")
+  }
+
   if move.from.list == move.to.list { return toasts.show("Cards sort themselves within a column.") }
   if state.find(move.id) is some(ticket) { agent.move(ticket, Column.all[move.to.list]) }
 }

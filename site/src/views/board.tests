@@ -229,7 +229,8 @@ fn Pointer.try_drop(self, tab: BrowserTab, x: F64, y: F64) -> Column? {
 }
 
 // With one new ticket the card's gap would make the board taller, and with seven, shorter.
-test "a drop goes to the column that it's in, right up to the edges, and otherwise nowhere" {
+test "a drop goes to the column that it's in, right up to the edges, and otherwise nowhere"
+    with Device = FakeDevice {} {
   set_time_limit(120s)
   (pointer, new_count) = (each(Pointer.all), each(1, 7))
   tab = open_busy_board(new_count)
@@ -247,11 +248,26 @@ test "a drop goes to the column that it's in, right up to the edges, and otherwi
   expect pointer.try_drop(tab, lanes[4].x + lanes[4].width + 2.0, lanes[4].y + 200.0) is none
 }
 
-test "a column that's scrolled out of sight takes no drop" {
+test "a column that's scrolled out of sight takes no drop" with Device = FakeDevice {} {
   set_time_limit(120s)
   pointer = each(Pointer.all)
   tab = open_busy_board(1)
   tab.resize(600, 900)
   board = tab.bounding_box(css(".board"))
   expect pointer.try_drop(tab, board.x + board.width + 2.0, board.y + 100.0) is none
+}
+
+test "the keys and taps still move a card, even after a drag that ended outside" {
+  set_time_limit(120s)
+  tab = open_busy_board(1)
+  tab.resize(1280, 1900)
+  expect Pointer.mouse.try_drop(tab, 100.0, 20.0) is none
+  move_by_keys(tab, "Case 107", ["right", "space"])
+  expect tab.texts(css("#lane-working h3")) == ["Case 107"]
+
+  Pointer.finger.drag(tab, 107, css("html"), 1100.0, 20.0)
+  expect tab.is_visible("#107 stays in Working.")
+  tab.tap("Move Case 107")
+  tab.tap(css("#lane-colleague .cards"))
+  expect tab.texts(css("#lane-colleague h3")) == ["Case 107"]
 }
