@@ -1,5 +1,10 @@
+import json
 import test_tabs { BrowserTab, css, open_blank_tab, open_tab }
-import ./helpers { add_ticket }
+import ../device { Device }
+import ../rules/calendar { nine_to_five }
+import ../rules/desk { Desk }
+import ../rules/helpers as days { monday, utc }
+import ./helpers { FakeDevice, add_ticket, open_own_desk, set_clock }
 
 with test_tabs
 
@@ -103,4 +108,70 @@ test "new promises go to new tickets only" {
   add_ticket(tab, "Printer")
   tab.click("Board")
   expect tab.texts(css("#lane-new strong")) == ["15m left", "35m left", "48m left", "7h 25m left"]
+}
+
+const july = monday + 133
+
+fn is_zone_refused(tab: BrowserTab, name: Str) -> Bool {
+  tab.type("Time zone", name)
+  is_told = tab.is_visible("Choose a time zone such as Europe/London.")
+  expect tab.is_disabled("Save hours") == is_told
+  is_told
+}
+
+test "an abbreviation or an offset isn't taken for the desk's zone"
+    with Device = FakeDevice { minute: utc(july, 13) } {
+  set_time_limit(120s)
+  tab = open_blank_tab()
+  tab.set_time_zone("Europe/London")
+  tab.visit("/")
+  for button in ["My desk", settings] { tab.click(button) }
+  for name in ["BST", "AST", "EST", "+02:00", "Etc/GMT+2"] {
+    expect is_zone_refused(tab, name)
+    tab.press_in("Time zone", "enter")
+    expect tab.stored(:unsent, "desk") is none
+  }
+
+  accepted = [
+    ("UTC", "1:00 PM"),
+    ("America/Argentina/Buenos_Aires", "10:00 AM"),
+    ("Europe/London", "2:00 PM"),
+  ]
+  for (name, time) in accepted {
+    expect not is_zone_refused(tab, name)
+    tab.press_in("Save hours", "enter")
+    expect tab.texts(css(".now")) == ["Mon, Jul 12, {time}"]
+  }
+
+  add_ticket(tab, "Printer", "Urgent")
+  set_clock(utc(july + 1, 8))
+  tab.click("Board")
+  expect tab.texts(css(".now, .other")) == ["Tue, Jul 13, 9:00 AM", "Solution 1h left"]
+}
+
+test "a desk that was saved with BST keeps it, and takes new hours" {
+  set_time_limit(120s)
+  tab = open_own_desk()
+  tab.store(:unsent, "desk", json.encode(Desk("BST", nine_to_five())))
+  tab.reload()
+  add_ticket(tab, "Printer")
+  expect tab.texts(css(".now, .due")) == ["Mon, Mar 1, 3:00 PM", "Expires tomorrow 11:00 AM"]
+  tab.click(settings)
+  tab.type("Monday closes", "20:00")
+  tab.click("Save hours")
+  tab.reload()
+  expect tab.texts(css(".due")) == ["Expires today 7:00 PM"]
+  tab.click(settings)
+  expect tab.value("Time zone") == "BST" and is_zone_refused(tab, "AST")
+}
+
+test "a new desk takes the device's zone, even if that's only an offset" {
+  tab = open_blank_tab()
+  tab.set_time_zone("Etc/GMT+2")
+  tab.visit("/")
+  for button in ["My desk", settings] { tab.click(button) }
+  tab.type("Monday closes", "20:00")
+  tab.click("Save hours")
+  expect tab.value("Time zone") == "Etc/GMT+2" and tab.stored(:unsent, "desk") is not none
+  expect tab.texts(css(".now")) == ["Mon, Mar 1, 7:00 AM"]
 }
