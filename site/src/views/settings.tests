@@ -175,3 +175,25 @@ test "a new desk takes the device's zone, even if that's only an offset" {
   expect tab.value("Time zone") == "Etc/GMT+2" and tab.stored(:unsent, "desk") is not none
   expect tab.texts(css(".now")) == ["Mon, Mar 1, 7:00 AM"]
 }
+
+// A browser knows each kind of name here. Only a place says what its clocks do all year.
+test "a zone that's typed is taken just if it's UTC, or a known place in its region" {
+  set_time_limit(120s)
+  tab = open_own_desk()
+  tab.click(settings)
+  var others: List<Text> = [
+    "", "Z", "GMT", "UCT", "Zulu", "CET", "EET", "GB", "NZ", "EST5EDT", "Japan", "UTC+2", "Etc/UTC",
+    "US/Central", "SystemV/AST4", "Europe", "Europe/", "Europe/Atlantis", "Asia/London", "/London",
+  ]
+  for letter in "ABCEHIJMNPSV".chars { others.extend(["{letter}ST", "{letter}at"]) }
+  for offset in ["+0", "-1", "+5", "-11"] { others.extend(["GMT{offset}", "Etc/GMT{offset}"]) }
+  others.extend(["+01", "-0500", "+05:30"])
+  expect others.filter(name => not is_zone_refused(tab, name)) == []
+
+  places = [
+    "Africa/Cairo", "America/Port-au-Prince", "America/North_Dakota/Center", "Antarctica/Troll",
+    "Arctic/Longyearbyen", "Asia/Calcutta", "Asia/Kolkata", "Atlantic/Azores", "Australia/Perth",
+    "Europe/Kyiv", "Indian/Maldives", "Pacific/Chatham", " europe/london ", "utc",
+  ]
+  expect places.filter(name => is_zone_refused(tab, name)) == []
+}
