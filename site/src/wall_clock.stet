@@ -22,6 +22,19 @@ pub fn is_zone(name: Str) -> Bool {
   not name.is_blank() and locale.utc_offset(Moment.epoch(), zone: name) is not none
 }
 
+const regions: List<Text> = [
+  "Africa", "America", "Antarctica", "Arctic", "Asia", "Atlantic", "Australia", "Europe", "Indian",
+  "Pacific",
+]
+
+// Whether a zone is UTC or a place, and so means what it seems to. A browser takes "BST" for
+// Bangladesh, and "Etc/GMT+2" for two hours behind. It ignores the case of a name.
+pub fn is_plain_zone(name: Str) -> Bool {
+  (region, _) = name.cut('/')
+  is_zone(name)
+    and (name.equals_no_case_ascii("UTC") or regions.any(it => it.equals_no_case_ascii(region)))
+}
+
 fn offset_in(name: Str, at: Minute) -> Offset {
   moment = Moment.epoch() + 1m * at
   offset = locale.utc_offset(moment, zone: name) else panic("this browser doesn't know {name}")

@@ -7,10 +7,10 @@ import ../rules/calendar { DayHours }
 import ../rules/edits { merged, merged_rows }
 import ../rules/minutes { day_length }
 import ../state
-import ../wall_clock { is_zone, minutes_of, time_of_day }
+import ../wall_clock { is_plain_zone, minutes_of, time_of_day }
 import ./unsaved { UnsavedWork }
 
-// These are only suggestions. Any zone that the browser knows can be typed.
+// These are only suggestions. Any place that the browser knows can be typed.
 const common_zones: List<Text> = [
   "UTC", "Africa/Johannesburg", "Africa/Lagos", "America/Chicago", "America/Denver",
   "America/Los_Angeles", "America/New_York", "America/Sao_Paulo", "Asia/Dubai", "Asia/Kolkata",
@@ -44,16 +44,17 @@ pub view HoursForm() {
     }
   })
 
+  live is_zone_edited = @zone_name.trim() != state.current.zone_name
+
   live problem: Text? = if @week.find_where(day => day is none) is some(day) {
     "{locale.weekday_name(day + 1)} has to close after it opens, and by midnight."
-  } else if not is_zone(@zone_name.trim()) {
+  } else if @is_zone_edited and not is_plain_zone(@zone_name.trim()) {
     "Choose a time zone such as Europe/London."
   } else {
     none
   }
 
-  live is_changed = @week != state.current.hours.week.map(day => some(day))
-    or @zone_name.trim() != state.current.zone_name
+  live is_changed = @week != state.current.hours.week.map(day => some(day)) or @is_zone_edited
 
   fn save() {
     if @problem is not none { return }
