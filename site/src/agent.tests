@@ -3,19 +3,12 @@ import test_tabs { BrowserTab, css, open_tab, role, wait }
 import ./device { Device }
 import ./rules/helpers as days { monday, utc }
 import ./views/helpers {
-  FakeDevice, add_ticket, fill_ticket, open_own_desk, propose, set_clock, typed, unheard_by,
+  FakeDevice, add_ticket, all_saved, delete_ticket, fill_ticket, numbers, open_own_desk, press,
+  propose, set_clock, typed, unheard_by,
 }
 
 with test_tabs
 with Device = FakeDevice {}
-
-fn press(tab: BrowserTab, buttons: [Str]) {
-  for button in buttons { tab.click(role(:button, button)) }
-}
-
-fn delete_ticket(tab: BrowserTab, subject: Str) {
-  press(tab, [subject, "Delete ticket", "Delete it"])
-}
 
 fn desk_with(subjects: [Str], priority: Str = "Normal") -> BrowserTab {
   tab = open_own_desk()
@@ -29,18 +22,9 @@ fn also_reloaded(tab: BrowserTab, check: fn()) {
   check()
 }
 
-fn numbers(tab: BrowserTab) -> List<Text> {
-  tab.texts(css(".ticket .who")).map(it => "{it.cut(' ').0}").sorted()
-}
-
 fn is_open(tab: BrowserTab) -> Bool { tab.is_visible(css(".ticket-dialog")) }
 
 fn question(tab: BrowserTab) -> List<Text> { tab.texts(css("dialog.confirm :is(h2, p)")) }
-
-fn all_saved(tab: BrowserTab) -> Text {
-  own = tab.stored_keys(:unsent).filter_map(key => tab.stored(:unsent, key))
-  (own + tab.stored_keys(:local).filter_map(key => tab.stored(:local, key))).join("\n")
-}
 
 test "deleting asks first, and then takes the ticket off every screen and out of storage" {
   set_time_limit(120s)

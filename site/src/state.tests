@@ -5,7 +5,10 @@ import ./rules/columns { Column }
 import ./rules/helpers as days { monday, tuesday, utc }
 import ./rules/minutes { Zone }
 import ./rules/ticket { Details }
-import ./views/helpers { FakeDevice, add_ticket, fill_ticket, open_own_desk, set_clock, unheard_by }
+import ./views/helpers {
+  FakeDevice, add_ticket, delete_ticket, fill_storage, fill_ticket, make_room, numbers,
+  open_own_desk, press, set_clock, unheard_by,
+}
 
 with test_tabs
 
@@ -259,4 +262,52 @@ test "a tab that has yet to tick doesn't blame the clock for another's save"
   Device.minute += 90
   add_ticket(open_tab("/"), "Printer")
   expect tab.is_visible("Printer") and not is_warning(tab)
+}
+
+fn has_unsaved_changes(tab: BrowserTab) -> Bool {
+  tab.has_text(css("main"), "The latest changes to My desk couldn't be saved")
+}
+
+test "a full desk takes a deletion, though its new misses don't fit" with Device = FakeDevice {} {
+  set_time_limit(120s)
+  var desk = Desk("UTC", nine_to_five())
+  for id in 101..=121 {
+    details = Details { subject: "Case {id}", customer: "Ann" }
+    expect desk.apply(:add_ticket(details, :normal, utc(monday, 9), []), utc(monday, 9), Zone {})
+  }
+
+  expect desk.apply(:act(101, :move(:solved)), utc(monday, 9), Zone {})
+  tab = open_own_desk()
+  tab.store(:unsent, "desk", json.encode(desk))
+  fill_storage(tab)
+  Device.minute = utc(tuesday, 9)
+  tab.reload()
+  wait(10s)
+  expect has_unsaved_changes(tab)
+  delete_ticket(tab, "Case 101")
+  expect tab.is_visible("#101 is deleted.") and has_unsaved_changes(tab)
+
+  tab.reload()
+  expect numbers(tab) == List.filled_by(20, i => "#{102 + i}")
+  tab.click("Record")
+  expect tab.texts(css(".score p"))[0] == "0 kept · 20 missed · 0 still owed"
+  press(tab, ["Case 102", "Delete ticket"])
+  expect tab.has_text(css("body"), "#102 can't be deleted, since it has a miss.")
+}
+
+test "new tickets that don't fit outlast a deletion, and are saved once there's room" {
+  set_time_limit(120s)
+  tab = open_own_desk()
+  for subject in ["Spam", "Printer"] { add_ticket(tab, subject) }
+  fill_storage(tab)
+  for subject in ["Scanner", "Toner"] { add_ticket(tab, subject) }
+  delete_ticket(tab, "Spam")
+  expect numbers(tab) == ["#102", "#103", "#104"] and has_unsaved_changes(tab)
+  expect saved_desk(tab).tickets.map(it => it.id) == [102]
+
+  make_room(tab)
+  tab.click("Log reply to #102")
+  expect not has_unsaved_changes(tab)
+  tab.reload()
+  expect numbers(tab) == ["#102", "#103", "#104"] and tab.browser_messages().is_empty()
 }

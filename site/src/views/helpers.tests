@@ -1,4 +1,4 @@
-import test_tabs { BrowserTab, css, open_tab, wait }
+import test_tabs { BrowserTab, css, open_tab, role, wait }
 import ../device { Device }
 import ../rules/helpers { monday, utc }
 import ../rules/minutes { Minute }
@@ -70,3 +70,30 @@ pub fn unheard_by(tab: BrowserTab, steps: fn(BrowserTab)) {
   tab.store(:unsent, "desk", other.stored(:unsent, "desk"), is_heard: false)
   tab.store(:local, "practice", other.stored(:local, "practice"), is_heard: false)
 }
+
+pub fn press(tab: BrowserTab, buttons: [Str]) {
+  for button in buttons { tab.click(role(:button, button)) }
+}
+
+pub fn delete_ticket(tab: BrowserTab, subject: Str) {
+  press(tab, [subject, "Delete ticket", "Delete it"])
+}
+
+pub fn numbers(tab: BrowserTab) -> List<Text> {
+  tab.texts(css(".ticket .who")).map(it => "{it.cut(' ').0}").sorted()
+}
+
+pub fn all_saved(tab: BrowserTab) -> Text {
+  own = tab.stored_keys(:unsent).filter_map(key => tab.stored(:unsent, key))
+  (own + tab.stored_keys(:local).filter_map(key => tab.stored(:local, key))).join("\n")
+}
+
+// Fills Chromium's own storage, which then takes a save only if that's no longer than the last.
+// A test can't see the 160 or so characters that Stet keeps, so a few dozen may be left.
+pub fn fill_storage(tab: BrowserTab) {
+  keys = tab.stored_keys(:local) + tab.stored_keys(:unsent)
+  used = all_saved(tab).utf16_size() + keys.sum(key => key.size)
+  tab.store(:local, "filler", "x".repeat(5 * 1024 * 1024 - used - 200))
+}
+
+pub fn make_room(tab: BrowserTab) { tab.store(:local, "filler", none) }
