@@ -468,7 +468,7 @@ test "a miss that another tab saves while the question is up keeps the ticket" {
   }
 
   tab.click("Delete it")
-  if hearing != :has_unsaved_changes { expect is_kept_for_miss(tab, 101) }
+  expect is_kept_for_miss(tab, 101)
   tab.reload()
   expect tab.texts(css("#ticket-101 .danger")) == ["Missed reply"]
 }
