@@ -3,7 +3,7 @@ import ../device { Device }
 import ../rules/helpers as days { monday, office, utc }
 import ../rules/promises { Priority, usual_promises }
 import ../rules/ticket { Action, Details }
-import ./helpers { FakeDevice, add_ticket, correct, open_own_desk, set_clock }
+import ./helpers { FakeDevice, add_ticket, correct, fill_ticket, open_own_desk, set_clock }
 
 with test_tabs
 
@@ -159,4 +159,15 @@ test "a total counts each corrected clock once, and the filter finds them"
     "102,Scanner,Ann,Urgent,Waiting on the customer,Kept,0,60,Still owed,60,240,0,1",
     "101,Printer,Ann,Urgent,Working,Kept,0,60,Missed,270,240,0,2",
   ]
+}
+
+test "the CSV begins with the mark that Excel needs to read a name like Müller" {
+  tab = open_own_desk()
+  fill_ticket(tab, "Printer")
+  tab.type("Customer", "Müller")
+  for button in ["Start the clocks", "Record", "Download CSV"] { tab.click(button) }
+  body = tab.downloads()[0].body
+  expect body[..3] == [0xEF, 0xBB, 0xBF]
+  expect body[3..].utf8()
+    == "number,subject,customer,priority,column,reply,reply_minutes,reply_promise_minutes,solution,solution_minutes,solution_promise_minutes,reply_withdrawn_misses,solution_withdrawn_misses\r\n101,Printer,Müller,Normal,New,Still owed,0,240,Still owed,0,960,0,0\r\n"
 }
