@@ -62,7 +62,8 @@ fn download(rows: [Row]) {
   sheet.write_header<Row>()
   for row in rows { sheet.write_record(row) }
 
-  Files.download(File([sheet.take_text()], "promises.csv"))
+  // Without this byte-order mark, Excel doesn't read the file as UTF-8.
+  Files.download(File(["\u{feff}", sheet.take_text()], "promises.csv"))
 }
 
 pub view Report() {
