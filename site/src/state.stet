@@ -104,13 +104,13 @@ pub fn coming_expiry(ticket: Ticket, goal: Goal) -> Minute? {
   timer.due_at(@opening, @horizon)
 }
 
-// Where this tab's desk is saved, and whether its latest save failed.
-live place: (page.StorageArea, Text) = if @is_practice {
+live saved_under: (page.StorageArea, Text) = if @is_practice {
   (:local, "practice")
 } else {
   (:unsent, "desk")
 }
 
+// Whether the latest save of this tab's desk failed.
 live has_failed = if @is_practice { @practice.has_failed } else { @own.has_failed }
 
 // Changes the desk that this tab is on, and tries to save it.
@@ -126,11 +126,7 @@ fn change_desk<R: Owned, E>(make_change: pure fn(edit Desk) -> R fails E) -> R f
 pub fn apply(change: Change) -> ignorable Bool {
   refresh()
   (at, desk_zone) = (@now, @zone)
-  if @is_practice {
-    @practice.change(it => it.desk.apply(change, at, desk_zone))
-  } else {
-    @own.change(it => it.apply(change, at, desk_zone))
-  }
+  change_desk((edit desk) => desk.apply(change, at, desk_zone))
 }
 
 pub fn is_deleted(desk: Mode, id: Int) -> Bool {
@@ -165,7 +161,7 @@ pub fn delete(id: Int) -> Deletion {
 
 // Deletes a ticket from the desk as it's saved, which this tab's has run ahead of.
 fn delete_from_saved(ticket: Ticket) -> Deletion {
-  (area, key) = @place
+  (area, key) = @saved_under
   text = Storage.get(area, key) else return finish_deleting()
   var saved = decode_saved(text) else return :not_saved
 
@@ -204,7 +200,7 @@ fn encode_saved(saved: Practice) -> Text {
 // A slot sets aside any text that it can't write back in full, and that would still have the
 // ticket.
 fn finish_deleting() -> Deletion {
-  (area, key) = @place
+  (area, key) = @saved_under
   _ = Storage.set(area, "{key}.replaced", none)
   :done
 }
@@ -226,11 +222,7 @@ task watch_for_misses {
 pub fn save_misses() {
   refresh()
   (at, desk_zone) = (@now, @zone)
-  if @is_practice {
-    @practice.change(it => it.desk.record_misses(at, desk_zone))
-  } else {
-    @own.change(it => it.record_misses(at, desk_zone))
-  }
+  change_desk((edit desk) => desk.record_misses(at, desk_zone))
 }
 
 pub fn switch_to(chosen: Mode) {
