@@ -2,7 +2,7 @@
 import clock { FakeClock }
 import test_tabs { BrowserTab, css, open_blank_tab, open_tab, role, wait }
 import ./rules/columns { Column }
-import ./rules/helpers as days { monday, tuesday, utc }
+import ./rules/helpers as days { add_printer, desk_after, desk_of_cases, monday, tuesday, utc }
 import ./rules/minutes { Zone }
 import ./rules/ticket { Details }
 import ./views/helpers {
@@ -21,9 +21,8 @@ fn move_to_new_york(tab: BrowserTab) {
 }
 
 test "setting the clock back gives back no saved time" {
-  var desk = Desk("UTC", nine_to_five())
-  details = Details { subject: "Printer", customer: "Ann" }
-  expect desk.apply(:add_ticket(details, :urgent, utc(monday, 9), []), utc(monday, 10, 10), Zone {})
+  var desk = desk_after([])
+  expect desk.apply(add_printer(:urgent), utc(monday, 10, 10), Zone {})
   tab = open_own_desk()
   tab.store(:unsent, "desk", json.encode(desk))
   add_ticket(tab, "Scanner")
@@ -270,13 +269,7 @@ fn has_unsaved_changes(tab: BrowserTab) -> Bool {
 
 test "a full desk takes a deletion, though its new misses don't fit" with Device = FakeDevice {} {
   set_time_limit(120s)
-  var desk = Desk("UTC", nine_to_five())
-  for id in 101..=121 {
-    details = Details { subject: "Case {id}", customer: "Ann" }
-    expect desk.apply(:add_ticket(details, :normal, utc(monday, 9), []), utc(monday, 9), Zone {})
-  }
-
-  expect desk.apply(:act(101, :move(:solved)), utc(monday, 9), Zone {})
+  desk = desk_of_cases(solved_count: 1, new_count: 20)
   tab = open_own_desk()
   tab.store(:unsent, "desk", json.encode(desk))
   fill_storage(tab)

@@ -1,19 +1,9 @@
 import json
-import ./calendar { nine_to_five }
 import ./desk { Change, Desk }
-import ./helpers { monday, office, tuesday, utc }
+import ./helpers { monday, office, printer_desk, tuesday, utc }
 import ./minutes { Zone }
-import ./promises { Priority, Promise, Promises }
-import ./ticket { Details, Withdrawal }
-
-// A desk whose one ticket came on Monday at nine. Each change is made at its hour that day.
-fn desk_after(priority: Priority, changes: [(Int, Change)]) -> Desk {
-  var desk = Desk("UTC", nine_to_five())
-  details = Details { subject: "Printer", customer: "Ann" }
-  expect desk.apply(:add_ticket(details, priority, utc(monday, 9), []), utc(monday, 9), Zone {})
-  for (hours, change) in changes { expect desk.apply(change, utc(monday, hours), Zone {}) }
-  desk
-}
+import ./promises { Promise, Promises }
+import ./ticket { Withdrawal }
 
 fn phoned(entries: [(Minute, LateDeed)]) -> Correction {
   Correction { entries: entries.map(((at, deed)) => LateEntry { at, deed }), reason: "Phoned" }
@@ -29,7 +19,7 @@ fn correct(edit desk: Desk, now: Minute, entries: [(Minute, LateDeed)]) -> Ticke
 }
 
 test "a miss that was never saved is still withdrawn, and not lost" {
-  var desk = desk_after(:high, [])
+  var desk = printer_desk(:high, [])
   ticket = correct(edit desk, utc(monday, 12), [(utc(monday, 10), :reply)])
   miss = Miss { at: utc(monday, 11), allowed: 120 }
   expect ticket.reply.miss is none
@@ -38,7 +28,7 @@ test "a miss that was never saved is still withdrawn, and not lost" {
 }
 
 test "a time is taken from the arrival up to now, and for just 30 days" {
-  ticket = desk_after(:low, []).tickets[0]
+  ticket = printer_desk(:low, []).tickets[0]
   arrival = utc(monday, 9)
   (at, now, fault) = each(
     (0, 0, none),
@@ -53,7 +43,7 @@ test "a time is taken from the arrival up to now, and for just 30 days" {
 }
 
 test "a correction needs an entry, a reason, and a ticket that isn't ahead of the clock" {
-  ticket = desk_after(:low, [(11, :act(101, :move(:solved)))]).tickets[0]
+  ticket = printer_desk(:low, [(11, :act(101, :move(:solved)))]).tickets[0]
   correction = phoned([(utc(monday, 10), :reply)])
   expect correction.refusal(ticket, utc(monday, 10, 59)) == :saved_ahead
   expect phoned([]).refusal(ticket, utc(monday, 11)) == :no_entries
@@ -62,7 +52,7 @@ test "a correction needs an entry, a reason, and a ticket that isn't ahead of th
 }
 
 test "a correction is refused if it would change a miss that wasn't agreed to" {
-  var desk = desk_after(:high, [])
+  var desk = printer_desk(:high, [])
   change: Change = :correct(101, phoned([(utc(monday, 10), :reply)]), [])
   late_by = each(0, 1)
   expect desk.apply(change, utc(monday, 11, late_by), Zone {}) == (late_by == 0)
@@ -70,7 +60,7 @@ test "a correction is refused if it would change a miss that wasn't agreed to" {
 }
 
 test "a move that did nothing takes effect once an earlier one is entered" {
-  var desk = desk_after(:low, [(12, :act(101, :move(:working)))])
+  var desk = printer_desk(:low, [(12, :act(101, :move(:working)))])
   first = correct(edit desk, utc(monday, 13), [(utc(monday, 10), :move(:working))])
   expect first.history.last()?.what == :idle(:move(:working))
   second = correct(edit desk, utc(monday, 13), [(utc(monday, 11), :move(:customer))])
@@ -79,7 +69,7 @@ test "a move that did nothing takes effect once an earlier one is entered" {
 
 test "a priority change does nothing in Solved, and keeps its promises for when it's out again" {
   brisk = Promises { by_priority: List.filled(4, Promise { reply: 5, solution: 10 }) }
-  var desk = desk_after(:low, [(12, :act(101, :prioritize(:high))), (13, :set_promises(brisk))])
+  var desk = printer_desk(:low, [(12, :act(101, :prioritize(:high))), (13, :set_promises(brisk))])
   solved = correct(edit desk, utc(monday, 14), [(utc(monday, 10), :move(:solved))])
   expect (solved.priority, Int(solved.solution.allowed)) == (:low, 2400)
   reopened = correct(edit desk, utc(monday, 14), [(utc(monday, 11), :move(:working))])
@@ -88,7 +78,7 @@ test "a priority change does nothing in Solved, and keeps its promises for when 
 
 test "a priority change keeps its promises, even if the ticket turns out to have had that priority" {
   longer = Promises { by_priority: List.filled(4, Promise { reply: 500, solution: 3000 }) }
-  var desk = desk_after(:low, [
+  var desk = printer_desk(:low, [
     (11, :act(101, :prioritize(:normal))),
     (12, :set_promises(longer)),
     (13, :act(101, :prioritize(:low))),
@@ -101,7 +91,7 @@ test "a priority change keeps its promises, even if the ticket turns out to have
 }
 
 test "a reply in the minute of a priority change follows it, so its miss stands" {
-  var desk = desk_after(:low, [(12, :act(101, :prioritize(:urgent)))])
+  var desk = printer_desk(:low, [(12, :act(101, :prioritize(:urgent)))])
   ticket = correct(edit desk, utc(monday, 13), [(utc(monday, 12), :reply)])
   expect ticket.reply.miss == Miss { at: utc(monday, 12), allowed: 60 }
   expect ticket.withdrawals.is_empty()

@@ -1,23 +1,13 @@
 import ./calendar { nine_to_five }
-import ./helpers { monday, utc }
+import ./helpers { add_printer, monday, printer_desk, utc }
 import ./promises { Promise }
 
 fn Desk.at_hour(edit self, hours: Int, change: Change) -> ignorable Bool {
   @apply(change, utc(monday, hours), Zone {})
 }
 
-fn printer(hours: Int) -> Change {
-  :add_ticket(Details { subject: "Printer", customer: "Ann" }, :normal, utc(monday, hours), [])
-}
-
-fn desk_with_a_ticket() -> Desk {
-  var desk = Desk("UTC", nine_to_five())
-  desk.at_hour(9, printer(9))
-  desk
-}
-
 test "a holiday that's declared at noon and dropped at two excuses just those hours" {
-  var desk = desk_with_a_ticket()
+  var desk = printer_desk(:normal, [])
   expect desk.at_hour(12, :add_holiday(Holiday { day: monday, name: "Snow" }))
   expect not desk.at_hour(13, :add_holiday(Holiday { day: monday, name: "More snow" }))
   desk.at_hour(14, :remove_holiday(monday))
@@ -27,23 +17,23 @@ test "a holiday that's declared at noon and dropped at two excuses just those ho
 }
 
 test "new promises apply to new tickets, and not to those already made" {
-  var desk = desk_with_a_ticket()
+  var desk = printer_desk(:normal, [])
   brisk = Promises { by_priority: List.filled(4, Promise { reply: 5, solution: 10 }) }
   desk.at_hour(10, :set_promises(brisk))
-  desk.at_hour(10, printer(10))
+  desk.at_hour(10, add_printer(:normal, hours: 10))
   expect desk.tickets.map(it => (it.id, Int(it.reply.allowed))) == [(101, 240), (102, 5)]
 }
 
 test "a backdated ticket is saved with its time and its miss, so the clock can't go back on them" {
   var desk = Desk("UTC", nine_to_five())
-  desk.at_hour(14, printer(9))
+  desk.at_hour(14, add_printer(:normal))
   desk.at_hour(10, :act(101, :reply))
   expect desk.tickets[0].replied_at == utc(monday, 14)
   expect desk.tickets[0].reply.miss?.at == utc(monday, 13)
 }
 
 test "a move that's taken back excuses no time" {
-  var desk = desk_with_a_ticket()
+  var desk = printer_desk(:normal, [])
   before = copy desk.tickets[0]
   desk.at_hour(10, :act(101, :move(:solved)))
   expect desk.at_hour(11, :take_back(before, copy desk.tickets[0], 0))
@@ -51,14 +41,14 @@ test "a move that's taken back excuses no time" {
 }
 
 test "taking back is refused if it would erase a miss" {
-  var desk = desk_with_a_ticket()
+  var desk = printer_desk(:normal, [])
   before = copy desk.tickets[0]
   desk.at_hour(11, :act(101, :prioritize(:urgent)))
   expect not desk.at_hour(11, :take_back(before, copy desk.tickets[0], 0))
 }
 
 test "taking back is refused if it would lose later work" {
-  var desk = desk_with_a_ticket()
+  var desk = printer_desk(:normal, [])
   before = copy desk.tickets[0]
   desk.at_hour(10, :act(101, :move(:working)))
   after = copy desk.tickets[0]
@@ -67,7 +57,7 @@ test "taking back is refused if it would lose later work" {
 }
 
 test "taking back is refused if it would count the past by new hours" {
-  var desk = desk_with_a_ticket()
+  var desk = printer_desk(:normal, [])
   before = copy desk.tickets[0]
   desk.at_hour(9, :act(101, :move(:solved)))
   after = copy desk.tickets[0]
@@ -80,7 +70,7 @@ test "taking back is refused if it would count the past by new hours" {
 }
 
 test "new hours don't stop a slip from being taken back in the same minute" {
-  var desk = desk_with_a_ticket()
+  var desk = printer_desk(:normal, [])
   before = copy desk.tickets[0]
   desk.at_hour(9, :act(101, :move(:solved)))
   desk.at_hour(9, :add_holiday(Holiday { day: monday, name: "Snow" }))
@@ -89,7 +79,7 @@ test "new hours don't stop a slip from being taken back in the same minute" {
 }
 
 test "taking back loses no saved time when the device's clock has gone back" {
-  var desk = desk_with_a_ticket()
+  var desk = printer_desk(:normal, [])
   before = copy desk.tickets[0]
   desk.at_hour(12, :act(101, :move(:working)))
   expect desk.at_hour(10, :take_back(before, copy desk.tickets[0], 0))
@@ -97,7 +87,7 @@ test "taking back loses no saved time when the device's clock has gone back" {
 }
 
 test "a desk reads back as it was saved, unless its minutes don't add up" {
-  var desk = desk_with_a_ticket()
+  var desk = printer_desk(:normal, [])
   desk.at_hour(18, :act(101, :move(:customer)))
   saved = json.encode(desk)
   expect json.try_decode<Desk>(saved) == desk
@@ -105,14 +95,14 @@ test "a desk reads back as it was saved, unless its minutes don't add up" {
 }
 
 test "a saved desk is refused if two tickets share a number" {
-  var desk = desk_with_a_ticket()
-  desk.at_hour(10, printer(10))
+  var desk = printer_desk(:normal, [])
+  desk.at_hour(10, add_printer(:normal, hours: 10))
   expect json.try_decode<Desk>(json.encode(desk).replace(`"id":102`, `"id":101`)) is none
 }
 
 test "a saved desk is refused if it would give a ticket's number again" {
-  var desk = desk_with_a_ticket()
-  desk.at_hour(10, printer(10))
+  var desk = printer_desk(:normal, [])
+  desk.at_hour(10, add_printer(:normal, hours: 10))
   desk.delete(101, utc(monday, 10), Zone {})
   saved = json.encode(desk)
   expect json.try_decode<Desk>(saved) == desk
@@ -120,10 +110,10 @@ test "a saved desk is refused if it would give a ticket's number again" {
 }
 
 test "nothing can be done to a deleted ticket, even once there's a new one" {
-  var desk = desk_with_a_ticket()
+  var desk = printer_desk(:normal, [])
   before = copy desk.tickets[0]
   desk.delete(101, utc(monday, 9), Zone {})
-  desk.at_hour(9, printer(9))
+  desk.at_hour(9, add_printer(:normal))
   phoned = Correction {
     entries: [LateEntry { at: utc(monday, 9), deed: :reply }],
     reason: "Phoned",

@@ -5,15 +5,13 @@ import ./calendar { Calendar, DayHours, Holiday, nine_to_five }
 import ./columns { Column }
 import ./correction { Correction, LateDeed, LateEntry, miss_changes }
 import ./desk { Change, Desk }
-import ./helpers { monday, tuesday, utc }
+import ./helpers { monday, printer, tuesday, utc }
 import ./history { Deed, Entry, Happening, Logged }
 import ./ledger { Reason }
 import ./minutes { Shift, Zone }
 import ./promises { Goal, Priority, Promise, Promises }
 import ./ticket { Action, Details, Ticket, Withdrawal }
 import ./timer { Miss, Timer }
-
-const printer = Details { subject: "Printer", customer: "Ann" }
 
 // A zone's offsets before and after Tuesday at 10:00 UTC. Two shift at their own midnight.
 table Place     | earlier: Int | later: Int {

@@ -1,17 +1,14 @@
-import ./calendar { Holiday, nine_to_five }
+import ./calendar { Holiday }
 import ./desk { Change, Desk }
-import ./helpers { monday, utc }
+import ./helpers { add_printer, desk_after, monday, printer, utc }
 import ./minutes { Zone }
-import ./ticket { Details }
 
-const printer = Details { subject: "Printer", customer: "Ann" }
-const arrival: Change = :add_ticket(printer, :normal, utc(monday, 9), [])
+const arrival = add_printer(:normal)
 const snow: Change = :add_holiday(Holiday { day: monday, name: "Snow" })
 
 // Makes each change at its hour on Monday, and then counts each ticket's hours afresh up to five.
 fn recounted_hours(changes: [(Int, Change)]) -> List<Int> {
-  var desk = Desk("UTC", nine_to_five())
-  for (hours, change) in changes { expect desk.apply(change, utc(monday, hours), Zone {}) }
+  desk = desk_after(changes)
   calendars = json.decode<Desk>(json.encode(desk)).calendars(Zone {})
 
   desk.tickets.map(ticket => {

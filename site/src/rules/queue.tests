@@ -1,10 +1,9 @@
-import ./helpers { monday, office, utc }
+import ./helpers { monday, office, printer_ticket, utc }
 import ./promises { Priority, usual_promises }
-import ./ticket { Action, Details }
+import ./ticket { Action }
 
 fn ticket(id: Int, priority: Priority, received: Int, acted: Int, action: Action) -> Ticket {
-  details = Details { subject: "Printer", customer: "Ann" }
-  var made = Ticket(id, details, priority, usual_promises(), utc(monday, received))
+  var made = printer_ticket(priority, hours: received, id: id)
   made.catch_up(utc(monday, acted), office())
   made.act(action, usual_promises())
   made.at(utc(monday, 16, 30), office())

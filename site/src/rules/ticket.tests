@@ -1,5 +1,5 @@
 import ./calendar { DayHours, Holiday, Hours }
-import ./helpers { monday, office, tuesday, utc, wednesday }
+import ./helpers { monday, office, printer_ticket, tuesday, utc, wednesday }
 import ./ledger { Reason }
 import ./minutes { Shift, Zone }
 import ./promises { usual_promises }
@@ -7,8 +7,7 @@ import ./timer { Miss }
 
 // A normal ticket from Monday at nine, which has 4 hours for a reply and 16 for a solution.
 fn after(steps: [(Minute, Action)]) -> Ticket {
-  details = Details { subject: "Printer", customer: "Ann" }
-  var ticket = Ticket(1, details, :normal, usual_promises(), utc(monday, 9))
+  var ticket = printer_ticket(:normal)
   for (at, action) in steps {
     ticket.catch_up(at, office())
     ticket.act(action, usual_promises())

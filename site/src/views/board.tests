@@ -1,11 +1,7 @@
 import json
 import test_tabs { BrowserTab, css, open_blank_tab, open_tab, wait }
 import ../device { Device }
-import ../rules/calendar { nine_to_five }
-import ../rules/desk { Desk }
-import ../rules/helpers as days { monday, utc }
-import ../rules/minutes { Zone }
-import ../rules/ticket { Details }
+import ../rules/helpers as days { desk_of_cases, monday, utc }
 import ./helpers { FakeDevice, add_ticket, open_own_desk, set_clock }
 
 with test_tabs
@@ -201,14 +197,7 @@ test "a card that's let go outside the board goes back" with Device = FakeDevice
 
 // Six tickets are solved, so "Show older" is drawn. The rest are in New, with #107 on top.
 fn open_busy_board(new_count: Int) -> BrowserTab {
-  var desk = Desk("UTC", nine_to_five())
-  now = utc(monday, 9)
-  for id in 101..107 + new_count {
-    details = Details { subject: "Case {id}", customer: "Ann" }
-    expect desk.apply(:add_ticket(details, :normal, now, []), now, Zone {})
-    if id < 107 { expect desk.apply(:act(id, :move(:solved)), now, Zone {}) }
-  }
-
+  desk = desk_of_cases(solved_count: 6, new_count: new_count)
   tab = open_blank_tab()
   tab.add_touch_screen()
   tab.set_frame_rate(10)

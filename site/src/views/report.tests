@@ -1,8 +1,8 @@
 import test_tabs { BrowserTab, css, open_tab, role }
 import ../device { Device }
-import ../rules/helpers as days { monday, office, utc }
+import ../rules/helpers as days { monday, office, printer_ticket, utc }
 import ../rules/promises { Priority, usual_promises }
-import ../rules/ticket { Action, Details }
+import ../rules/ticket { Action }
 import ./helpers { FakeDevice, add_ticket, correct, fill_ticket, open_own_desk, set_clock }
 
 with test_tabs
@@ -92,8 +92,7 @@ test "the record gives the promise that a reply missed" with Device = FakeDevice
 }
 
 test "each outcome follows from the figures beside it" (first: Priority, steps: [(u8, Action); 6]) {
-  details = Details { subject: "Printer", customer: "Ann" }
-  var ticket = Ticket(101, details, first, usual_promises(), utc(monday, 9))
+  var ticket = printer_ticket(first)
   for (pause, action) in steps {
     ticket.catch_up(ticket.as_of() + Int(pause) * 3, office())
     ticket.act(action, usual_promises())
