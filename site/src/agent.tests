@@ -1,6 +1,7 @@
 // Deleting a ticket, on the page.
 import test_tabs { BrowserTab, css, open_tab, role, wait }
 import ./device { Device }
+import ./old_desks/old_desks
 import ./rules/helpers as days { monday, utc }
 import ./views/helpers {
   FakeDevice, add_ticket, all_saved, delete_ticket, fill_ticket, numbers, open_own_desk, press,
@@ -158,14 +159,11 @@ test "a ticket that's added after a deletion doesn't run under the old hours" {
   })
 }
 
-// The page saved this on Monday at nine, before it had deletions.
-const old_desk: Str = embed "desk_before_deletions.json"
-
 test "a desk from before deletions takes one, and no copy of it keeps the ticket" {
   set_time_limit(120s)
   tab = open_own_desk()
   set_clock(utc(monday, 9, 30))
-  for key in ["desk", "desk.replaced"] { tab.store(:unsent, key, old_desk) }
+  for key in ["desk", "desk.replaced"] { tab.store(:unsent, key, old_desks.before_deletions) }
   tab.reload()
   delete_ticket(tab, "Win a prize")
   also_reloaded(tab, () => {
@@ -213,7 +211,7 @@ test "a deletion that can't be saved says why, and changes nothing" {
   which = each(Saved.all)
   tab = if which == :practice { open_tab("/") } else { open_own_desk() }
   if which == :own_from_before {
-    tab.store(:unsent, "desk", old_desk.trim())
+    tab.store(:unsent, "desk", old_desks.before_deletions.trim())
   } else {
     add_ticket(tab, "Printer")
   }

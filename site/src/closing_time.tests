@@ -1,6 +1,7 @@
 // Promises that run out just as the desk closes.
 import test_tabs { BrowserTab, css, role }
 import ./device { Device }
+import ./old_desks/old_desks
 import ./rules/helpers as days { friday, monday, sunday, tuesday, utc }
 import ./views/helpers { FakeDevice, add_ticket, open_own_desk, set_clock }
 
@@ -98,13 +99,10 @@ test "the week pins a promise that's still owed to the next opening" {
   expect tab.is_visible("First reply for #101 expires tomorrow {shown}")
 }
 
-// The page saved this when a promise could still be missed while the desk was closed.
-const old_desk: Str = embed "old_desk.json"
-
 test "a miss that was saved at closing time stays on record" {
   tab = open_own_desk()
   set_clock(each(utc(monday, 20), utc(tuesday, 10)))
-  tab.store(:unsent, "desk", old_desk)
+  tab.store(:unsent, "desk", old_desks.before_owed_overnight)
   tab.reload()
   expect tab.has_text(css("#ticket-102 .due"), "5:00 PM")
   tab.click("Log reply to #102")

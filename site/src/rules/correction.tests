@@ -1,4 +1,5 @@
 import json
+import ../old_desks/old_desks
 import ./desk { Change, Desk }
 import ./helpers { monday, office, printer_desk, tuesday, utc }
 import ./minutes { Zone }
@@ -97,10 +98,8 @@ test "a reply in the minute of a priority change follows it, so its miss stands"
   expect ticket.withdrawals.is_empty()
 }
 
-const old_desk: Str = embed "../old_desk.json"
-
 test "a miss that an old desk saved at closing time stands through a recount" {
-  var desk = json.decode<Desk>(old_desk)
+  var desk = json.decode<Desk>(old_desks.before_owed_overnight)
   ticket = correct(edit desk, utc(tuesday, 10), [(utc(monday, 17, 5), :reply)])
   expect ticket.reply.miss == Miss { at: utc(monday, 17), allowed: 480 }
   expect ticket.reply.ledger.counted == 480 and ticket.withdrawals.is_empty()

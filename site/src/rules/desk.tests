@@ -1,3 +1,4 @@
+import ../old_desks/old_desks
 import ./calendar { nine_to_five }
 import ./helpers { add_printer, monday, printer_desk, utc }
 import ./promises { Promise }
@@ -127,10 +128,8 @@ test "nothing can be done to a deleted ticket, even once there's a new one" {
   expect [100, 101, 102, 103].filter(id => desk.has_deleted(id)) == [101]
 }
 
-const old_desk: Str = embed "../old_desk.json"
-
 test "a ticket from before corrections rewinds only to the saved time that it had then" {
-  original = json.decode<Desk>(old_desk)
+  original = json.decode<Desk>(old_desks.before_owed_overnight)
   var desk = copy original
   desk.at_hour(20, :act(102, :prioritize(:urgent)))
   desk.at_hour(21, :act(102, :move(:solved)))
@@ -139,11 +138,8 @@ test "a ticket from before corrections rewinds only to the saved time that it ha
   expect reloaded.tickets[1].baseline.at == utc(monday, 17, 5)
 }
 
-const desk_before_corrections: Str = embed "../desk_before_corrections.json"
-const desk_before_deletions: Str = embed "../desk_before_deletions.json"
-
 test "a desk from any earlier version takes a deletion, and keeps the rest as it was" {
-  original = json.decode<Desk>(each(desk_before_corrections, desk_before_deletions))
+  original = json.decode<Desk>(each(old_desks.before_corrections, old_desks.before_deletions))
   var desk = copy original
   id = each(101, 102)
   desk.delete(id, utc(monday, 10), Zone {})
@@ -153,7 +149,7 @@ test "a desk from any earlier version takes a deletion, and keeps the rest as it
 }
 
 test "a miss that an earlier version saved keeps its ticket, even if the clock is set back" {
-  var desk = json.decode<Desk>(old_desk)
+  var desk = json.decode<Desk>(old_desks.before_owed_overnight)
   expect desk.delete(each(101, 102), utc(monday, each(9, 18)), Zone {}) fails :has_miss
-  expect desk == json.decode<Desk>(old_desk)
+  expect desk == json.decode<Desk>(old_desks.before_owed_overnight)
 }

@@ -1,5 +1,6 @@
 import test_tabs { BrowserTab, css, open_blank_tab, open_tab, role, wait }
 import ../device { Device }
+import ../old_desks/old_desks
 import ../rules/helpers as days { monday, tuesday, utc, wednesday }
 import ./helpers { FakeDevice, add_ticket, correct, open_own_desk, propose, set_clock }
 
@@ -235,14 +236,11 @@ test "one bad time or a blank reason refuses it all, and entries follow what's i
   })
 }
 
-// The page saved this on Monday at ten, before it had corrections.
-const old_desk: Str = embed "../desk_before_corrections.json"
-
 test "an old desk's ticket takes no entry from before the saved time that it had" {
   set_time_limit(120s)
   tab = open_own_desk()
   set_clock(utc(tuesday, 10))
-  tab.store(:unsent, "desk", old_desk)
+  tab.store(:unsent, "desk", old_desks.before_corrections)
   tab.reload()
   tab.click("Scanner")
   expect tab.texts(css(".history li"))[1] == "Mon, Mar 1, 10:00 AM Priority changed to high"
