@@ -4,8 +4,8 @@ import ./device { Device }
 import ./old_desks/old_desks
 import ./rules/helpers as days { monday, utc }
 import ./views/helpers {
-  FakeDevice, add_ticket, all_saved, delete_ticket, fill_ticket, numbers, open_own_desk, press,
-  propose, set_clock, typed, unheard_by,
+  FakeDevice, add_ticket, all_saved, also_reloaded, delete_ticket, fill_ticket, numbers,
+  open_own_desk, press, propose, question, set_clock, typed, unheard_by,
 }
 
 with test_tabs
@@ -17,15 +17,7 @@ fn desk_with(subjects: [Str], priority: Str = "Normal") -> BrowserTab {
   tab
 }
 
-fn also_reloaded(tab: BrowserTab, check: fn()) {
-  check()
-  tab.reload()
-  check()
-}
-
 fn is_open(tab: BrowserTab) -> Bool { tab.is_visible(css(".ticket-dialog")) }
-
-fn question(tab: BrowserTab) -> List<Text> { tab.texts(css("dialog.confirm :is(h2, p)")) }
 
 test "deleting asks first, and then takes the ticket off every screen and out of storage" {
   set_time_limit(120s)

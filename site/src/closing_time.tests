@@ -3,15 +3,15 @@ import test_tabs { BrowserTab, css, role }
 import ./device { Device }
 import ./old_desks/old_desks
 import ./rules/helpers as days { friday, monday, sunday, tuesday, utc }
-import ./views/helpers { FakeDevice, add_ticket, open_own_desk, set_clock }
+import ./rules/promises { Goal }
+import ./views/helpers { FakeDevice, account, add_ticket, open_own_desk, set_clock }
 
 with test_tabs
 with Device = FakeDevice {}
 
-// What an opened card says of one clock.
-fn account(tab: BrowserTab, subject: Str, goal: Str) -> List<Text> {
+fn open_account(tab: BrowserTab, subject: Str, goal: Goal) -> List<Text> {
   tab.click(subject)
-  lines = tab.texts(css("#account-{goal} :is(strong, .outlook, .miss)"))
+  lines = account(tab, goal)
   tab.click("Close")
   lines
 }
@@ -24,21 +24,21 @@ test "a reply after closing time is kept, until another working minute has passe
 
   set_clock(utc(monday, 17, 5))
   tab.click("Log reply to #101")
-  expect account(tab, "Printer", "reply")
+  expect open_account(tab, "Printer", :reply)
     == ["took 8h", "Replied on Mon, Mar 1, 5:05 PM, as promised."]
   expect tab.texts(css("#ticket-103 :is(strong, .due, .danger)"))
     == ["0m left", "Still owed, by tomorrow 9:00 AM"]
-  expect account(tab, "Toner", "reply")
+  expect open_account(tab, "Toner", :reply)
     == ["0m left", "Still owed. The last moment to keep it is Tue, Mar 2, 9:00 AM."]
 
   set_clock(utc(tuesday, 9))
   tab.click("Log reply to #102")
   set_clock(utc(tuesday, 9, 1))
-  expect account(tab, "Scanner", "reply")
+  expect open_account(tab, "Scanner", :reply)
     == ["took 8h", "Replied on Tue, Mar 2, 9:00 AM, as promised."]
   expect tab.texts(css("#ticket-103 :is(strong, .due, .danger)"))
     == ["1m over", "Expired today 9:00 AM", "Missed reply"]
-  expect account(tab, "Toner", "reply")
+  expect open_account(tab, "Toner", :reply)
     == ["1m over", "Still running.", "The 8h promise was missed on Tue, Mar 2, 9:00 AM."]
 }
 
@@ -55,7 +55,7 @@ test "a solution with no time left is still owed through a weekend and a holiday
 
   set_clock(utc(friday + 1, 12))
   for button in ["Printer", "Solved", "Close"] { tab.click(role(:button, button)) }
-  expect account(tab, "Printer", "solution")
+  expect open_account(tab, "Printer", :solution)
     == ["took 8h", "Solved on Sat, Mar 6, 12:00 PM, as promised."]
 
   set_clock(utc(sunday, 12))
@@ -66,7 +66,7 @@ test "a solution with no time left is still owed through a weekend and a holiday
   expect tab.texts(card) == ["0m left", "Still owed, by tomorrow 9:00 AM"]
 
   set_clock(utc(tuesday + 7, 9, 1))
-  expect account(tab, "Printer", "solution")
+  expect open_account(tab, "Printer", :solution)
     == ["1m over", "Still running.", "The 8h promise was missed on Tue, Mar 9, 9:00 AM."]
 }
 
@@ -81,7 +81,7 @@ test "a card gives the last moment for its solution, even below a reply that's a
 
   for button in ["Printer", "Waiting on the customer", "Close"] { tab.click(role(:button, button)) }
   expect tab.texts(css(".due")) == ["Paused until they answer"]
-  expect account(tab, "Printer", "solution")
+  expect open_account(tab, "Printer", :solution)
     == ["0m left", "Paused. If resumed now, it would expire on Tue, Mar 2, 9:00 AM."]
 }
 
@@ -108,6 +108,7 @@ test "a miss that was saved at closing time stays on record" {
   tab.click("Log reply to #102")
   tab.reload()
   missed = "The 8h promise was missed on Mon, Mar 1, 5:00 PM."
-  expect account(tab, "Printer", "reply") == ["took 8h", "Replied on Mon, Mar 1, 5:05 PM.", missed]
-  expect account(tab, "Scanner", "reply")[2] == missed
+  expect open_account(tab, "Printer", :reply)
+    == ["took 8h", "Replied on Mon, Mar 1, 5:05 PM.", missed]
+  expect open_account(tab, "Scanner", :reply)[2] == missed
 }

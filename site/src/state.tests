@@ -6,7 +6,7 @@ import ./rules/helpers as days { add_printer, desk_after, desk_of_cases, monday,
 import ./rules/minutes { Zone }
 import ./rules/ticket { Details }
 import ./views/helpers {
-  FakeDevice, add_ticket, delete_ticket, fill_storage, fill_ticket, make_room, numbers,
+  FakeDevice, account, add_ticket, delete_ticket, fill_storage, fill_ticket, make_room, numbers,
   open_own_desk, press, set_clock, unheard_by,
 }
 
@@ -207,7 +207,7 @@ test "a reply that's logged just after waking is dated then" with Device = FakeD
   Device.minute = utc(monday, 11)
   expect tab.texts(css(".now")) == ["Mon, Mar 1, 9:30 AM"]
   for button in ["Log reply to #101", "Printer"] { tab.click(button) }
-  expect tab.texts(css("#account-reply :is(strong, .outlook, .miss)")) == [
+  expect account(tab, :reply) == [
     "took 2h",
     "Replied on Mon, Mar 1, 11:00 AM.",
     "The 1h promise was missed on Mon, Mar 1, 10:00 AM.",

@@ -1,8 +1,11 @@
-import test_tabs { BrowserTab, css, open_blank_tab, open_tab, role, wait }
+import test_tabs { BrowserTab, css, open_blank_tab, open_tab, wait }
 import ../device { Device }
 import ../old_desks/old_desks
 import ../rules/helpers as days { monday, tuesday, utc, wednesday }
-import ./helpers { FakeDevice, add_ticket, correct, open_own_desk, propose, set_clock }
+import ./helpers {
+  FakeDevice, account, add_ticket, also_reloaded, correct, open_own_desk, press, propose, question,
+  set_clock,
+}
 
 with test_tabs
 with Device = FakeDevice {}
@@ -14,29 +17,11 @@ fn open_ticket(priority: Str) -> BrowserTab {
   tab
 }
 
-fn press(tab: BrowserTab, buttons: [Str]) {
-  for button in buttons { tab.click(role(:button, button)) }
-}
-
-// Checks the opened card, and again after a reload.
-fn also_reloaded(tab: BrowserTab, check: fn()) {
-  check()
-  tab.reload()
-  tab.click("Printer")
-  check()
-}
-
-fn account(tab: BrowserTab, goal: Goal) -> List<Text> {
-  tab.texts(css("#account-{goal.name} :is(strong, .miss, .withdrawn)"))
-}
-
 fn column_and_priority(tab: BrowserTab) -> List<Text> {
   tab.texts(css(".choices [aria-pressed=true]"))
 }
 
 fn problems(tab: BrowserTab) -> List<Text> { tab.texts(css(".correction .alert")) }
-
-fn question(tab: BrowserTab) -> Text { tab.texts(css("dialog.confirm p")).join(" ") }
 
 test "a phoned reply withdraws its miss, once that's agreed to" {
   set_time_limit(120s)
@@ -45,7 +30,7 @@ test "a phoned reply withdraws its miss, once that's agreed to" {
   wait(10s)
   saved = tab.stored(:unsent, "desk")
   propose(tab, [("Reply", utc(monday, 9, 20))])
-  expect question(tab)
+  expect question(tab)[1]
     == [
       "First reply",
       "Before: Missed, 6h over (8h counted, 10m excused)",
@@ -67,6 +52,7 @@ test "a phoned reply withdraws its miss, once that's agreed to" {
   also_reloaded(tab, () => {
     expect account(tab, :reply) == [
       "took 20m",
+      "Replied on Mon, Mar 1, 9:20 AM, as promised.",
       "The 2h miss of Mon, Mar 1, 11:00 AM was withdrawn on Mon, Mar 1, 5:10 PM: “Phoned”",
     ]
     expect tab.texts(css(".sum"))[0] == "20m counted + 7h 50m excused = 8h 10m old"
@@ -84,9 +70,14 @@ test "a reply for the last moment is kept, and one for a minute later leaves the
   expected: List<List<Text>> = [
     [
       "took 2h",
+      "Replied on Mon, Mar 1, 11:00 AM, as promised.",
       "The 2h miss of Mon, Mar 1, 11:00 AM was withdrawn on Mon, Mar 1, 5:10 PM: “Phoned”",
     ],
-    ["took 2h 1m", "The 2h promise was missed on Mon, Mar 1, 11:00 AM."],
+    [
+      "took 2h 1m",
+      "Replied on Mon, Mar 1, 11:01 AM.",
+      "The 2h promise was missed on Mon, Mar 1, 11:00 AM.",
+    ],
   ]
   also_reloaded(tab, () => { expect account(tab, :reply) == expected[late_by] })
 }
@@ -99,20 +90,32 @@ test "a customer's answer that's noticed late can bring a miss, and only the end
   set_clock(utc(tuesday, 10))
   answer = ("Working", utc(monday, 13))
   propose(tab, [answer])
-  expect question(tab).contains("Solution: the 4h miss of Mon, Mar 1, 4:00 PM would be recorded.")
+  expect question(tab)[1]
+    .contains("Solution: the 4h miss of Mon, Mar 1, 4:00 PM would be recorded.")
 
   if each(true, false) {
     tab.click("Save correction")
     also_reloaded(tab, () => {
-      expect column_and_priority(tab) + account(tab, :solution)
-        == ["Working", "Urgent", "2h over", "The 4h promise was missed on Mon, Mar 1, 4:00 PM."]
+      expect column_and_priority(tab) + account(tab, :solution) == [
+        "Working",
+        "Urgent",
+        "2h over",
+        "Still running.",
+        "The 4h promise was missed on Mon, Mar 1, 4:00 PM.",
+      ]
     })
   } else {
     tab.click("Go back")
     correct(tab, [answer, ("Waiting on the customer", utc(monday, 14))])
     also_reloaded(tab, () => {
-      expect column_and_priority(tab) + account(tab, :reply) + account(tab, :solution)
-        == ["Waiting on the customer", "Urgent", "took 1h", "2h left"]
+      expect column_and_priority(tab) + account(tab, :reply) + account(tab, :solution) == [
+        "Waiting on the customer",
+        "Urgent",
+        "took 1h",
+        "Replied on Mon, Mar 1, 10:00 AM, as promised.",
+        "2h left",
+        "Paused. If resumed now, it would expire on Tue, Mar 2, 12:00 PM.",
+      ]
     })
   }
 }
@@ -159,14 +162,22 @@ test "a priority change keeps the promises that it gave, and does nothing in Sol
     expect tab.texts(css("#account-reply h3")) + account(tab, :reply) == [
       "First reply within 8h",
       "took 2h",
+      "Replied on Mon, Mar 1, 11:00 AM, as promised.",
       "The 1h miss of Mon, Mar 1, 12:00 PM was withdrawn on Mon, Mar 1, 12:30 PM: “Phoned”",
     ]
     solution =
       column_and_priority(tab) + tab.texts(css("#account-solution h3")) + account(tab, :solution)
     if what == "Reply" {
-      expect solution == ["New", "Urgent", "Solution within 4h", "30m left"]
+      expect solution
+        == ["New", "Urgent", "Solution within 4h", "30m left", "Expires on Mon, Mar 1, 1:00 PM."]
     } else {
-      expect solution == ["Solved", "Low", "Solution within 40h", "took 2h"]
+      expect solution == [
+        "Solved",
+        "Low",
+        "Solution within 40h",
+        "took 2h",
+        "Solved on Mon, Mar 1, 11:00 AM, as promised.",
+      ]
       expect tab.texts(css(".history li:last-child"))
         == ["Mon, Mar 1, 12:00 PM Priority changed to urgent, with no effect since it was solved"]
     }
@@ -187,18 +198,19 @@ test "a clock can miss again after a withdrawal, and every withdrawn miss stays"
   first = "The 4h miss of Mon, Mar 1, 1:00 PM was withdrawn on Mon, Mar 1, 2:00 PM: “Phoned”"
   also_reloaded(tab, () => {
     expect column_and_priority(tab) + account(tab, :solution)
-      == ["Working", "Urgent", "1h left", first]
+      == ["Working", "Urgent", "1h left", "Expires on Mon, Mar 1, 3:00 PM.", first]
   })
 
   set_clock(utc(monday, 15, 1))
   expect account(tab, :solution)
-    == ["1m over", "The 4h promise was missed on Mon, Mar 1, 3:00 PM.", first]
+    == ["1m over", "Still running.", "The 4h promise was missed on Mon, Mar 1, 3:00 PM.", first]
 
   set_clock(utc(monday, 16))
   correct(tab, [("Waiting on the customer", utc(monday, 11, 30))])
   also_reloaded(tab, () => {
     expect account(tab, :solution) == [
       "30m over",
+      "Still running.",
       "The 4h promise was missed on Mon, Mar 1, 3:30 PM.",
       first,
       "The 4h miss of Mon, Mar 1, 3:00 PM was withdrawn on Mon, Mar 1, 4:00 PM: “Phoned”",
@@ -231,6 +243,7 @@ test "one bad time or a blank reason refuses it all, and entries follow what's i
       == ["14h left", "Normal", "Reopened", "Withdrawn reply miss"]
     expect account(tab, :reply) == [
       "took 1h",
+      "Replied on Mon, Mar 1, 10:00 AM, as promised.",
       "The 4h miss of Mon, Mar 1, 1:00 PM was withdrawn on Mon, Mar 1, 4:00 PM: “Phoned”",
     ]
   })
@@ -256,6 +269,7 @@ test "an old desk's ticket takes no entry from before the saved time that it had
   also_reloaded(tab, () => {
     expect account(tab, :reply) == [
       "took 1h",
+      "Replied on Mon, Mar 1, 10:00 AM, as promised.",
       "The 4h miss of Mon, Mar 1, 1:00 PM was withdrawn on Tue, Mar 2, 10:00 AM: “Phoned”",
     ]
   })
@@ -290,12 +304,12 @@ test "the page asks again just if the misses have changed meanwhile" {
   Device.minute += pause
   tab.click("Save correction")
   if pause == 2 {
-    expect question(tab).contains("the 2h miss of Mon, Mar 1, 11:00 AM would be withdrawn.")
+    expect question(tab)[1].contains("the 2h miss of Mon, Mar 1, 11:00 AM would be withdrawn.")
     expect account(tab, :reply)[0] == "1m over"
     tab.click("Save correction")
   }
 
-  expect account(tab, :reply)[0] == "took 20m" and account(tab, :reply).size == pause
+  expect account(tab, :reply)[0] == "took 20m" and account(tab, :reply).size == 1 + pause
 }
 
 test "two tabs that correct one ticket keep both entries, and withdraw its miss once" {
@@ -307,7 +321,7 @@ test "two tabs that correct one ticket keep both entries, and withdraw its miss 
   propose(first, [("Reply", utc(monday, 9, 20))], reason: "Emailed")
   correct(second, [("Reply", utc(monday, 10))])
   first.click("Save correction")
-  expect question(first).contains("No miss would come or be withdrawn.")
+  expect question(first)[1].contains("No miss would come or be withdrawn.")
   first.click("Save correction")
   expect second.count(css(".withdrawn")) == 1
   expect second.texts(css(".history li"))[1..] == [
@@ -353,6 +367,9 @@ test "an entry is typed in the device's zone, and counted by the one that the de
 
   // That's 10:00 to noon in Berlin, and then 9:00 to 9:30 in New York.
   correct(tab, [("Reply", utc(monday, 15, 30))])
-  expect tab.texts(css("#account-reply :is(strong, .outlook)"))
-    == ["took 2h 30m", "Replied on Mon, Mar 1, 9:30 AM, as promised."]
+  expect account(tab, :reply) == [
+    "took 2h 30m",
+    "Replied on Mon, Mar 1, 9:30 AM, as promised.",
+    "The 4h miss of Mon, Mar 1, 11:00 AM was withdrawn on Mon, Mar 1, 1:00 PM: “Phoned”",
+  ]
 }

@@ -2,6 +2,7 @@ import test_tabs { BrowserTab, css, open_tab, role, wait }
 import ../device { Device }
 import ../rules/helpers { monday, utc }
 import ../rules/minutes { Minute }
+import ../rules/promises { Goal }
 
 with Device = FakeDevice {}
 
@@ -23,6 +24,14 @@ pub fn open_own_desk() -> BrowserTab {
   tab = open_tab("/")
   tab.click("My desk")
   tab
+}
+
+// Presses each button, or screen's tab, in turn. A column or a heading may have the same words.
+pub fn press(tab: BrowserTab, labels: [Str]) {
+  for label in labels {
+    is_screen = label is "Board" | "Record" | "Hours & promises"
+    tab.click(role(if is_screen { :tab } else { :button }, label))
+  }
 }
 
 pub fn fill_ticket(tab: BrowserTab, subject: Str, priority: Str = "Normal") {
@@ -71,16 +80,29 @@ pub fn unheard_by(tab: BrowserTab, steps: fn(BrowserTab)) {
   tab.store(:local, "practice", other.stored(:local, "practice"), is_heard: false)
 }
 
-pub fn press(tab: BrowserTab, buttons: [Str]) {
-  for button in buttons { tab.click(role(:button, button)) }
-}
-
 pub fn delete_ticket(tab: BrowserTab, subject: Str) {
   press(tab, [subject, "Delete ticket", "Delete it"])
 }
 
 pub fn numbers(tab: BrowserTab) -> List<Text> {
   tab.texts(css(".ticket .who")).map(it => "{it.cut(' ').0}").sorted()
+}
+
+// The title and the text of the question that's up, or nothing.
+pub fn question(tab: BrowserTab) -> List<Text> { tab.texts(css("dialog.confirm :is(h2, p)")) }
+
+// What the opened card says of one clock: its time, its outlook, and any misses.
+pub fn account(tab: BrowserTab, goal: Goal) -> List<Text> {
+  tab.texts(css("#account-{goal.name} :is(strong, .outlook, .miss, .withdrawn)"))
+}
+
+// Checks the page, and again after a reload. A card that was open is opened again.
+pub fn also_reloaded(tab: BrowserTab, check: fn()) {
+  opened = tab.texts(css(".ticket-dialog .heading h2"))
+  check()
+  tab.reload()
+  for subject in opened { tab.click(subject) }
+  check()
 }
 
 pub fn all_saved(tab: BrowserTab) -> Text {
