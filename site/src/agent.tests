@@ -131,7 +131,7 @@ test "a ticket that's added after a deletion doesn't run under the old hours" {
   set_clock(utc(monday, 12))
   tab.click("Hours & promises")
   tab.type("Monday opens", "11:00")
-  for button in ["Save hours", "Board"] { tab.click(button) }
+  press(tab, ["Save hours", "Board"])
   delete_ticket(tab, "Spam")
   fill_ticket(tab, "Scanner", "Low")
   tab.type(css("#received"), typed(utc(monday, 9)))

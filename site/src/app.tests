@@ -1,5 +1,5 @@
 import test_tabs { BrowserTab, css, open_tab, wait }
-import ./views/helpers { add_ticket, fill_ticket, open_own_desk }
+import ./views/helpers { add_ticket, fill_ticket, open_own_desk, press }
 
 with test_tabs
 
@@ -111,7 +111,7 @@ table Form | field: Str           | typed: Str | button: Str {
 fn fill_in(tab: BrowserTab, form: Form) {
   match form {
     :ticket => fill_ticket(tab, "")
-    :details => for button in ["Printer", "Edit details"] { tab.click(button) }
+    :details => press(tab, ["Printer", "Edit details"])
     :note => tab.click("Printer")
     :hours | :promises | :holiday => tab.click("Hours & promises")
   }

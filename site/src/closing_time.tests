@@ -1,10 +1,10 @@
 // Promises that run out just as the desk closes.
-import test_tabs { BrowserTab, css, role }
+import test_tabs { BrowserTab, css }
 import ./device { Device }
 import ./old_desks/old_desks
 import ./rules/helpers as days { friday, monday, sunday, tuesday, utc }
 import ./rules/promises { Goal }
-import ./views/helpers { FakeDevice, account, add_ticket, open_own_desk, set_clock }
+import ./views/helpers { FakeDevice, account, add_ticket, open_own_desk, press, set_clock }
 
 with test_tabs
 with Device = FakeDevice {}
@@ -48,18 +48,18 @@ test "a solution with no time left is still owed through a weekend and a holiday
   tab.click("Hours & promises")
   tab.type("Date", "2027-03-08")
   tab.type("Name", "Fair")
-  for button in ["Add holiday", "Board"] { tab.click(button) }
+  press(tab, ["Add holiday", "Board"])
   set_clock(utc(friday, 9))
   add_ticket(tab, "Printer", "High")
   tab.click("Log reply to #101")
 
   set_clock(utc(friday + 1, 12))
-  for button in ["Printer", "Solved", "Close"] { tab.click(role(:button, button)) }
+  press(tab, ["Printer", "Solved", "Close"])
   expect open_account(tab, "Printer", :solution)
     == ["took 8h", "Solved on Sat, Mar 6, 12:00 PM, as promised."]
 
   set_clock(utc(sunday, 12))
-  for button in ["Printer", "Working", "Close"] { tab.click(role(:button, button)) }
+  press(tab, ["Printer", "Working", "Close"])
   card = css(".ticket :is(strong, .due, .danger)")
   expect tab.texts(card) == ["0m left", "Still owed, by Tue 9:00 AM"]
   set_clock(utc(monday + 7, 23, 59))
@@ -79,7 +79,7 @@ test "a card gives the last moment for its solution, even below a reply that's a
   expect tab.texts(css(".due, .other"))
     == ["Expired today 11:00 AM", "Solution 0m left", "Still owed, by tomorrow 9:00 AM"]
 
-  for button in ["Printer", "Waiting on the customer", "Close"] { tab.click(role(:button, button)) }
+  press(tab, ["Printer", "Waiting on the customer", "Close"])
   expect tab.texts(css(".due")) == ["Paused until they answer"]
   expect open_account(tab, "Printer", :solution)
     == ["0m left", "Paused. If resumed now, it would expire on Tue, Mar 2, 9:00 AM."]
@@ -91,7 +91,7 @@ test "the week pins a promise that's still owed to the next opening" {
   tab.click("Hours & promises")
   tab.type("Tuesday opens", opens)
   tab.type("Tuesday closes", "12:00")
-  for button in ["Save hours", "Board"] { tab.click(button) }
+  press(tab, ["Save hours", "Board"])
   add_ticket(tab, "Printer", "Low")
   set_clock(utc(monday, 20))
   expect tab.texts(css(".week .day"))[..2]

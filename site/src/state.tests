@@ -1,6 +1,6 @@
 // The proofs take the time, the zone and the saved desk as given. These test where they come from.
 import clock { FakeClock }
-import test_tabs { BrowserTab, css, open_blank_tab, open_tab, role, wait }
+import test_tabs { BrowserTab, css, open_blank_tab, open_tab, wait }
 import ./rules/columns { Column }
 import ./rules/helpers as days { add_printer, desk_after, desk_of_cases, monday, tuesday, utc }
 import ./rules/minutes { Zone }
@@ -62,7 +62,7 @@ test "a ticket that's backdated over the night when the clocks went back has tha
   tab.click("Board")
   fill_ticket(tab, "Printer")
   tab.type(css("#received"), "2027-11-05T16:00")
-  for button in ["Start the clocks", "Add it anyway", "Printer"] { tab.click(button) }
+  press(tab, ["Start the clocks", "Add it anyway", "Printer"])
   expect stretches(tab)[..5] == [
     "New Fri, Nov 5, 4:00 PM – 5:00 PM 1h",
     "Outside opening hours Fri, Nov 5, 5:00 PM – Sun, Nov 7, 1:30 AM 32h 30m",
@@ -76,7 +76,7 @@ test "Undo doesn't erase a change that another tab made just before the slip" {
   set_time_limit(120s)
   tab = open_own_desk()
   add_ticket(tab, "Printer")
-  unheard_by(tab, other => for button in ["My desk", "Printer", "High"] { other.click(button) })
+  unheard_by(tab, other => press(other, ["My desk", "Printer", "High"]))
   tab.click("Log reply to #101")
   tab.click("Undo")
   expect tab.texts(css(".pressing, .ticket .badge")) == ["First reply 2h left", "High"]
@@ -148,9 +148,7 @@ test "correcting a subject doesn't take back another tab's correction of the cus
   first = open_own_desk()
   add_ticket(first, "Pirnter")
   second = open_tab("/")
-  for tab in [first, second] {
-    for button in ["Pirnter", "Edit details"] { tab.click(button) }
-  }
+  for tab in [first, second] { press(tab, ["Pirnter", "Edit details"]) }
 
   first.type("Subject", "Printer")
   second.type("Customer", "Bo")
@@ -171,7 +169,8 @@ table Edit | field: Str           | typed: Str   | button: Str {
 
 fn Edit.open_form(self, tab: BrowserTab) {
   if self is :subject | :customer {
-    for button in [css(".ticket h3 button"), "Edit details"] { tab.click(button) }
+    tab.click(css(".ticket h3 button"))
+    tab.click("Edit details")
   } else {
     tab.click("Hours & promises")
   }
@@ -206,7 +205,7 @@ test "a reply that's logged just after waking is dated then" with Device = FakeD
   set_clock(utc(monday, 9, 30))
   Device.minute = utc(monday, 11)
   expect tab.texts(css(".now")) == ["Mon, Mar 1, 9:30 AM"]
-  for button in ["Log reply to #101", "Printer"] { tab.click(button) }
+  press(tab, ["Log reply to #101", "Printer"])
   expect account(tab, :reply) == [
     "took 2h",
     "Replied on Mon, Mar 1, 11:00 AM.",
@@ -239,7 +238,7 @@ test "an unsolved ticket ages unless the page says that it won't" with Device = 
   tab.click(each(Mode.all).title)
   add_ticket(tab, "Printer")
   set_clock(utc(monday, 10))
-  for button in ["Printer", "High", column.title] { tab.click(role(:button, button)) }
+  press(tab, ["Printer", "High", column.title])
 
   // The practice desk's own unsolved tickets were saved at ten too.
   has_others = tab.count(css(".ticket")) > 1

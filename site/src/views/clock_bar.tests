@@ -1,12 +1,12 @@
 import test_tabs { css, open_tab, wait }
 import ../device { Device }
-import ./helpers { FakeDevice }
+import ./helpers { FakeDevice, press }
 
 with test_tabs
 
 test "skipping ahead moves the practice desk's clocks, and not my own" {
   tab = open_tab("/")
-  for button in ["+15m", "+1h", "+1 day"] { tab.click(button) }
+  press(tab, ["+15m", "+1h", "+1 day"])
   tab.reload()
   expect tab.texts(css(".clock-bar p")) == ["Tue, Mar 2, 10:15 AM", "Open until today 5:00 PM"]
   expect tab.texts(css("#ticket-107 strong")) == ["3h 45m left"]
@@ -39,7 +39,7 @@ test "a reset asks first" {
 test "a reset just after waking gives a fresh sample" with Device = FakeDevice {} {
   tab = open_tab("/")
   Device.minute += 90
-  for button in ["Reset", "Reset it"] { tab.click(button) }
+  press(tab, ["Reset", "Reset it"])
   wait(1m)
   expect tab.texts(css("#ticket-108 strong")) == ["35m left"]
 }

@@ -127,14 +127,14 @@ test "a recount goes by the hours and holidays of the time, though the clock was
   tab.click("Hours & promises")
   tab.type("Date", "2027-03-02")
   tab.type("Name", "Fair")
-  for button in ["Add holiday", "Board"] { tab.click(button) }
+  press(tab, ["Add holiday", "Board"])
   set_clock(utc(monday, 10))
   press(tab, ["Printer", "Waiting on the customer", "Close"])
 
   set_clock(utc(wednesday, 18))
-  for button in ["Hours & promises", "Remove Fair"] { tab.click(button) }
+  press(tab, ["Hours & promises", "Remove Fair"])
   for day in ["Monday", "Wednesday"] { tab.type("{day} closes", "12:00") }
-  for button in ["Save hours", "Board", "Printer"] { tab.click(button) }
+  press(tab, ["Save hours", "Board", "Printer"])
   correct(tab, [("Working", utc(monday, 15))])
   also_reloaded(tab, () => {
     expect tab.texts(css("#account-solution :is(.outlook, .sum)"))
@@ -153,7 +153,7 @@ test "a priority change keeps the promises that it gave, and does nothing in Sol
   tab.click("Hours & promises")
   tab.type("Urgent first reply", "2")
   tab.type("Urgent solution", "6")
-  for button in ["Save promises", "Board", "Printer"] { tab.click(button) }
+  press(tab, ["Save promises", "Board", "Printer"])
 
   set_clock(utc(monday, 12, 30))
   what = each("Reply", "Solved")
@@ -360,7 +360,7 @@ test "an entry is typed in the device's zone, and counted by the one that the de
   set_clock(utc(monday, 11))
   tab.click("Hours & promises")
   tab.type("Time zone", "America/New_York")
-  for button in ["Save hours", "Board"] { tab.click(button) }
+  press(tab, ["Save hours", "Board"])
   set_clock(utc(monday, 18))
   tab.reload()
   tab.click("Printer")

@@ -3,7 +3,7 @@ import ../device { Device }
 import ../rules/helpers as days { monday, office, printer_ticket, utc }
 import ../rules/promises { Priority, usual_promises }
 import ../rules/ticket { Action }
-import ./helpers { FakeDevice, add_ticket, correct, fill_ticket, open_own_desk, set_clock }
+import ./helpers { FakeDevice, add_ticket, correct, fill_ticket, open_own_desk, press, set_clock }
 
 with test_tabs
 
@@ -22,9 +22,7 @@ test "the record counts what was kept and missed" {
 test "reopening a missed ticket and solving it at a lower priority doesn't clear it" {
   tab = open_tab("/")
   tab.click("Record")
-  for button in ["Reminders are sent twice", "Working", "Low", "Solved", "Close"] {
-    tab.click(role(:button, button))
-  }
+  press(tab, ["Reminders are sent twice", "Working", "Low", "Solved", "Close"])
 
   expect tab.texts(css("tbody tr", showing: "#103")) == [
     "#103 Reminders are sent twice Brightwater Clinic Low Solved Kept 40m against 2h Missed 9h against 8h",
@@ -58,7 +56,7 @@ test "the bar is split between kept and missed" {
 
 // Closes the only ticket, and returns what the record says of its clocks, and the lines of the CSV.
 fn read_record(tab: BrowserTab) -> (List<Text>, List<Text>) {
-  for button in ["Close", "Record", "Download CSV"] { tab.click(button) }
+  press(tab, ["Close", "Record", "Download CSV"])
   (tab.texts(css("tbody td:nth-child(n + 5)")), tab.downloads()[0].text().lines().map(it => "{it}"))
 }
 
@@ -66,9 +64,9 @@ test "the record gives the promise that a reply kept" with Device = FakeDevice {
   tab = open_own_desk()
   add_ticket(tab, "Printer", "Urgent")
   set_clock(utc(monday, 9, 59))
-  for button in ["Printer", "Low"] { tab.click(button) }
+  press(tab, ["Printer", "Low"])
   set_clock(utc(monday, 11, 59))
-  for button in ["Log reply", "Urgent"] { tab.click(role(:button, button)) }
+  press(tab, ["Log reply", "Urgent"])
 
   (cells, lines) = read_record(tab)
   expect cells == ["Kept", "2h 59m against 8h", "Still owed", "2h 59m against 4h"]
@@ -82,7 +80,7 @@ test "the record gives the promise that a reply missed" with Device = FakeDevice
   tab = open_own_desk()
   add_ticket(tab, "Printer", "Urgent")
   set_clock(utc(monday, 10, 10))
-  for button in ["Printer", "Normal"] { tab.click(button) }
+  press(tab, ["Printer", "Normal"])
   set_clock(utc(monday, 10, 30))
   tab.click(role(:button, "Log reply"))
 
@@ -130,26 +128,27 @@ test "a total counts each corrected clock once, and the filter finds them"
   tab = open_own_desk()
   for subject in ["Printer", "Scanner", "Toner"] {
     add_ticket(tab, subject, "Urgent")
-    for button in [subject, "Log reply", "Close"] { tab.click(role(:button, button)) }
+    press(tab, [subject, "Log reply", "Close"])
   }
 
-  for button in ["Toner", "Solved", "Close"] { tab.click(role(:button, button)) }
+  press(tab, ["Toner", "Solved", "Close"])
   set_clock(utc(monday, 14))
-  for button in ["Printer", "Working"] { tab.click(role(:button, button)) }
+  press(tab, ["Printer", "Working"])
   correct(tab, [("Waiting on the customer", utc(monday, 12))])
   set_clock(utc(monday, 16))
   correct(tab, [("Waiting on the customer", utc(monday, 11, 30))])
-  for button in ["Close", "Scanner"] { tab.click(button) }
+  press(tab, ["Close", "Scanner"])
   correct(tab, [("Waiting on the customer", utc(monday, 10))])
 
-  for button in ["Close", "Record"] { tab.click(button) }
+  press(tab, ["Close", "Record"])
   expect tab.texts(css(".score:last-child :is(strong, p)")) == [
     "50% kept",
     "1 kept · 1 missed · 1 still owed",
     "2 with a withdrawn miss · 33% kept if those counted as missed",
   ]
 
-  for button in ["Filter by Withdrawn miss", "Solution only"] { tab.click(button) }
+  tab.click("Filter by Withdrawn miss")
+  tab.click("Solution only")
   tab.press("escape")
   expect tab.texts(css("tbody td:nth-child(7)"))
     == ["Still owed 1 withdrawn miss", "Missed 2 withdrawn misses"]
@@ -164,7 +163,7 @@ test "the CSV begins with the mark that Excel needs to read a name like Müller"
   tab = open_own_desk()
   fill_ticket(tab, "Printer")
   tab.type("Customer", "Müller")
-  for button in ["Start the clocks", "Record", "Download CSV"] { tab.click(button) }
+  press(tab, ["Start the clocks", "Record", "Download CSV"])
   body = tab.downloads()[0].body
   expect body[..3] == [0xEF, 0xBB, 0xBF]
   expect body[3..].utf8()

@@ -4,7 +4,7 @@ import ../device { Device }
 import ../rules/calendar { nine_to_five }
 import ../rules/desk { Desk }
 import ../rules/helpers as days { monday, utc }
-import ./helpers { FakeDevice, add_ticket, open_own_desk, set_clock }
+import ./helpers { FakeDevice, add_ticket, open_own_desk, press, set_clock }
 
 with test_tabs
 
@@ -125,7 +125,7 @@ test "an abbreviation or an offset isn't taken for the desk's zone"
   tab = open_blank_tab()
   tab.set_time_zone("Europe/London")
   tab.visit("/")
-  for button in ["My desk", settings] { tab.click(button) }
+  press(tab, ["My desk", settings])
   for name in ["BST", "AST", "EST", "+02:00", "Etc/GMT+2"] {
     expect is_zone_refused(tab, name)
     tab.press_in("Time zone", "enter")
@@ -169,7 +169,7 @@ test "a new desk takes the device's zone, even if that's only an offset" {
   tab = open_blank_tab()
   tab.set_time_zone("Etc/GMT+2")
   tab.visit("/")
-  for button in ["My desk", settings] { tab.click(button) }
+  press(tab, ["My desk", settings])
   tab.type("Monday closes", "20:00")
   tab.click("Save hours")
   expect tab.value("Time zone") == "Etc/GMT+2" and tab.stored(:unsent, "desk") is not none

@@ -1,5 +1,5 @@
 import test_tabs { css, open_tab, role, wait }
-import ./helpers { add_ticket, open_own_desk }
+import ./helpers { add_ticket, open_own_desk, press }
 
 with test_tabs
 
@@ -77,16 +77,7 @@ test "the history lists what was done, and a half-written note waits on its own 
   tab.click("Discount code is refused")
   expect tab.value("Note") == "" and tab.is_disabled("Add note")
   tab.click("Close")
-  for button in [
-    "Card payments are failing",
-    "Add note",
-    "High",
-    "Log reply",
-    "Solved",
-    "Working",
-  ] {
-    tab.click(role(:button, button))
-  }
+  press(tab, ["Card payments are failing", "Add note", "High", "Log reply", "Solved", "Working"])
 
   expect tab.value("Note") == ""
   expect tab.texts(css(".history li")) == [
@@ -140,7 +131,7 @@ test "a missed ticket that's given more time expires when that runs out" {
   tab = open_own_desk()
   add_ticket(tab, "Printer", "Urgent")
   wait(70m)
-  for button in ["Printer", "High"] { tab.click(button) }
+  press(tab, ["Printer", "High"])
   wait(1h)
   expect tab.texts(css(".pressing, .due")) == ["First reply 10m over", "Expired today 11:00 AM"]
   expect tab.texts(css("#account-reply :is(.outlook, .miss)")) == [
@@ -160,7 +151,7 @@ test "a promise is said to have expired at the moment that was announced" {
     for _ in 0..(if goal == :reply { 1 } else { 4 }) { tab.click("+1h") }
   }
 
-  for button in ["Card payments are failing", priority] { tab.click(button) }
+  press(tab, ["Card payments are failing", priority])
   announced = tab.texts(css("#account-{goal.name} .outlook"))[0].replace("Expires on ", "")
   tab.click("Close")
   for _ in 0..4 { tab.click("+1 day") }
@@ -177,7 +168,7 @@ test "a priority that leaves no time at all asks first" {
 
   // It's evening, and the ticket has used the whole eight hours that High allows.
   wait(9h)
-  for button in ["Printer", "High"] { tab.click(button) }
+  press(tab, ["Printer", "High"])
   expect tab.is_visible("Change it anyway") and tab.is_visible("This leaves a promise no time")
   tab.click("Change it anyway")
   expect tab.texts(css("#account-solution :is(.outlook, .miss)"))
@@ -193,7 +184,7 @@ test "a new priority asks first just if it brings a miss by the next minute" {
   add_ticket(tab, "Printer", "Low")
   if goal == :solution { tab.click("Log reply to #101") }
   wait(allowed + 1m * each(-1, 0, 1))
-  for button in ["Printer", "Urgent"] { tab.click(button) }
+  press(tab, ["Printer", "Urgent"])
   has_asked = tab.is_visible("Change it anyway")
   if has_asked { tab.click("Change it anyway") }
   wait(1m)
