@@ -23,7 +23,7 @@ pub table Mode | title: Str {
 
 pub Mode is Json
 
-data Practice { desk: Desk, minutes_skipped: Size = 0 }
+pub data Practice { desk: Desk, minutes_skipped: Size = 0 }
 Practice is Json { is_saved = true }
 
 fn empty_desk() -> Desk {

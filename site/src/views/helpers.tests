@@ -1,8 +1,11 @@
+import json
 import test_tabs { BrowserTab, css, open_tab, role, wait }
 import ../device { Device }
+import ../rules/desk { Desk }
 import ../rules/helpers { monday, utc }
 import ../rules/minutes { Minute }
 import ../rules/promises { Goal }
+import ../state { Mode, Practice }
 
 with Device = FakeDevice {}
 
@@ -44,6 +47,12 @@ pub fn fill_ticket(tab: BrowserTab, subject: Str, priority: Str = "Normal") {
 pub fn add_ticket(tab: BrowserTab, subject: Str, priority: Str = "Normal") {
   fill_ticket(tab, subject, priority)
   tab.click("Start the clocks")
+}
+
+pub fn open_desk_with(subjects: [Str], priority: Str = "Normal") -> BrowserTab {
+  tab = open_own_desk()
+  for subject in subjects { add_ticket(tab, subject, priority) }
+  tab
 }
 
 // A minute as it's typed on a device in UTC.
@@ -88,6 +97,13 @@ pub fn numbers(tab: BrowserTab) -> List<Text> {
   tab.texts(css(".ticket .who")).map(it => "{it.cut(' ').0}").sorted()
 }
 
+pub fn is_card_open(tab: BrowserTab) -> Bool { tab.is_visible(css(".ticket-dialog")) }
+
+pub fn is_kept_for_miss(tab: BrowserTab, id: Int) -> Bool {
+  refusal = "#{id} can't be deleted, since it has a miss. A missed promise stays on record, even once it's withdrawn."
+  tab.is_visible(refusal) and question(tab).is_empty() and tab.is_visible(css("#ticket-{id}"))
+}
+
 // The title and the text of the question that's up, or nothing.
 pub fn question(tab: BrowserTab) -> List<Text> { tab.texts(css("dialog.confirm :is(h2, p)")) }
 
@@ -103,6 +119,13 @@ pub fn also_reloaded(tab: BrowserTab, check: fn()) {
   tab.reload()
   for subject in opened { tab.click(subject) }
   check()
+}
+
+pub fn saved_desk(tab: BrowserTab, which: Mode = :own) -> Desk {
+  match which {
+    :own => json.decode<Desk>(tab.stored(:unsent, "desk") else "")
+    :practice => json.decode<Practice>(tab.stored(:local, "practice") else "").desk
+  }
 }
 
 pub fn all_saved(tab: BrowserTab) -> Text {

@@ -1,27 +1,21 @@
-// Deleting a ticket, on the page.
-import test_tabs { BrowserTab, css, open_tab, role, wait }
+// Deleting a ticket, in one tab that can save. The other deletion_*.tests have the rest.
+import test_tabs { BrowserTab, css, open_tab, role }
 import ./device { Device }
 import ./old_desks/old_desks
+import ./rules/columns { Column }
 import ./rules/helpers as days { monday, utc }
 import ./views/helpers {
-  FakeDevice, add_ticket, all_saved, also_reloaded, delete_ticket, fill_ticket, numbers,
-  open_own_desk, press, propose, question, set_clock, typed, unheard_by,
+  FakeDevice, add_ticket, all_saved, also_reloaded, correct, delete_ticket, fill_ticket,
+  is_card_open, is_kept_for_miss, numbers, open_desk_with, open_own_desk, press, question,
+  set_clock, typed,
 }
 
 with test_tabs
 with Device = FakeDevice {}
 
-fn desk_with(subjects: [Str], priority: Str = "Normal") -> BrowserTab {
-  tab = open_own_desk()
-  for subject in subjects { add_ticket(tab, subject, priority) }
-  tab
-}
-
-fn is_open(tab: BrowserTab) -> Bool { tab.is_visible(css(".ticket-dialog")) }
-
 test "deleting asks first, and then takes the ticket off every screen and out of storage" {
   set_time_limit(120s)
-  tab = desk_with(["Printer", "Win a prize"])
+  tab = open_desk_with(["Printer", "Win a prize"])
   set_clock(utc(monday, 9, 30))
   press(tab, ["Win a prize", "Edit details"])
   tab.type("Customer", "The prize office")
@@ -36,10 +30,10 @@ test "deleting asks first, and then takes the ticket off every screen and out of
   ]
 
   tab.click("Keep it")
-  expect is_open(tab) and all_saved(tab) == saved and saved.contains("prize")
+  expect is_card_open(tab) and all_saved(tab) == saved and saved.contains("prize")
 
   press(tab, ["Delete ticket", "Delete it"])
-  expect not is_open(tab) and tab.is_visible("#102 is deleted.")
+  expect not is_card_open(tab) and tab.is_visible("#102 is deleted.")
   also_reloaded(tab, () => {
     expect numbers(tab) == ["#101"] and tab.texts(css(".pin")) == ["101", "101"]
     expect tab.texts(css(".lane .count")) == ["1", "0", "0", "0", "0"]
@@ -61,7 +55,7 @@ test "deleting asks first, and then takes the ticket off every screen and out of
 
 test "a solved ticket that's deleted from Record no longer flatters the totals" {
   set_time_limit(120s)
-  tab = desk_with(["Printer"], "Urgent")
+  tab = open_desk_with(["Printer"], "Urgent")
   for subject in ["Scanner", "Spam"] { add_ticket(tab, subject) }
   set_clock(utc(monday, 9, 30))
   press(tab, ["Scanner", "Solved", "Close", "Spam", "Solved", "Close"])
@@ -82,7 +76,7 @@ test "a solved ticket that's deleted from Record no longer flatters the totals" 
 
 test "a drag after a deletion moves the card that was dragged" {
   set_time_limit(120s)
-  tab = desk_with(["Spam", "Printer", "Scanner"])
+  tab = open_desk_with(["Spam", "Printer", "Scanner"])
   delete_ticket(tab, "Spam")
   set_clock(utc(monday, 10))
   tab.drag(css("#ticket-103"), css("#lane-customer .cards"))
@@ -112,7 +106,7 @@ test "deleting the only ticket leaves an empty desk, which doesn't give its numb
 test "deleting a ticket ends its Undo, and leaves another's" {
   set_time_limit(120s)
   dragged = each(101, 102)
-  tab = desk_with(["Printer", "Spam"])
+  tab = open_desk_with(["Printer", "Spam"])
   set_clock(utc(monday, 9, 10))
   tab.drag(css("#ticket-{dragged}"), css("#lane-working .cards"))
   press(tab, ["Spam", "Delete ticket"])
@@ -127,7 +121,7 @@ test "deleting a ticket ends its Undo, and leaves another's" {
 
 test "a ticket that's added after a deletion doesn't run under the old hours" {
   set_time_limit(120s)
-  tab = desk_with(["Printer", "Spam"], "Low")
+  tab = open_desk_with(["Printer", "Spam"], "Low")
   set_clock(utc(monday, 12))
   tab.click("Hours & promises")
   tab.type("Monday opens", "11:00")
@@ -141,7 +135,7 @@ test "a ticket that's added after a deletion doesn't run under the old hours" {
   set_clock(utc(monday, 13))
   for subject in ["Printer", "Scanner"] {
     tab.click(subject)
-    helpers.correct(tab, [("Reply", utc(monday, 11, 30))])
+    correct(tab, [("Reply", utc(monday, 11, 30))])
     tab.click("Close")
   }
 
@@ -190,166 +184,15 @@ test "the practice desk takes a deletion in each column, and a reset brings back
 test "the question fits a phone, even if the subject is one long word" {
   set_time_limit(120s)
   subject = "prize".repeat(30)
-  tab = desk_with([subject])
+  tab = open_desk_with([subject])
   tab.resize(360, 740)
   press(tab, [subject, "Delete ticket"])
   expect not tab.overflows_horizontally(css("dialog.confirm"))
 }
 
-type Saved = practice | own | own_from_before
-
-test "a deletion that can't be saved says why, and changes nothing" {
-  set_time_limit(120s)
-  which = each(Saved.all)
-  tab = if which == :practice { open_tab("/") } else { open_own_desk() }
-  if which == :own_from_before {
-    tab.store(:unsent, "desk", old_desks.before_deletions.trim())
-  } else {
-    add_ticket(tab, "Printer")
-  }
-
-  (saved, shown) = (all_saved(tab), tab.texts(css("main")))
-  tab.set_storage_full(true)
-  delete_ticket(tab, "Printer")
-  expect is_open(tab) and tab.has_text(css("body"), "wasn't deleted, since that couldn't be saved")
-  expect (all_saved(tab), tab.texts(css("main"))) == (saved, shown)
-
-  // The next save mustn't carry it through.
-  tab.set_storage_full(false)
-  press(tab, ["Working"])
-  tab.reload()
-  expect tab.texts(css("#lane-working h3")).has("Printer") and tab.browser_messages().is_empty()
-}
-
-test "a deletion loses no unsaved work, whether or not it goes through" {
-  set_time_limit(120s)
-  tab = desk_with(["Spam"])
-  tab.set_storage_full(true)
-  add_ticket(tab, "Printer")
-  press(tab, ["Spam", "Working", "Delete ticket", "Delete it"])
-  expect numbers(tab) == ["#101", "#102"] and tab.is_visible("Undo")
-
-  tab.set_storage_full(false)
-  press(tab, ["Delete ticket", "Delete it"])
-  also_reloaded(tab, () => { expect numbers(tab) == ["#102"] })
-}
-
-// What can be under way on an opened card, and the button that would finish it.
-table Underway     | button: Str {
-  note             | "Add note"
-  rename           | "Save"
-  move             | "Solved"
-  undo             | "Undo"
-  priority         | "Change it anyway"
-  correction       | "Save correction"
-  asking_to_delete | "Delete ticket"
-  deletion         | "Delete it"
-}
-
-fn Underway.begin(self, tab: BrowserTab) {
-  match self {
-    :note => tab.type("Note", "Rang")
-    :rename => {
-      tab.click("Edit details")
-      tab.type("Customer", "Bo")
-    }
-    :move | :asking_to_delete => {}
-    :undo => press(tab, ["Working"])
-    :priority => press(tab, ["Urgent"])
-    :correction => propose(tab, [("Reply", utc(monday, 9, 20))])
-    :deletion => tab.click("Delete ticket")
-  }
-
-  expect tab.is_visible(role(:button, @button))
-}
-
-test "a deletion closes the card in another tab, and ends whatever was under way on it" {
-  set_time_limit(120s)
-  first = desk_with(["Spam", "Printer"])
-  set_clock(utc(monday, 10, 30))
-  second = open_tab("/")
-  second.click("Spam")
-  each(Underway.all).begin(second)
-  delete_ticket(first, "Spam")
-  expect second.count(css("dialog")) == 0 and not second.is_visible("Undo")
-  expect second.is_visible("#101 was deleted in another tab.")
-  also_reloaded(second, () => { expect numbers(second) == ["#102"] })
-  expect second.browser_messages().is_empty()
-}
-
-test "a tab that hasn't heard of a deletion can't bring the ticket back, or reach another" {
-  set_time_limit(120s)
-  work = each(Underway.all)
-  tab = desk_with(["Spam", "Printer"])
-  set_clock(utc(monday, 10, 30))
-  tab.click("Printer")
-  printer = tab.texts(css(".ticket-dialog"))
-  press(tab, ["Close", "Spam"])
-  work.begin(tab)
-  unheard_by(tab, other => {
-    other.click("My desk")
-    delete_ticket(other, "Spam")
-  })
-
-  press(tab, [work.button])
-  expect tab.count(css("dialog")) == 0 and tab.is_visible("#101 was deleted in another tab.")
-  expect tab.is_visible("That can't be undone, since #101 was deleted.") == (work == :undo)
-  also_reloaded(tab, () => {
-    expect numbers(tab) == ["#102"] and not all_saved(tab).contains("Spam")
-  })
-
-  tab.click("Printer")
-  expect tab.texts(css(".ticket-dialog")) == printer and tab.browser_messages().is_empty()
-}
-
-test "two tabs that each delete a ticket bring back neither, and give neither number again" {
-  set_time_limit(120s)
-  tab = desk_with(["Printer", "Spam", "Junk"])
-  press(tab, ["Spam", "Delete ticket"])
-  unheard_by(tab, other => {
-    other.click("My desk")
-    delete_ticket(other, "Junk")
-    add_ticket(other, "Scanner")
-  })
-
-  tab.click("Delete it")
-  add_ticket(tab, "Toner")
-  also_reloaded(tab, () => { expect numbers(tab) == ["#101", "#104", "#105"] })
-}
-
-test "a tab with unsaved changes doesn't save a deleted ticket back" {
-  set_time_limit(120s)
-  tab = desk_with(["Printer", "Spam"])
-  tab.set_storage_full(true)
-  press(tab, ["Spam", "Working"])
-  tab.set_storage_full(false)
-  delete_ticket(open_tab("/"), "Spam")
-  press(tab, ["Solved"])
-  expect tab.has_text(css("main > .alert"), "couldn't be saved")
-  tab.reload()
-  expect numbers(tab) == ["#101"]
-}
-
-test "the page asks again if the ticket is no longer as the question named it" {
-  set_time_limit(120s)
-  tab = desk_with(["Spam"])
-  press(tab, ["Spam", "Delete ticket"])
-  unheard_by(tab, other => {
-    press(other, ["My desk", "Spam", "Edit details"])
-    other.type("Subject", "Printer")
-    other.click("Save")
-  })
-
-  tab.click("Delete it")
-  expect question(tab)[1].starts_with("“Printer”, from Ann,") and numbers(tab) == ["#101"]
-  wait(1s)
-  tab.click("Delete it")
-  expect numbers(tab).is_empty()
-}
-
 test "a deletion drops its own half-written note, and not the other desk's for that number" {
   set_time_limit(120s)
-  tab = desk_with(["Printer"])
+  tab = open_desk_with(["Printer"])
   tab.click("Printer")
   tab.type("Note", "Rang")
   press(tab, ["Close", "Practice desk", "Export last year's loans"])
@@ -358,11 +201,6 @@ test "a deletion drops its own half-written note, and not the other desk's for t
   expect tab.value("Note") == ""
   press(tab, ["Close", "My desk", "Printer"])
   expect tab.value("Note") == "Rang"
-}
-
-fn is_kept_for_miss(tab: BrowserTab, id: Int) -> Bool {
-  refusal = "#{id} can't be deleted, since it has a miss. A missed promise stays on record, even once it's withdrawn."
-  tab.is_visible(refusal) and question(tab).is_empty() and tab.is_visible(css("#ticket-{id}"))
 }
 
 fn expect_refusal(tab: BrowserTab, subject: Str, id: Int) {
@@ -375,7 +213,7 @@ fn expect_refusal(tab: BrowserTab, subject: Str, id: Int) {
 
 test "a ticket with a miss can't be deleted, even once that's withdrawn" {
   set_time_limit(120s)
-  tab = desk_with(["Printer"], "Urgent")
+  tab = open_desk_with(["Printer"], "Urgent")
   add_ticket(tab, "Scanner")
   tab.click("Log reply to #102")
   set_clock(utc(monday, 10, 30))
@@ -389,7 +227,7 @@ test "a ticket with a miss can't be deleted, even once that's withdrawn" {
   })
 
   press(tab, ["Printer"])
-  helpers.correct(tab, [("Reply", utc(monday, 9, 45))])
+  correct(tab, [("Reply", utc(monday, 9, 45))])
   tab.click("Close")
   tab.click("Board")
   expect_refusal(tab, "Printer", 101)
@@ -401,7 +239,7 @@ test "a ticket with a miss can't be deleted, even once that's withdrawn" {
 
 test "a missed solution keeps its ticket, though that's then given more time and solved" {
   set_time_limit(120s)
-  tab = desk_with(["Printer"], "Urgent")
+  tab = open_desk_with(["Printer"], "Urgent")
   tab.click("Log reply to #101")
   set_clock(utc(monday, 13, 1))
   press(tab, ["Printer", "Low", "Solved", "Close"])
@@ -422,7 +260,7 @@ test "a sample ticket with a miss can't be deleted, but a reset still clears the
 
 test "a deletion is judged at the yes, by misses that aren't yet saved or even shown" {
   set_time_limit(120s)
-  tab = desk_with(["Spam", "Printer", "Scanner"], "Urgent")
+  tab = open_desk_with(["Spam", "Printer", "Scanner"], "Urgent")
   set_clock(utc(monday, 10))
   expect tab.texts(css(".pressing strong")) == List.filled(3, "0m left")
   delete_ticket(tab, "Spam")
@@ -438,27 +276,4 @@ test "a deletion is judged at the yes, by misses that aren't yet saved or even s
   expect_refusal(tab, "Scanner", 103)
   expect all_saved(tab) == saved
   also_reloaded(tab, () => { expect numbers(tab) == ["#102", "#103"] })
-}
-
-type Hearing = heard | unheard | has_unsaved_changes
-
-test "a miss that another tab saves while the question is up keeps the ticket" {
-  set_time_limit(120s)
-  hearing = each(Hearing.all)
-  tab = desk_with(["Printer"])
-  set_clock(utc(monday, 10, 30))
-  tab.set_storage_full(hearing == :has_unsaved_changes)
-  press(tab, ["Printer", "Working", "Delete ticket"])
-  tab.set_storage_full(false)
-  hurry = ["My desk", "Printer", "Urgent", "Change it anyway"]
-  if hearing == :unheard {
-    unheard_by(tab, other => press(other, hurry))
-  } else {
-    press(open_tab("/"), hurry)
-  }
-
-  tab.click("Delete it")
-  expect is_kept_for_miss(tab, 101)
-  tab.reload()
-  expect tab.texts(css("#ticket-101 .danger")) == ["Missed reply"]
 }
