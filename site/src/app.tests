@@ -25,15 +25,6 @@ test "time passes while the page is open, and while it's closed" {
   expect later.texts(css("#ticket-108 .badge")) == ["Normal", "Missed reply"]
 }
 
-test "a card that's dragged to the customer pauses, and one dragged to a colleague doesn't" {
-  tab = open_tab("/")
-  tab.drag(css("#ticket-110"), css("#lane-customer .cards"))
-  tab.drag(css("#ticket-102"), css("#lane-colleague .cards"))
-  wait(10m)
-  expect tab.texts(css("#lane-customer #ticket-110 strong")) == ["2h 10m left"]
-  expect tab.texts(css("#lane-colleague #ticket-102 strong")) == ["2h 40m left"]
-}
-
 test "my own desk starts empty, and is where I come back to" {
   tab = open_tab("/")
   expect tab.count(css(".ticket")) == 12

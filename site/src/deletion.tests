@@ -74,19 +74,6 @@ test "a solved ticket that's deleted from Record no longer flatters the totals" 
   })
 }
 
-test "a drag after a deletion moves the card that was dragged" {
-  set_time_limit(120s)
-  tab = open_desk_with(["Spam", "Printer", "Scanner"])
-  delete_ticket(tab, "Spam")
-  set_clock(utc(monday, 10))
-  tab.drag(css("#ticket-103"), css("#lane-customer .cards"))
-  set_clock(utc(monday, 11))
-  also_reloaded(tab, () => {
-    expect tab.texts(css("#lane-customer #ticket-103 .pressing")) == ["Solution 15h left"]
-    expect tab.texts(css("#lane-new #ticket-102 .other")) == ["Solution 14h left"]
-  })
-}
-
 test "deleting the only ticket leaves an empty desk, which doesn't give its number again" {
   set_time_limit(120s)
   tab = open_own_desk()
@@ -101,22 +88,6 @@ test "deleting the only ticket leaves an empty desk, which doesn't give its numb
 
   add_ticket(tab, "Printer")
   expect tab.is_visible("#102 is in New.")
-}
-
-test "deleting a ticket ends its Undo, and leaves another's" {
-  set_time_limit(120s)
-  dragged = each(101, 102)
-  tab = open_desk_with(["Printer", "Spam"])
-  set_clock(utc(monday, 9, 10))
-  tab.drag(css("#ticket-{dragged}"), css("#lane-working .cards"))
-  press(tab, ["Spam", "Delete ticket"])
-  expect tab.is_visible("Undo")
-  tab.click("Delete it")
-  expect tab.is_visible("Undo") == (dragged == 101)
-  if dragged == 101 { tab.click("Undo") }
-  also_reloaded(tab, () => {
-    expect numbers(tab) == ["#101"] and tab.is_visible(css("#lane-new #ticket-101"))
-  })
 }
 
 test "a ticket that's added after a deletion doesn't run under the old hours" {

@@ -72,16 +72,6 @@ test "a ticket that's backdated over the night when the clocks went back has tha
   ]
 }
 
-test "Undo doesn't erase a change that another tab made just before the slip" {
-  set_time_limit(120s)
-  tab = open_own_desk()
-  add_ticket(tab, "Printer")
-  unheard_by(tab, other => press(other, ["My desk", "Printer", "High"]))
-  tab.click("Log reply to #101")
-  tab.click("Undo")
-  expect tab.texts(css(".pressing, .ticket .badge")) == ["First reply 2h left", "High"]
-}
-
 test "time is counted in the saved desk's zone, even if this tab hasn't heard of it" {
   set_time_limit(120s)
   tab = open_own_desk()

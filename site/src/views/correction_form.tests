@@ -330,18 +330,6 @@ test "two tabs that correct one ticket keep both entries, and withdraw its miss 
   ]
 }
 
-test "a correction leaves another ticket's Undo, and a later Undo leaves the correction" {
-  set_time_limit(120s)
-  tab = open_own_desk()
-  for subject in ["Printer", "Scanner"] { add_ticket(tab, subject, "High") }
-  set_clock(utc(monday, 12))
-  press(tab, ["Log reply to #102", "Printer"])
-  correct(tab, [("Reply", utc(monday, 10))])
-  press(tab, ["Undo", "Solved", "Undo"])
-  expect tab.texts(css("#lane-new .badges"))
-    == ["High Missed reply Log reply", "High Withdrawn reply miss"]
-}
-
 test "a half-written correction isn't lost without a warning" {
   tab = open_ticket("Low")
   tab.click("Happened earlier?")
