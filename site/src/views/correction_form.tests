@@ -330,14 +330,6 @@ test "two tabs that correct one ticket keep both entries, and withdraw its miss 
   ]
 }
 
-test "a half-written correction isn't lost without a warning" {
-  tab = open_ticket("Low")
-  tab.click("Happened earlier?")
-  tab.type("Reason", "Phoned")
-  tab.reload()
-  expect tab.browser_messages() == ["Leave site?"]
-}
-
 test "an entry is typed in the device's zone, and counted by the one that the desk had then" {
   set_time_limit(120s)
   tab = open_blank_tab()

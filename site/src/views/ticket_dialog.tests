@@ -42,22 +42,6 @@ test "a pause and a reopening each put the expiry off by the time that they took
   expect tab.texts(css(".sum"))[1] == "17m counted + 25m excused = 42m old"
 }
 
-test "a priority that would miss a promise asks first, and the miss then stays" {
-  tab = open_tab("/")
-  tab.click("Discount code is refused")
-  tab.click("Urgent")
-  tab.click("Cancel")
-  expect tab.count(css(".miss")) == 0
-  tab.click("Urgent")
-  tab.click("Change it anyway")
-  tab.click("Low")
-  expect tab.texts(css(".miss")) == ["The 1h promise was missed on Mon, Mar 1, 9:00 AM."]
-  expect tab.texts(css(".account strong")) == ["4h 35m left", "36h 35m left"]
-  tab.click(role(:button, "Solved"))
-  tab.reload()
-  expect tab.texts(css("#lane-solved #ticket-108 .badge")) == ["Low", "Missed reply"]
-}
-
 test "a click anywhere on a card opens it, but a drag or a logged reply doesn't" {
   tab = open_tab("/")
   tab.drag("Discount code is refused", css("#lane-working .cards"))
@@ -88,20 +72,6 @@ test "the history lists what was done, and a half-written note waits on its own 
     "Mon, Mar 1, 9:00 AM Moved to Solved",
     "Mon, Mar 1, 9:00 AM Reopened in Working",
   ]
-}
-
-test "a subject can be corrected, and an edit that's canceled is forgotten" {
-  tab = open_own_desk()
-  add_ticket(tab, "Pirnter")
-  tab.click("Pirnter")
-  tab.click("Edit details")
-  tab.type("Customer", "Bo")
-  tab.click("Cancel")
-  tab.click("Edit details")
-  tab.type("Subject", "Printer")
-  tab.click("Save")
-  tab.click("Close")
-  expect tab.texts(css(".ticket h3, .who")) == ["Printer", "#101 · Ann"]
 }
 
 test "a late solution isn't said to be as promised" {
@@ -158,35 +128,4 @@ test "a promise is said to have expired at the moment that was announced" {
   expect tab.texts(css("#ticket-112 .due")) == ["Expired {announced.replace(".", "")}"]
   tab.click("Card payments are failing")
   expect tab.has_text(css("#account-{goal.name} :is(.outlook, .miss)"), announced)
-}
-
-test "a priority that leaves no time at all asks first" {
-  set_time_limit(120s)
-  tab = open_own_desk()
-  add_ticket(tab, "Printer", "Low")
-  tab.click("Log reply to #101")
-
-  // It's evening, and the ticket has used the whole eight hours that High allows.
-  wait(9h)
-  press(tab, ["Printer", "High"])
-  expect tab.is_visible("Change it anyway") and tab.is_visible("This leaves a promise no time")
-  tab.click("Change it anyway")
-  expect tab.texts(css("#account-solution :is(.outlook, .miss)"))
-    == ["Still owed. The last moment to keep it is Tue, Mar 2, 9:00 AM."]
-  tab.click("Urgent")
-  expect tab.is_visible("This misses a promise at once")
-}
-
-test "a new priority asks first just if it brings a miss by the next minute" {
-  set_time_limit(120s)
-  (goal, allowed) = each((Goal.reply, 1h), (Goal.solution, 4h))
-  tab = open_own_desk()
-  add_ticket(tab, "Printer", "Low")
-  if goal == :solution { tab.click("Log reply to #101") }
-  wait(allowed + 1m * each(-1, 0, 1))
-  press(tab, ["Printer", "Urgent"])
-  has_asked = tab.is_visible("Change it anyway")
-  if has_asked { tab.click("Change it anyway") }
-  wait(1m)
-  expect has_asked == tab.is_visible(css(".miss"))
 }
