@@ -3,11 +3,11 @@ import test_tabs { BrowserTab, css, open_tab, role }
 import ./device { Device }
 import ./old_desks/old_desks
 import ./rules/columns { Column }
-import ./rules/helpers as days { monday, utc }
+import ./rules/helpers as days { january_11, monday, utc }
 import ./views/helpers {
   FakeDevice, add_ticket, all_saved, also_reloaded, correct, delete_ticket, fill_ticket,
-  is_card_open, is_kept_for_miss, numbers, open_desk_with, open_own_desk, press, question,
-  set_clock, typed,
+  has_clock_warning, is_card_open, is_kept_for_miss, numbers, open_desk_with, open_own_desk, press,
+  question, set_clock, typed,
 }
 
 with test_tabs
@@ -247,4 +247,16 @@ test "a deletion is judged at the yes, by misses that aren't yet saved or even s
   expect_refusal(tab, "Scanner", 103)
   expect all_saved(tab) == saved
   also_reloaded(tab, () => { expect numbers(tab) == ["#102", "#103"] })
+}
+
+test "a deletion saves none of the time that has passed"
+    with Device = FakeDevice { minute: utc(january_11, 9) } {
+  set_time_limit(120s)
+  tab = open_desk_with(["Spam", "Printer"])
+  set_clock(utc(january_11, 10))
+  delete_ticket(tab, "Spam")
+  Device.minute = utc(january_11, 9, 30)
+  tab.reload()
+  expect tab.texts(css(".who, .pressing")) == ["#102 · Ann", "First reply 3h 30m left"]
+  expect not has_clock_warning(tab)
 }

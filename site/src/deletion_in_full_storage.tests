@@ -3,7 +3,7 @@ import json
 import test_tabs { BrowserTab, css, open_tab, wait }
 import ./device { Device }
 import ./old_desks/old_desks
-import ./rules/helpers as days { desk_of_cases, monday, tuesday, utc }
+import ./rules/helpers as days { desk_of_cases, january_11, monday, tuesday, utc }
 import ./state { Mode }
 import ./views/helpers {
   FakeDevice, add_ticket, all_saved, also_reloaded, delete_ticket, fill_storage, is_card_open,
@@ -230,4 +230,20 @@ test "a deletion doesn't drop what a later version has saved" {
   tab.store(:unsent, "desk", later)
   delete_ticket(tab, "Spam")
   expect tab.stored(:unsent, "desk") == later and numbers(tab) == ["#101", "#102"]
+}
+
+test "a ticket that's deleted before it's ever saved still uses up its number"
+    with Device = FakeDevice { minute: utc(january_11, 9) } {
+  set_time_limit(120s)
+  tab = open_desk_with(["Printer"])
+  fill_storage(tab)
+  for subject in ["Scanner", "Spam"] { add_ticket(tab, subject) }
+  delete_ticket(tab, "Spam")
+  expect numbers(tab) == ["#101", "#102"] and has_unsaved_changes(tab)
+
+  make_room(tab)
+  add_ticket(tab, "Toner")
+  expect tab.is_visible("#104 is in New.") and not has_unsaved_changes(tab)
+  tab.reload()
+  expect numbers(tab) == ["#101", "#102", "#104"]
 }

@@ -1,10 +1,13 @@
 // The misses that the page saves by itself.
 import test_tabs { css, open_tab, wait }
-import ./rules/helpers as days { monday, utc }
+import ./device { Device }
+import ./rules/helpers as days { january_11, monday, utc }
 import ./rules/minutes { Zone }
 import ./rules/promises { Goal }
 import ./state { Mode }
-import ./views/helpers { add_ticket, open_own_desk, saved_desk }
+import ./views/helpers {
+  FakeDevice, add_ticket, open_desk_with, open_own_desk, saved_desk, set_clock,
+}
 
 with test_tabs
 
@@ -36,4 +39,22 @@ test "the saved desk has just the misses that the board shows, on either desk" {
     missed = Goal.all.filter(goal => ticket.timer(goal).miss is not none)
     expect tab.texts(css("#ticket-{ticket.id} .danger")) == missed.map(it => "Missed {it.name}")
   }
+}
+
+test "saving a miss saves no later time, and none of another ticket's"
+    with Device = FakeDevice { minute: utc(january_11, 9) } {
+  set_time_limit(120s)
+  tab = open_desk_with(["Printer"], "Urgent")
+  add_ticket(tab, "Scanner", "Low")
+  set_clock(utc(january_11, 10, 30))
+  wait(10s)
+  Device.minute = utc(january_11, 9, 30)
+  tab.reload()
+  expect tab.texts(css("#ticket-101 :is(.pressing, .still, .danger)")) == [
+    "First reply 1m over",
+    "Its clocks stand still until Mon, Jan 11, 10:01 AM.",
+    "Missed reply",
+  ]
+  expect tab.texts(css("#ticket-102 :is(.pressing, .still, .danger)"))
+    == ["First reply 7h 30m left"]
 }

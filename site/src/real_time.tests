@@ -1,12 +1,14 @@
 // The device's clock as it ticks, sleeps, or is set back.
 import json
-import test_tabs { BrowserTab, css, open_tab, wait }
+import test_tabs { css, open_tab, wait }
 import ./device { Device }
 import ./rules/columns { Column }
 import ./rules/helpers as days { add_printer, desk_after, monday, tuesday, utc }
 import ./rules/minutes { Zone }
 import ./state { Mode }
-import ./views/helpers { FakeDevice, account, add_ticket, open_own_desk, press, set_clock }
+import ./views/helpers {
+  FakeDevice, account, add_ticket, has_clock_warning, open_own_desk, press, set_clock,
+}
 
 with test_tabs
 
@@ -45,8 +47,6 @@ test "a reply that's logged just after waking is dated then" with Device = FakeD
   ]
 }
 
-fn is_warning(tab: BrowserTab) -> Bool { tab.has_text(css("main"), "Check this device's clock") }
-
 test "clocks that stand still say until when" with Device = FakeDevice {} {
   set_time_limit(120s)
   tab = open_own_desk()
@@ -57,10 +57,10 @@ test "clocks that stand still say until when" with Device = FakeDevice {} {
   if each(false, true) { tab.reload() }
   expect tab.texts(css(".ticket .still"))
     == List.filled(2, "Its clocks stand still until Tue, Mar 2, 9:10 AM.")
-  expect is_warning(tab) and tab.texts(css("#ticket-101 .danger")) == ["Missed reply"]
+  expect has_clock_warning(tab) and tab.texts(css("#ticket-101 .danger")) == ["Missed reply"]
 
   set_clock(utc(tuesday, 9, 10))
-  expect not is_warning(tab) and tab.count(css(".still")) == 0
+  expect not has_clock_warning(tab) and tab.count(css(".still")) == 0
 }
 
 test "an unsolved ticket ages unless the page says that it won't" with Device = FakeDevice {} {
@@ -76,7 +76,7 @@ test "an unsolved ticket ages unless the page says that it won't" with Device = 
   has_others = tab.count(css(".ticket")) > 1
   for now in utc(monday, 9, 59)..=utc(monday, 10, 1) {
     set_clock(now)
-    (age, was_warning) = (tab.texts(css(".sum")), is_warning(tab))
+    (age, was_warning) = (tab.texts(css(".sum")), has_clock_warning(tab))
     notices =
       (tab.count(css(".ticket:has(.still)"), showing: "Printer"), tab.count(css("dialog .still")))
     set_clock(now + 1)
@@ -91,5 +91,5 @@ test "a tab that has yet to tick doesn't blame the clock for another's save"
   tab = open_own_desk()
   Device.minute += 90
   add_ticket(open_tab("/"), "Printer")
-  expect tab.is_visible("Printer") and not is_warning(tab)
+  expect tab.is_visible("Printer") and not has_clock_warning(tab)
 }

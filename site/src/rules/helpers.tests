@@ -11,6 +11,9 @@ pub const wednesday = monday + 2
 pub const friday = monday + 4
 pub const sunday = monday + 6
 
+// An earlier Monday of that year.
+pub const january_11 = monday - 49
+
 pub fn utc(day: Day, hours: Int, minutes: Int = 0) -> Minute { day * 1440 + hours * 60 + minutes }
 
 pub fn office() -> Calendar { Calendar { hours: nine_to_five(), zone: Zone {} } }

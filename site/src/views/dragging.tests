@@ -3,9 +3,10 @@ import json
 import test_tabs { BrowserTab, css, open_blank_tab, open_tab, wait }
 import ../device { Device }
 import ../rules/columns { Column }
-import ../rules/helpers as days { desk_of_cases, monday, utc }
+import ../rules/helpers as days { desk_of_cases, january_11, monday, utc }
 import ./helpers {
-  FakeDevice, add_ticket, also_reloaded, delete_ticket, open_desk_with, open_own_desk, set_clock,
+  FakeDevice, add_ticket, all_saved, also_reloaded, delete_ticket, open_desk_with, open_own_desk,
+  set_clock,
 }
 
 with test_tabs
@@ -164,4 +165,22 @@ test "the keys and taps still move a card, even after a drag that ended outside"
   tab.tap("Move Case 107")
   tab.tap(css("#lane-colleague .cards"))
   expect tab.texts(css("#lane-colleague h3")) == ["Case 107"]
+}
+
+test "a drop in a card's own column saves nothing, and one between two goes to the nearer"
+    with Device = FakeDevice { minute: utc(january_11, 9) } {
+  set_time_limit(120s)
+  tab = open_desk_with(["Printer", "Scanner", "Toner"])
+  tab.resize(1280, 1400)
+  saved = all_saved(tab)
+  new = tab.bounding_box(css("#lane-new"))
+  Pointer.mouse.drag(tab, 101, css("#lane-new"), 100.0, new.height - 10.0)
+  expect tab.is_visible("Cards sort themselves within a column.") and all_saved(tab) == saved
+  expect tab.texts(css("#lane-new h3")) == ["Printer", "Scanner", "Toner"]
+
+  [_, working, colleague, ..] = tab.bounding_boxes(css(".lane")) else panic("too few columns")
+  Pointer.mouse.drag(tab, 101, css("html"), working.x + working.width + 2.0, working.y + 150.0)
+  Pointer.mouse.drag(tab, 102, css("html"), colleague.x - 2.0, colleague.y + 150.0)
+  expect tab.texts(css("#lane-working h3")) == ["Printer"]
+  expect tab.texts(css("#lane-colleague h3")) == ["Scanner"]
 }

@@ -104,6 +104,10 @@ pub fn is_kept_for_miss(tab: BrowserTab, id: Int) -> Bool {
   tab.is_visible(refusal) and question(tab).is_empty() and tab.is_visible(css("#ticket-{id}"))
 }
 
+pub fn has_clock_warning(tab: BrowserTab) -> Bool {
+  tab.has_text(css("main"), "Check this device's clock")
+}
+
 // The title and the text of the question that's up, or nothing.
 pub fn question(tab: BrowserTab) -> List<Text> { tab.texts(css("dialog.confirm :is(h2, p)")) }
 

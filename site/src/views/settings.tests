@@ -1,5 +1,7 @@
 import test_tabs { BrowserTab, css, open_tab }
-import ./helpers { add_ticket }
+import ../device { Device }
+import ../rules/helpers as days { january_11, utc }
+import ./helpers { FakeDevice, add_ticket, open_own_desk, set_clock }
 
 with test_tabs
 
@@ -80,4 +82,27 @@ test "new promises go to new tickets only" {
   add_ticket(tab, "Printer")
   tab.click("Board")
   expect tab.texts(css("#lane-new strong")) == ["15m left", "35m left", "48m left", "7h 25m left"]
+}
+
+test "a holiday is named while it lasts, and is listed for 30 days after"
+    with Device = FakeDevice { minute: utc(january_11, 9) } {
+  set_time_limit(120s)
+  tab = open_own_desk()
+  tab.click(settings)
+  tab.type("Date", "2027-01-12")
+  tab.type("Name", "Fair")
+  tab.click("Add holiday")
+  set_clock(utc(january_11 + 1, 10))
+  expect tab.texts(css(".desk-status")) == ["Closed for Fair until tomorrow 9:00 AM"]
+  expect tab.texts(css("#holidays :is(.empty, li)")) == ["Fair Tuesday, January 12, 2027"]
+
+  for now in [utc(january_11 + 2, 0), utc(january_11 + 31, 23, 59)] {
+    set_clock(now)
+    expect tab.texts(css("#holidays :is(.empty, li)"))
+      == ["No holidays are coming up.", "Fair Tuesday, January 12, 2027 Passed"]
+  }
+
+  expect tab.texts(css(".now")) == ["Thu, Feb 11, 11:59 PM"]
+  set_clock(utc(january_11 + 32, 0))
+  expect tab.texts(css("#holidays :is(.empty, li)")) == ["No holidays are coming up."]
 }

@@ -1,5 +1,7 @@
 import test_tabs { css, open_tab, role, wait }
-import ./helpers { add_ticket, open_own_desk, press }
+import ../device { Device }
+import ../rules/helpers as days { january_11, utc }
+import ./helpers { FakeDevice, add_ticket, open_desk_with, open_own_desk, press, set_clock }
 
 with test_tabs
 
@@ -128,4 +130,24 @@ test "a promise is said to have expired at the moment that was announced" {
   expect tab.texts(css("#ticket-112 .due")) == ["Expired {announced.replace(".", "")}"]
   tab.click("Card payments are failing")
   expect tab.has_text(css("#account-{goal.name} :is(.outlook, .miss)"), announced)
+}
+
+test "a clock that's paused when over, or can't run out, says so on its card and once opened"
+    with Device = FakeDevice { minute: utc(january_11, 9) } {
+  set_time_limit(120s)
+  tab = open_desk_with(["Printer"], "Urgent")
+  add_ticket(tab, "Scanner", "Low")
+  set_clock(utc(january_11, 13, 30))
+  press(tab, ["Printer", "Waiting on the customer"])
+  expect tab.texts(css("#ticket-101 :is(strong, .due)")) == ["30m over", "Paused until they answer"]
+  expect tab.texts(css("#account-solution .outlook")) == ["Paused, with no time left."]
+  expect tab.texts(css(".pin")) == ["102", "102"]
+
+  press(tab, ["Close", "Hours & promises"])
+  for day in ["Monday", "Tuesday", "Wednesday", "Thursday", "Friday"] { tab.click("Open on {day}") }
+  press(tab, ["Save hours", "Board", "Scanner"])
+  expect tab.texts(css("#ticket-102 .due")) == ["No expiry in sight"]
+  expect tab.texts(css(".outlook"))
+    == List.filled(2, "With these opening hours, it won't expire in the next two years.")
+  expect tab.count(css(".pin")) == 0
 }
