@@ -1,6 +1,8 @@
 // What an agent does to a ticket from anywhere on the page, and the chance to take it back.
 import widgets/dialog
 import widgets/toasts
+import ./deletion
+import ./desks
 import ./rules/columns { Column }
 import ./rules/correction { Correction, MissChange }
 import ./rules/promises { Goal, Priority }
@@ -32,7 +34,7 @@ pub action prioritize(ticket: Ticket, priority: Priority) {
   state.refresh()
   latest = state.find(ticket.id) else return
   var trial = copy latest
-  trial.act(:prioritize(priority), state.current.promises)
+  trial.act(:prioritize(priority), desks.current.promises)
 
   is_cut_short = Goal.all.any(goal => {
     (before, after) = (latest.timer(goal), trial.timer(goal))
@@ -74,7 +76,7 @@ pub action delete(id: Int) {
     state.refresh()
     if state.find(id)?.details != named.details { continue }
 
-    match state.delete(id) {
+    match deletion.delete(id) {
       :done => {
         close()
         toasts.show("#{id} is deleted.")
@@ -115,7 +117,7 @@ fn refuse_deletion(id: Int) {
 // A ticket can also go when another tab resets the practice desk.
 fn close_missing(id: Int) {
   close()
-  news = if state.current.has_deleted(id) {
+  news = if desks.current.has_deleted(id) {
     "was deleted in another tab"
   } else {
     "is no longer on this desk"
@@ -133,7 +135,7 @@ task close_missing_card {
 }
 
 task end_undo_of_deleted {
-  run while @undo_id is some(id) and state.current.has_deleted(id)
+  run while @undo_id is some(id) and desks.current.has_deleted(id)
 
   act_with_undo.stop()
 }
@@ -156,24 +158,24 @@ action act_with_undo(id: Int, deed: Action, message: Text) {
 
   state.refresh()
   before = state.find(id) else return
-  hours_version = state.current.hours_version
+  hours_version = desks.current.hours_version
   if not state.apply(:act(id, deed)) { return }
   after = state.find(id) else return
   @undo_id = id
   if not await toasts.show_with_button(message, "Undo") { return }
   if state.apply(:take_back(before, after, hours_version)) { return }
-  if state.current.has_deleted(id) {
+  if desks.current.has_deleted(id) {
     return toasts.show("That can't be undone, since #{id} was deleted.", kind: :warning)
   }
 
-  has_new_hours = state.current.hours_version != hours_version
+  has_new_hours = desks.current.hours_version != hours_version
   changed = if has_new_hours { "the hours or holidays have" } else { "#{id} has" }
   toasts.show("That can't be undone, since {changed} changed.", kind: :warning)
 }
 
 // The two desks share ticket numbers, so nothing that was begun on one may finish on the other.
 task leave_desk {
-  restart on state.mode
+  restart on desks.mode
 
   act_with_undo.stop()
   prioritize.stop()

@@ -4,8 +4,11 @@ import widgets/tabs
 import widgets/toasts
 import widgets/tooltips
 import ./agent
+import ./deletion
+import ./desks { Mode }
 import ./device { Device, RealDevice }
-import ./state { Mode }
+import ./miss_watch
+import ./state
 import ./views/board { Board }
 import ./views/clock_bar { ClockBar }
 import ./views/history
@@ -21,16 +24,16 @@ with Device = RealDevice {}
 // No handler can go around the desk's rules, by saving a desk in some way of its own.
 claim never uses Storage.set except [
   state.apply,
-  state.delete,
-  state.save_misses,
-  state.skip,
-  state.switch_to,
-  state.reset_practice,
+  deletion.delete,
+  miss_watch.save_misses,
+  desks.skip,
+  desks.switch_to,
+  desks.reset_practice,
 ]
 
 // No handler can go around the question that's asked before a deletion.
-claim before state.delete(_) { dialog.confirm returned true }
-claim never uses state.delete except [agent.delete]
+claim before deletion.delete(_) { dialog.confirm returned true }
+claim never uses deletion.delete except [agent.delete]
 
 table Screen | title: Str {
   board      | "Board"
@@ -44,14 +47,14 @@ var is_adding = false
 view Page() {
   <div class="app">
     <Masthead/>
-    <main key={state.mode}>
-      if state.is_unreadable {
+    <main key={desks.mode}>
+      if desks.is_own_unreadable {
         <p class="alert danger" role="alert">
           "Your saved desk couldn't be read, so this one is empty. If you use it, the old one is set "
           "aside in this browser's storage as “desk.unread”."
         </p>
       }
-      if state.is_unsaved {
+      if desks.is_own_unsaved {
         <p class="alert danger" role="alert">
           "The latest changes to My desk couldn't be saved, and will be lost if you close this tab. "
           "This browser's storage is full or turned off. Each change tries again."
@@ -63,7 +66,7 @@ view Page() {
           "their clocks stand still until then."
         </p>
       }
-      if state.is_unsaved or history.has_drafts { <UnsavedWork/> }
+      if desks.is_own_unsaved or history.has_drafts { <UnsavedWork/> }
       <ClockBar/>
       <tabs.Panel id="screens">
         if @screen == :board {
@@ -97,7 +100,7 @@ view Masthead() {
     </tabs.Tabs>
     <div class="segmented" role="group" aria-label="Desk">
       for mode in Mode.all {
-        <button aria-pressed={state.mode == mode} on.click={state.switch_to(mode)}>
+        <button aria-pressed={desks.mode == mode} on.click={desks.switch_to(mode)}>
           {mode.title}
         </button>
       }

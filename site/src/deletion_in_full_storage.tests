@@ -1,10 +1,10 @@
 // Deleting a ticket when storage is full, or this tab has changes that aren't saved.
 import json
 import test_tabs { BrowserTab, css, open_tab, wait }
+import ./desks { Mode }
 import ./device { Device }
 import ./old_desks/old_desks
 import ./rules/helpers as days { desk_of_cases, january_11, monday, tuesday, utc }
-import ./state { Mode }
 import ./views/helpers {
   FakeDevice, add_ticket, all_saved, also_reloaded, delete_ticket, fill_storage, is_card_open,
   make_room, numbers, open_desk_with, open_own_desk, press, saved_desk, set_clock,

@@ -1,10 +1,10 @@
 // The misses that the page saves by itself.
 import test_tabs { css, open_tab, wait }
+import ./desks { Mode }
 import ./device { Device }
 import ./rules/helpers as days { january_11, monday, utc }
 import ./rules/minutes { Zone }
 import ./rules/promises { Goal }
-import ./state { Mode }
 import ./views/helpers {
   FakeDevice, add_ticket, open_desk_with, open_own_desk, saved_desk, set_clock,
 }

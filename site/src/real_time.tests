@@ -1,11 +1,11 @@
 // The device's clock as it ticks, sleeps, or is set back.
 import json
 import test_tabs { css, open_tab, wait }
+import ./desks { Mode }
 import ./device { Device }
 import ./rules/columns { Column }
 import ./rules/helpers as days { add_printer, desk_after, monday, tuesday, utc }
 import ./rules/minutes { Zone }
-import ./state { Mode }
 import ./views/helpers {
   FakeDevice, account, add_ticket, has_clock_warning, open_own_desk, press, set_clock,
 }

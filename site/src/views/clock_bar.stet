@@ -1,6 +1,7 @@
 // The desk's time, and on the practice desk the buttons that move it on.
 import icons { Icon }
 import widgets/dialog
+import ../desks
 import ../rules/minutes { day_length, hour }
 import ../state
 
@@ -22,7 +23,7 @@ pub view ClockBar() {
     <p class="desk-status">
       <span class="lamp" class.lit={@status is :open}></span>{describe_status()}
     </p>
-    if state.is_practice { <TimeControls/> }
+    if desks.is_practice { <TimeControls/> }
   </div>
 }
 
@@ -37,7 +38,7 @@ view TimeControls() {
 
       // Closed hours go by faster, since no clock moves in them.
       until_change = (@next_change else state.horizon) - state.now
-      state.skip(min(until_change, if @status is :open { 5 } else { 2 * hour }))
+      desks.skip(min(until_change, if @status is :open { 5 } else { 2 * hour }))
     }
   }
 
@@ -52,15 +53,15 @@ view TimeControls() {
       accept: "Reset it",
       is_destructive: true,
     ) {
-      state.reset_practice()
+      desks.reset_practice()
     }
   }
 
   <div class="controls" role="group" aria-label="Practice time">
     <span class="wide-only">"Skip ahead"</span>
-    <button class="small" on.click={state.skip(15)}>"+15m"</button>
-    <button class="small" on.click={state.skip(hour)}>"+1h"</button>
-    <button class="small" on.click={state.skip(day_length)}>"+1 day"</button>
+    <button class="small" on.click={desks.skip(15)}>"+15m"</button>
+    <button class="small" on.click={desks.skip(hour)}>"+1h"</button>
+    <button class="small" on.click={desks.skip(day_length)}>"+1 day"</button>
     <button class="small" aria-pressed={@is_playing} on.click={@is_playing = not @is_playing}>
       <Icon name={if @is_playing { icons.pause } else { icons.fast_forward }}/>"Time-lapse"
     </button>

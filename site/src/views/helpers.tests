@@ -1,11 +1,11 @@
 import json
 import test_tabs { BrowserTab, css, open_tab, role, wait }
+import ../desks { Mode, Practice }
 import ../device { Device }
 import ../rules/desk { Desk }
 import ../rules/helpers { monday, utc }
 import ../rules/minutes { Minute }
 import ../rules/promises { Goal }
-import ../state { Mode, Practice }
 
 with Device = FakeDevice {}
 

@@ -1,16 +1,17 @@
+import ../desks
 import ../rules/history as entries { Happening, Logged }
 import ../rules/ticket { Ticket }
 import ../state
 
 // Unfinished notes by ticket, which outlast closing the ticket to look at another.
-var drafts = Map<(state.Mode, Int), Text>()
+var drafts = Map<(desks.Mode, Int), Text>()
 pub live has_drafts = @drafts.any((_, text) => not text.is_blank())
 
 // Nobody could finish or clear these, so the browser would always ask before leaving.
 task drop_drafts_of_deleted {
-  run while @drafts.any((owner, _) => state.is_deleted(owner.0, owner.1))
+  run while @drafts.any((owner, _) => desks.is_deleted(owner.0, owner.1))
 
-  @drafts.retain((owner, _) => not state.is_deleted(owner.0, owner.1))
+  @drafts.retain((owner, _) => not desks.is_deleted(owner.0, owner.1))
 }
 
 fn describe(what: Happening) -> Text {
@@ -34,9 +35,9 @@ fn describe_logging(logged: Logged) -> Text {
 }
 
 pub view History(ticket: Ticket) {
-  live draft = @drafts.get((state.mode, ticket.id)) else ""
+  live draft = @drafts.get((desks.mode, ticket.id)) else ""
 
-  fn set_draft(text: Str) { @drafts[(state.mode, ticket.id)] = text }
+  fn set_draft(text: Str) { @drafts[(desks.mode, ticket.id)] = text }
 
   fn add_note() {
     if state.apply(:act(ticket.id, :note(@draft.trim()))) { set_draft("") }

@@ -1,6 +1,7 @@
 import icons { Icon }
 import locale
 import time { Date }
+import ../desks
 import ../rules/calendar { Holiday }
 import ../rules/correction { max_backdating_days }
 import ../state
@@ -12,7 +13,7 @@ pub view Holidays() {
   var name = ""
 
   // One that has passed is listed for as long as a new ticket can be backdated over it.
-  live listed = state.current.hours.holidays
+  live listed = desks.current.hours.holidays
     .filter(it => it.day >= state.wall.today - max_backdating_days)
     .sorted_by(it => it.day)
   live problem = if @date is some(chosen) { problem_with(chosen) } else { none }
@@ -59,5 +60,5 @@ pub view Holidays() {
 
 fn problem_with(date: Date) -> Text? {
   if date.day_number() < state.wall.today { return "That day has passed, and its minutes stand." }
-  "That day is already {try state.current.hours.holiday_on(date.day_number())}."
+  "That day is already {try desks.current.hours.holiday_on(date.day_number())}."
 }

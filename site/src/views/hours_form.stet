@@ -3,6 +3,7 @@ import text_search
 import time { TimeOfDay }
 import widgets/combobox
 import widgets/toasts
+import ../desks
 import ../rules/calendar { DayHours }
 import ../rules/edits { merged, merged_rows }
 import ../rules/minutes { day_length }
@@ -32,19 +33,19 @@ fn DayEntry.hours(self) -> DayHours? {
 }
 
 pub view HoursForm() {
-  var entries = state.current.hours.week.map(entry_for)
-  var zone_name = state.current.zone_name
+  var entries = desks.current.hours.week.map(entry_for)
+  var zone_name = desks.current.zone_name
 
   // A closed day's times can't be edited, so a mistake in them doesn't stand in the way.
   live week: List<DayHours?> = List.filled_by(7, day => {
     if @entries[day].is_open {
       @entries[day].hours()
     } else {
-      some(DayHours { ..state.current.hours.week[day], is_open: false })
+      some(DayHours { ..desks.current.hours.week[day], is_open: false })
     }
   })
 
-  live is_zone_edited = @zone_name.trim() != state.current.zone_name
+  live is_zone_edited = @zone_name.trim() != desks.current.zone_name
 
   live problem: Text? = if @week.find_where(day => day is none) is some(day) {
     "{locale.weekday_name(day + 1)} has to close after it opens, and by midnight."
@@ -54,14 +55,14 @@ pub view HoursForm() {
     none
   }
 
-  live is_changed = @week != state.current.hours.week.map(day => some(day)) or @is_zone_edited
+  live is_changed = @week != desks.current.hours.week.map(day => some(day)) or @is_zone_edited
 
   fn save() {
     if @problem is not none { return }
-    (original, typed) = (state.current, @week.filter_map(day => day))
+    (original, typed) = (desks.current, @week.filter_map(day => day))
     state.refresh()
-    days = merged_rows(original.hours.week, typed, state.current.hours.week)
-    zone = merged(original.zone_name, Text(@zone_name.trim()), state.current.zone_name)
+    days = merged_rows(original.hours.week, typed, desks.current.hours.week)
+    zone = merged(original.zone_name, Text(@zone_name.trim()), desks.current.zone_name)
     state.apply(:set_week(days, zone))
     toasts.show("The new hours apply from now on.")
   }

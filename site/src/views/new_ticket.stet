@@ -1,5 +1,6 @@
 import widgets/dialog
 import widgets/toasts
+import ../desks
 import ../rules/correction { backdated, bad_entry, max_backdating_days }
 import ../rules/minutes { day_length }
 import ../rules/promises { Goal, Priority }
@@ -41,8 +42,8 @@ pub view NewTicket(on.close) {
         return
       }
 
-      id = state.current.next_id()
-      arrived = Ticket(id, @details.trimmed(), @priority, state.current.promises, received_at)
+      id = desks.current.next_id()
+      arrived = Ticket(id, @details.trimmed(), @priority, desks.current.promises, received_at)
       if bad_entry(arrived, entries, state.now) is some(refusal) {
         @problem = problem_for(refusal, arrived).text
         return
@@ -66,7 +67,7 @@ pub view NewTicket(on.close) {
     }
   }
 
-  promise = state.current.promises.get(@priority)
+  promise = desks.current.promises.get(@priority)
 
   // A stray click outside doesn't close this, since that would lose what has been typed.
   <dialog.AlertDialog aria-label="Add a ticket" on.close={on.close()}>

@@ -1,4 +1,5 @@
 import widgets/toasts
+import ../desks
 import ../rules/edits { merged_rows }
 import ../rules/minutes { hour }
 import ../rules/promises { Priority, Promise, Promises }
@@ -27,7 +28,7 @@ fn PromiseEntry.promise(self) -> Promise? {
 }
 
 pub view PromisesForm() {
-  var entries = state.current.promises.by_priority.map(entry_for)
+  var entries = desks.current.promises.by_priority.map(entry_for)
 
   live valid = @entries.filter_map(entry => entry.promise())
   live problem: Text? = if @valid.size < @entries.size {
@@ -40,9 +41,9 @@ pub view PromisesForm() {
 
   fn save() {
     if @problem is not none { return }
-    original = state.current.promises.by_priority
+    original = desks.current.promises.by_priority
     state.refresh()
-    by_priority = merged_rows(original, @valid, state.current.promises.by_priority)
+    by_priority = merged_rows(original, @valid, desks.current.promises.by_priority)
     state.apply(:set_promises(Promises { by_priority }))
     toasts.show("New tickets will get these promises.")
   }
@@ -69,7 +70,7 @@ pub view PromisesForm() {
     <SaveButton
       label="Save promises"
       problem={@problem}
-      is_changed={@valid != state.current.promises.by_priority}
+      is_changed={@valid != desks.current.promises.by_priority}
     />
   </form>
 }

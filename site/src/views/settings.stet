@@ -1,3 +1,4 @@
+import ../desks
 import ../state
 import ./holidays { Holidays }
 import ./hours_form { HoursForm }
@@ -9,14 +10,14 @@ pub view Settings() {
     <section id="hours">
       <h2>"Opening hours"</h2>
       <p>"Only these minutes count. A change applies from now on, and never rewrites the past."</p>
-      <HoursForm key={(state.current.hours.week, state.current.zone_name)}/>
+      <HoursForm key={(desks.current.hours.week, desks.current.zone_name)}/>
     </section>
     <section id="promises">
       <h2>"Promises"</h2>
       <p>
         "In working hours. A ticket keeps the promise that it was given until its priority changes."
       </p>
-      <PromisesForm key={state.current.promises}/>
+      <PromisesForm key={desks.current.promises}/>
     </section>
     <section id="holidays">
       <h2>"Holidays"</h2>

@@ -2,6 +2,7 @@
 import locale
 import widgets/menus
 import ../agent
+import ../desks
 import ../rules/calendar { DayHours }
 import ../rules/crowding { pin_rows, spots_for }
 import ../rules/minutes { Day, Minute, weekday }
@@ -76,8 +77,8 @@ fn percent(hours: DayHours, at: Minute) -> F64 {
 }
 
 view DayCell(day: Day, pins: List<Pin>) {
-  hours = state.current.hours.week[weekday(day)]
-  holiday = state.current.hours.holiday_on(day)
+  hours = desks.current.hours.week[weekday(day)]
+  holiday = desks.current.hours.holiday_on(day)
   is_open = hours.is_open and holiday is none
   is_today = day == state.wall.today
 
