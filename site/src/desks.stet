@@ -18,15 +18,39 @@ pub table Mode | title: Str {
 
 pub Mode is Json
 
-// Where each desk is saved. What's in :unsent outlasts a browser that's killed. These have to be
-// plain constants, for the compiler to check that a later version still reads the same keys.
-pub const own_key = "desk"
-pub const own_area: page.StorageArea = :unsent
-pub const practice_key = "practice"
-pub const practice_area: page.StorageArea = :local
-
 pub data Practice { desk: Desk, minutes_skipped: Size = 0 }
 pub Practice is Json { is_saved = true }
+
+// What's saved for either desk. That's a bare Desk for My desk, which never skips ahead.
+pub trait Saved: Json + Copy + Owned {
+  held_desk(self) -> read Desk
+  time_skipped(self) -> Size
+  holding(self, take desk: Desk) -> Self
+}
+
+pub Desk is Saved {
+  fn held_desk(self) -> read Desk { self }
+  fn time_skipped(self) -> Size { 0 }
+  fn holding(self, take desk: Desk) -> Desk { desk }
+}
+
+pub Practice is Saved {
+  fn held_desk(self) -> read Desk { @desk }
+  fn time_skipped(self) -> Size { @minutes_skipped }
+  fn holding(self, take desk: Desk) -> Practice {
+    Practice { desk, minutes_skipped: @minutes_skipped }
+  }
+}
+
+// A slot's key has to be a plain constant, for the compiler to check that later versions keep it.
+const own_key = "desk"
+const practice_key = "practice"
+
+pub data Place { area: page.StorageArea, key: Text }
+
+// What's in :unsent outlasts a browser that's killed.
+pub const own_place = Place { area: :unsent, key: own_key }
+pub const practice_place = Place { area: :local, key: practice_key }
 
 fn empty_desk() -> Desk {
   zone_name = if locale.zone_name() is some(name) and is_zone(name) { name } else { "UTC" }
@@ -34,9 +58,10 @@ fn empty_desk() -> Desk {
 }
 
 live saved_mode = storage.slot("mode", Mode.practice)
-pub live own = storage.slot(own_key, empty_desk(), area: own_area)
+pub live own = storage.slot(own_key, empty_desk(), area: own_place.area)
 
-pub live practice = storage.slot(practice_key, Practice { desk: empty_desk() }, area: practice_area)
+pub live practice =
+  storage.slot(practice_key, Practice { desk: empty_desk() }, area: practice_place.area)
 
 // Each tab stays on its own desk, and a new one opens on the desk that was chosen last.
 pub var mode = @saved_mode.value
