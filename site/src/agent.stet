@@ -42,7 +42,8 @@ pub action prioritize(ticket: Ticket, priority: Priority) {
   })
 
   if is_cut_short {
-    is_missed = not latest.keeps_record_of(trial)
+    // A miss that the trial has, and the ticket lacks, would come at once.
+    is_missed = not trial.misses_stand_in(latest)
     detail = "#{ticket.id} has already used all the time that {priority.title} allows. A miss will stay on record, even if you change the priority back."
     is_sure = await dialog.confirm(
       if is_missed { "This misses a promise at once" } else { "This leaves a promise no time" },

@@ -2,8 +2,9 @@
 import ./desks
 import ./state
 
+// Whether a ticket shows a miss that its saved copy lacks.
 live has_unsaved_miss = List
-  .filled_by(state.tickets.size, i => desks.current.tickets[i].keeps_record_of(state.tickets[i]))
+  .filled_by(state.tickets.size, i => state.tickets[i].misses_stand_in(desks.current.tickets[i]))
   .has(false)
 
 task watch_for_misses {

@@ -4,9 +4,10 @@ import ./eras { Calendars }
 import ./history { Deed, Logged, TimedDeed }
 import ./ledger { stretches_stay }
 import ./minutes { Minute, day_length }
+import ./misses { misses_stay_on_record }
 import ./promises { Goal }
 import ./recount { follows_from, replayed }
-import ./ticket { Ticket, misses_stay_on_record, withdrawn_by }
+import ./ticket { Ticket, withdrawn_by }
 import ./timer { Miss }
 import ./calendar { Calendar }
 

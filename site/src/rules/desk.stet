@@ -5,8 +5,9 @@ import ./correction { Correction, LateEntry, MissChange, backdated, bad_entry, m
 import ./eras { Calendars, Era }
 import ./ledger { stretches_stay }
 import ./minutes { Day, Minute, Zone }
+import ./misses { misses_stand, misses_stay_on_record, never_missed }
 import ./promises { Goal, Priority, Promises, usual_promises }
-import ./ticket { Action, Details, Ticket, misses_stay, misses_stay_on_record }
+import ./ticket { Action, Details, Ticket }
 
 const first_id = 101
 
@@ -27,12 +28,22 @@ pub type Desk {
   claim every ticket in @tickets {
     first_id <= ticket.id < first_id + @tickets.size + (@deleted_count else 0)
   }
-  // These cover any way to change a desk that's added later.
+  // The rest cover any way to change a desk, even one that's added later.
   claim every method { reuses_no_number(old self, self) }
-  claim every method { loses_no_miss(@tickets, old @tickets) }
-  claim every method except [delete] { keeps_records(@tickets, old @tickets) }
-  claim every method except [apply, correct, delete] {
-    every i, was in old @tickets { misses_stay(was, @tickets[i]) }
+  // No miss ever leaves the record, so a ticket that has one can't go.
+  claim every method {
+    every was in old @tickets {
+      never_missed(was) or any ticket in @tickets { misses_stay_on_record(was, ticket) }
+    }
+  }
+  // Only a deletion removes a ticket, or moves the others up.
+  claim every method except [delete] {
+    old @tickets.size <= @tickets.size and every i, was in old @tickets { @tickets[i].id == was.id }
+  }
+  // Only a correction withdraws a miss. `apply` can make one, and has its own claim about that.
+  // `delete` moves tickets up, so this can't pair them off, and it claims that they don't change.
+  claim every method except [correct, apply, delete] {
+    every i, was in old @tickets { misses_stand(was, @tickets[i]) }
   }
 
 pub Desk is Json { is_saved = true }
@@ -59,23 +70,6 @@ pub fn Desk.has_deleted(self, id: Int) -> Bool {
 
 pub fn Desk.calendars(self, zone: Zone) -> Calendars {
   Calendars { past: @eras, present: Calendar { hours: @hours, zone } }
-}
-
-// Whether every ticket of `earlier` is still here, along with any promise that it missed.
-spec fn keeps_records(tickets: [Ticket], earlier: [Ticket]) -> Bool {
-  earlier.size <= tickets.size
-    and every i in 0..earlier.size { misses_stay_on_record(earlier[i], tickets[i]) }
-}
-
-spec fn never_missed(ticket: Ticket) -> Bool {
-  ticket.withdrawals.is_empty() and every goal: Goal { ticket.timer(goal).miss is none }
-}
-
-// Whether every promise that was missed in `earlier` is still on record, whatever else has gone.
-spec fn loses_no_miss(tickets: [Ticket], earlier: [Ticket]) -> Bool {
-  every was in earlier {
-    never_missed(was) or any ticket in tickets { misses_stay_on_record(was, ticket) }
-  }
 }
 
 // Whether each number that has been given stays used up. So no new ticket can have one, and a
@@ -109,7 +103,7 @@ spec fn is_undoable(
   calendar: Calendar,
 ) -> Bool {
   current == after.at(current.as_of(), calendar)
-    and misses_stay(current, before.at(current.as_of(), calendar))
+    and misses_stand(current, before.at(current.as_of(), calendar))
     and (if has_new_hours { before.as_of() >= current.as_of() })
 }
 
@@ -135,15 +129,12 @@ spec fn is_holiday(hours: Hours, day: Day) -> Bool {
 // Makes a change at `now`, and returns false if it's refused. The clocks are first brought up to
 // that minute, so new hours or holidays only apply from then on.
 pub fn Desk.apply(edit self, change: Change, now: Minute, zone: Zone) -> Bool {
-  // No change of any kind loses a ticket, or erases or alters a missed promise.
-  claim keeps_records(@tickets, old @tickets)
-
-  // None brings back a deleted ticket, though Undo holds a whole copy of one.
+  // No change brings back a deleted ticket, though Undo holds a whole copy of one.
   claim every id: Int { @has_deleted(id) == (old self).has_deleted(id) }
 
   // Only a correction withdraws a miss, and only from its own ticket.
   claim every i, was in old @tickets {
-    (result and change is :correct(id, _, _) and id == was.id) or misses_stay(was, @tickets[i])
+    (result and change is :correct(id, _, _) and id == was.id) or misses_stand(was, @tickets[i])
   }
 
   // The time before a change is counted by the hours from before it. After that, just the ticket
@@ -279,9 +270,8 @@ fn Desk.retire(edit self, calendar: Calendar, now: Minute) {
 }
 
 fn catch_up(edit tickets: List<Ticket>, now: Minute, calendar: Calendar) {
-  claim keeps_records(tickets, old tickets)
   claim tickets.size == old tickets.size
-  claim every i, was in old tickets { misses_stay(was, tickets[i]) }
+  claim every i, was in old tickets { misses_stand(was, tickets[i]) }
   claim every i, was in old tickets { tickets[i] == was.at(now, calendar) }
   claim every i, was in old tickets {
     tickets[i].as_of() == max(now, was.as_of())
@@ -397,7 +387,7 @@ fn Desk.take_back(
   if hours_version != @hours_version and before.as_of() < until { return false }
 
   restored = before.at(until, calendar)
-  if not restored.keeps_record_of(@tickets[index]) { return false }
+  if not @tickets[index].misses_stand_in(restored) { return false }
   @tickets[index] = restored
   true
 }
@@ -422,7 +412,7 @@ pub fn undo_leaves_no_trace(
 
   proof numbers_differ(desk)
   after = copy desk.tickets[index]
-  has_new_miss = not before.keeps_record_of(after.at(undone_at, calendar))
+  has_new_miss = not after.at(undone_at, calendar).misses_stand_in(before)
   is_undone = desk.apply(:take_back(before, after, hours_version), undone_at, zone)
   if is_undone { desk.tickets[index] == before.at(undone_at, calendar) } else { has_new_miss }
 }

@@ -5,6 +5,7 @@ import ./columns { Column }
 import ./history { Deed, Entry, Happening, Logged, TimedDeed }
 import ./ledger { has_reason_since, no_stretch_runs_ahead, stretches_stay }
 import ./minutes { Minute }
+import ./misses { misses_stand }
 import ./promises { Goal, Priority, Promise, Promises }
 import ./timer {
   Miss, Standing, Timer, has_run_since, is_held_to, is_judged_alike, is_judged_by_count,
@@ -200,34 +201,13 @@ pub fn Ticket.has_miss(self) -> Bool {
   @reply.miss is not none or @solution.miss is not none or not @withdrawals.is_empty()
 }
 
-// What it means for a missed promise to stay on record, whether it's standing or withdrawn.
-pub spec fn misses_stay_on_record(before: Ticket, after: Ticket) -> Bool {
-  after.id == before.id
-    and before.withdrawals.is_prefix_of(after.withdrawals)
-    and every goal: Goal {
-      if before.timer(goal).miss is some(miss) {
-        after.timer(goal).miss == miss
-          or any kept in after.withdrawals { kept.goal == goal and kept.miss == miss }
-      }
-    }
-}
-
-// Anything but a correction does more: it leaves each miss standing, and withdraws none.
-pub spec fn misses_stay(before: Ticket, after: Ticket) -> Bool {
-  after.id == before.id
-    and after.withdrawals == before.withdrawals
-    and (if before.reply.miss is some(missed_reply) { after.reply.miss == missed_reply })
-    and (if before.solution.miss is some(missed_solution) {
-      after.solution.miss == missed_solution
-    })
-}
-
-// Whether this is the same ticket as `earlier`, with each of its misses still exactly as recorded.
-pub fn Ticket.keeps_record_of(self, earlier: Ticket) -> Bool {
-  @id == earlier.id
-    and @withdrawals == earlier.withdrawals
-    and (earlier.reply.miss is none or @reply.miss == earlier.reply.miss)
-    and (earlier.solution.miss is none or @solution.miss == earlier.solution.miss)
+// Whether `later` is this same ticket, with each miss just as it's recorded here, and no more
+// withdrawn. It may have new misses.
+pub fn Ticket.misses_stand_in(self, later: Ticket) -> Bool {
+  later.id == @id
+    and later.withdrawals == @withdrawals
+    and (@reply.miss is none or later.reply.miss == @reply.miss)
+    and (@solution.miss is none or later.solution.miss == @solution.miss)
 }
 
 pub spec fn differs_only_in_clocks(before: Ticket, after: Ticket) -> Bool {
@@ -285,7 +265,7 @@ pub fn Ticket.catch_up(edit self, now: Minute, calendar: Calendar) {
     @reply.miss == old @reply.miss and @solution.miss == old @solution.miss
   }
 
-  claim misses_stay(old self, self)
+  claim misses_stand(old self, self)
 
   proof no_stretch_runs_ahead(@reply.ledger)
   proof no_stretch_runs_ahead(@solution.ledger)
@@ -383,7 +363,7 @@ pub fn Ticket.act(edit self, action: Action, promises: Promises) {
     @finished_at(:solution) == @as_of()
   }
 
-  claim misses_stay(old self, self)
+  claim misses_stand(old self, self)
 
   deed: Deed = match action {
     :move(to) => :move(to)
@@ -435,7 +415,7 @@ pub fn Ticket.enter(edit self, deed: Deed, logged: Logged?) {
   }
 
   claim @deeds() == old @deeds() + [TimedDeed { at: @as_of(), deed, logged }]
-  claim @details == old @details and @baseline == old @baseline and misses_stay(old self, self)
+  claim @details == old @details and @baseline == old @baseline and misses_stand(old self, self)
 
   if @ignores(deed) { return @log(:idle(deed), logged) }
 

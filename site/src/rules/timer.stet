@@ -189,13 +189,9 @@ pub fn Timer.run(edit self, to: Minute, column: Column, calendar: Calendar) {
   claim @ledger.counted == old @ledger.counted + working_minutes(calendar, old @ledger.to, to)
   claim stretches_stay(old @ledger, @ledger)
   claim has_run_since(@ledger, old @ledger.to, column, calendar)
-  claim if old @miss is not none { @miss == old @miss }
-  claim is_judged_by_count(old self, self, calendar)
 
   // Nobody is blamed before they've had every working minute that they were promised.
-  claim if old @miss is none and @miss is some(miss) {
-    miss.at < to and working_minutes(calendar, old @ledger.to, miss.at) == old @left()
-  }
+  claim is_judged_by_count(old self, self, calendar)
 
   if @miss is none and @last_chance(calendar, to) is some(at) {
     @miss = Miss { at, allowed: @allowed }
@@ -237,7 +233,6 @@ pub spec fn is_held_to(allowed: Allowance, before: Timer, after: Timer) -> Bool 
 // Changes the promise. The minutes that were counted still count, so a shorter promise may be
 // missed at once.
 pub fn Timer.allow(edit self, allowed: Allowance) {
-  claim @allowed == allowed and (@ledger.counted > allowed or @miss == old @miss)
   claim is_held_to(allowed, old self, self)
 
   @allowed = allowed
