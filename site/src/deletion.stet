@@ -7,7 +7,7 @@
 // 2. `save_stored_without` is for storage that has no room for this tab's unsaved changes.
 // 3. `write_around_slot` is for a slot that refuses for good, as one with unsaved changes does once
 //    another tab has saved.
-import json
+import json { Json }
 import storage
 import ./desks { Place, Saved }
 import ./real_time
@@ -27,7 +27,7 @@ pub fn delete(id: Int) -> Deletion {
   }
 }
 
-fn delete_in<T: Saved>(slot: storage.slot<T>, place: Place, id: Int) -> Deletion {
+fn delete_in<T: Saved + Json>(slot: storage.slot<T>, place: Place, id: Int) -> Deletion {
   with_ticket = save_tab_without(id) catch why { return :refused(why) }
   if not slot.has_failed {
     drop_set_aside(place)
@@ -45,7 +45,11 @@ fn delete_in<T: Saved>(slot: storage.slot<T>, place: Place, id: Int) -> Deletion
 }
 
 // Deletes a ticket from the desk that's in storage, which this tab's has run ahead of.
-fn delete_from_storage<T: Saved>(slot: storage.slot<T>, place: Place, ticket: Ticket) -> Deletion {
+fn delete_from_storage<T: Saved + Json>(
+  slot: storage.slot<T>,
+  place: Place,
+  ticket: Ticket,
+) -> Deletion {
   text = Storage.get(place.area, place.key) else return :done
   stored = json.try_decode<T>(text) else return :not_saved
 
@@ -82,7 +86,7 @@ fn save_stored_without(take stored: Desk, ticket: Ticket) {
 // The third try, which leaves the slot as it is. This tab hasn't seen what the other did to the
 // ticket, so it's judged up to now, by the stored desk's own time and zone. Returns whether it's
 // saved.
-fn write_around_slot<T: Saved>(place: Place, text: Str, stored: T, ticket: Ticket) -> Bool {
+fn write_around_slot<T: Saved + Json>(place: Place, text: Str, stored: T, ticket: Ticket) -> Bool {
   // What a later version has saved wouldn't be written back in full.
   if json.encode(stored) != text { return false }
 

@@ -22,7 +22,7 @@ pub data Practice { desk: Desk, minutes_skipped: Size = 0 }
 pub Practice is Json { is_saved = true }
 
 // What's saved for either desk. That's a bare Desk for My desk, which never skips ahead.
-pub trait Saved: Json + Copy + Owned {
+pub trait Saved: Copy + Owned {
   held_desk(self) -> read Desk
   time_skipped(self) -> Size
   holding(self, take desk: Desk) -> Self
