@@ -1,4 +1,5 @@
-// Everything that's saved, and how it changes.
+// Everything that's saved, and how it changes. The spec functions that its claims name are in
+// claims/desk.stet, and what only the proofs need is in proofs/desk.stet.
 import json { Json }
 import ./calendar { Calendar, DayHours, Holiday, Hours }
 import ./correction { Correction, LateEntry, MissChange, backdated, bad_entry, miss_changes }
@@ -8,6 +9,8 @@ import ./minutes { Day, Minute, Zone }
 import ./misses { misses_stand, misses_stay_on_record, never_missed }
 import ./promises { Goal, Priority, Promises, usual_promises }
 import ./ticket { Action, Details, Ticket }
+
+part claims/desk, proofs/desk
 
 const first_id = 101
 
@@ -72,159 +75,21 @@ pub fn Desk.calendars(self, zone: Zone) -> Calendars {
   Calendars { past: @eras, present: Calendar { hours: @hours, zone } }
 }
 
-// Whether each number that has been given stays used up. So no new ticket can have one, and a
-// deleted ticket can't come back.
-spec fn reuses_no_number(before: Desk, after: Desk) -> Bool {
-  after.next_id() >= before.next_id() and every ticket in after.tickets {
-    ticket.id >= before.next_id() or has_ticket(before.tickets, ticket.id)
-  }
-}
-
-pub proof fn numbers_differ(desk: Desk) {
-  claim every i, one in desk.tickets {
-    every j, other in desk.tickets { i == j or one.id != other.id }
-  }
-}
-
-// This is only for claims, which can't call a method that edits.
-fn after_action(ticket: Ticket, action: Action, promises: Promises) -> Ticket {
-  var changed = ticket
-  changed.act(action, promises)
-  changed
-}
-
-// Whether `current` is as a slip left it, and can be put back without erasing a miss, or counting
-// a minute by hours that came after it.
-spec fn is_undoable(
-  current: Ticket,
-  before: Ticket,
-  after: Ticket,
-  has_new_hours: Bool,
-  calendar: Calendar,
-) -> Bool {
-  current == after.at(current.as_of(), calendar)
-    and misses_stand(current, before.at(current.as_of(), calendar))
-    and (if has_new_hours { before.as_of() >= current.as_of() })
-}
-
-spec fn is_correctable(
-  current: Ticket,
-  correction: Correction,
-  agreed: [MissChange],
-  now: Minute,
-  calendars: Calendars,
-) -> Bool {
-  correction.refusal(current, now) is none
-    and miss_changes(current, correction.applied_to(current, calendars)) == agreed
-}
-
-spec fn has_ticket(tickets: [Ticket], id: Int) -> Bool {
-  any ticket in tickets { ticket.id == id }
-}
-
-spec fn is_holiday(hours: Hours, day: Day) -> Bool {
-  any holiday in hours.holidays { holiday.day == day }
-}
-
 // Makes a change at `now`, and returns false if it's refused. The clocks are first brought up to
 // that minute, so new hours or holidays only apply from then on.
 pub fn Desk.apply(edit self, change: Change, now: Minute, zone: Zone) -> Bool {
+  claim result == accepts(old self, change, now, zone)
+  claim changes_just_its_ticket(old self, self, change, result, now, zone)
+  claim adds_just_its_ticket(old self, self, change, result, now, zone)
+  claim changes_just_its_setting(old self, self, change, result)
+  claim withdraws_only_by_correction(old self, self, change, result)
+  claim marks_new_hours(old self, self)
+  claim keeps_old_hours(old self, self, zone)
+  claim only_moves_time_on(old self, self, now)
+  claim change is :take_back(_, _, _) | :correct(_, _, _) or keeps_stretches(old self, self)
+
   // No change brings back a deleted ticket, though Undo holds a whole copy of one.
   claim every id: Int { @has_deleted(id) == (old self).has_deleted(id) }
-
-  // Only a correction withdraws a miss, and only from its own ticket.
-  claim every i, was in old @tickets {
-    (result and change is :correct(id, _, _) and id == was.id) or misses_stand(was, @tickets[i])
-  }
-
-  // The time before a change is counted by the hours from before it. After that, just the ticket
-  // that it names is touched.
-  spec earlier = Calendar { hours: old @hours, zone }
-  claim every i, was in old @tickets {
-    match change {
-      :act(id, action) if id == was.id =>
-        @tickets[i] == after_action(was.at(now, earlier), action, old @promises)
-      :take_back(before, after, _) if result and after.id == was.id =>
-        @tickets[i] == before.at(max(now, was.as_of()), earlier)
-      :correct(id, correction, _) if result and id == was.id =>
-        @tickets[i] == correction.applied_to(was.at(now, earlier), (old self).calendars(zone))
-      else => @tickets[i] == was.at(now, earlier)
-    }
-  }
-
-  claim if result and change is :add_ticket(details, priority, received_at, entries) {
-    received = Ticket(old @next_id(), details, priority, old @promises, min(received_at, now))
-    @tickets.size == old @tickets.size + 1
-      and @tickets[old @tickets.size] == backdated(received, entries, now, earlier)
-  } else {
-    @tickets.size == old @tickets.size
-  }
-
-  // A change sets what it names, and leaves the other settings alone.
-  claim @promises == (if change is :set_promises(promises) { promises } else { old @promises })
-  claim match change {
-    :set_week(week, zone_name) => @hours.week == week and @zone_name == zone_name
-    else => @hours.week == old @hours.week and @zone_name == old @zone_name
-  }
-
-  claim @hours.holidays == match change {
-    :add_holiday(added) if result => old @hours.holidays + [added]
-    :remove_holiday(day) => (old @hours.holidays).filter(it => it.day != day)
-    else => old @hours.holidays
-  }
-
-  // Nothing is refused but these.
-  claim match change {
-    :add_ticket(_, _, received_at, entries) => result == every entry in entries {
-      min(received_at, now) <= entry.at <= now and now - entry.at <= 30 * 24 * 60
-    }
-    :act(id, _) => result == has_ticket(old @tickets, id)
-    :add_holiday(added) => result != is_holiday(old @hours, added.day)
-    :correct(id, _, _) if not has_ticket(old @tickets, id) => not result
-    :correct(id, correction, agreed) => every was in old @tickets {
-      was.id != id
-        or result == is_correctable(
-          was.at(now, earlier),
-          correction,
-          agreed,
-          now,
-          (old self).calendars(zone),
-        )
-    }
-    :take_back(_, after, _) if not has_ticket(old @tickets, after.id) => not result
-    :take_back(before, after, version) => every was in old @tickets {
-      has_new_hours = version != old @hours_version
-      was.id != after.id
-        or result == is_undoable(was.at(now, earlier), before, after, has_new_hours, earlier)
-    }
-    else => result
-  }
-
-  // Undo can tell that the hours have changed, even if they've been changed back.
-  claim @hours_version >= old @hours_version
-  claim if @hours_version == old @hours_version {
-    @hours == old @hours and @zone_name == old @zone_name
-  }
-
-  // Hours that are replaced are kept, for each ticket up to the time that they counted it to.
-  claim if @hours_version == old @hours_version or @tickets.is_empty() {
-    @eras == old @eras
-  } else {
-    @eras.last() is some(era)
-      and @eras == old @eras + [era]
-      and era.calendar == earlier
-      and era.end_for(@next_id()) is none
-      and every ticket in @tickets { era.end_for(ticket.id) == ticket.as_of() }
-  }
-
-  // Time that's saved is never given back, and only Undo or a correction can give it another
-  // reason.
-  claim every ticket in @tickets { ticket.as_of() >= now }
-  claim every i, was in old @tickets { @tickets[i].as_of() >= was.as_of() }
-  claim change is :take_back(_, _, _) | :correct(_, _, _) or every i, was in old @tickets {
-    stretches_stay(was.reply.ledger, @tickets[i].reply.ledger)
-      and stretches_stay(was.solution.ledger, @tickets[i].solution.ledger)
-  }
 
   calendar = Calendar { hours: @hours, zone }
   proof numbers_differ(self)
@@ -390,29 +255,4 @@ fn Desk.take_back(
   if not @tickets[index].misses_stand_in(restored) { return false }
   @tickets[index] = restored
   true
-}
-
-// Nothing calls this. It proves that a slip can be undone at any later time, if nothing else is
-// changed or missed meanwhile, and that the ticket is then just as if it had been left alone.
-pub fn undo_leaves_no_trace(
-  take desk: Desk,
-  index: Size,
-  slip: Action,
-  slipped_at: Minute,
-  undone_at: Minute,
-  zone: Zone,
-) -> Bool {
-  require index < desk.tickets.size and slipped_at <= undone_at
-  claim result
-
-  calendar = Calendar { hours: desk.hours, zone }
-  hours_version = desk.hours_version
-  before = desk.tickets[index].at(slipped_at, calendar)
-  if not desk.apply(:act(before.id, slip), slipped_at, zone) { return false }
-
-  proof numbers_differ(desk)
-  after = copy desk.tickets[index]
-  has_new_miss = not after.at(undone_at, calendar).misses_stand_in(before)
-  is_undone = desk.apply(:take_back(before, after, hours_version), undone_at, zone)
-  if is_undone { desk.tickets[index] == before.at(undone_at, calendar) } else { has_new_miss }
 }
