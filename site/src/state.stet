@@ -2,7 +2,6 @@
 import ./desks
 import ./device { Device }
 import ./real_time
-import ./rules/calendar { Calendar }
 import ./rules/correction { max_backdating_days }
 import ./rules/desk { Change }
 import ./rules/minutes { Minute, day_length }
@@ -26,10 +25,10 @@ live last_day =
 
 pub live zone = read_zone(desks.current.zone_name, @first_day - max_backdating_days - 1, @last_day)
 
-pub live opening = Calendar { hours: desks.current.hours, zone: @zone }
+pub live calendar = desks.current.calendar(@zone)
 pub live calendars = desks.current.calendars(@zone)
 pub live wall = WallClock { zone: @zone, today: @zone.day_at(@now) }
-pub live tickets = desks.current.tickets.map(it => it.at(@now, @opening))
+pub live tickets = desks.current.tickets.map(it => it.at(@now, @calendar))
 
 pub live has_still_clocks = @tickets.any(it => it.stands_still_until(@now) is not none)
 
@@ -55,7 +54,7 @@ pub fn find(id: Int) -> Ticket? { @tickets.first_where(it => it.id == id) }
 pub fn coming_expiry(ticket: Ticket, goal: Goal) -> Minute? {
   timer = ticket.timer(goal)
   if ticket.state(goal) != :running or timer.has_run_out() { return none }
-  timer.due_at(@opening, @horizon)
+  timer.due_at(@calendar, @horizon)
 }
 
 // Returns false if the change is refused.

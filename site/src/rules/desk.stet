@@ -71,14 +71,22 @@ pub fn Desk.has_deleted(self, id: Int) -> Bool {
   first_id <= id < @next_id() and not @tickets.any(ticket => ticket.id == id)
 }
 
+// The present hours and holidays. Only the page can look up a zone, so it's passed in.
+pub fn Desk.calendar(self, zone: Zone) -> Calendar {
+  // Other claims are stated in terms of this.
+  claim result.hours == @hours and result.zone == zone
+
+  Calendar { hours: @hours, zone }
+}
+
 pub fn Desk.calendars(self, zone: Zone) -> Calendars {
-  Calendars { past: @eras, present: Calendar { hours: @hours, zone } }
+  Calendars { past: @eras, present: @calendar(zone) }
 }
 
 // Makes a change at `now`, and returns false if it's refused. The clocks are first brought up to
 // that minute, so new hours or holidays only apply from then on.
 pub fn Desk.apply(edit self, change: Change, now: Minute, zone: Zone) -> Bool {
-  claim result == accepts(old self, change, now, zone)
+  claim is_made_just_if_allowed(old self, change, result, now, zone)
   claim changes_just_its_ticket(old self, self, change, result, now, zone)
   claim adds_just_its_ticket(old self, self, change, result, now, zone)
   claim changes_just_its_setting(old self, self, change, result)
@@ -91,7 +99,7 @@ pub fn Desk.apply(edit self, change: Change, now: Minute, zone: Zone) -> Bool {
   // No change brings back a deleted ticket, though Undo holds a whole copy of one.
   claim every id: Int { @has_deleted(id) == (old self).has_deleted(id) }
 
-  calendar = Calendar { hours: @hours, zone }
+  calendar = @calendar(zone)
   proof numbers_differ(self)
   catch_up(edit @tickets, now, calendar)
 
@@ -152,8 +160,10 @@ pub type Undeletable = already_gone | has_miss
 // A miss that has come by `now` counts, though it may not have been taken in. This isn't a Change,
 // since each of those moves every ticket's saved time on.
 pub fn Desk.delete(edit self, id: Int, now: Minute, zone: Zone) {
-  spec opening = Calendar { hours: old @hours, zone }
-  claim succeeds == any was in old @tickets { was.id == id and never_missed(was.at(now, opening)) }
+  claim succeeds == any was in old @tickets {
+    was.id == id and never_missed(was.at(now, (old self).calendar(zone)))
+  }
+
   claim if succeeds { @has_deleted(id) } else { identical(self, old self) }
   claim if succeeds { @tickets == (old @tickets).filter(ticket => ticket.id != id) }
   claim @next_id() == old @next_id()
@@ -164,9 +174,7 @@ pub fn Desk.delete(edit self, id: Int, now: Minute, zone: Zone) {
   claim identical(self, Desk { ..old self, tickets: @tickets, deleted_count: @deleted_count })
 
   index = @tickets.find_where(ticket => ticket.id == id) else fail Undeletable.already_gone
-  if @tickets[index].at(now, Calendar { hours: @hours, zone }).has_miss() {
-    fail Undeletable.has_miss
-  }
+  if @tickets[index].at(now, @calendar(zone)).has_miss() { fail Undeletable.has_miss }
 
   _ = @tickets.remove(index)
   @deleted_count = (@deleted_count else 0) + 1
@@ -174,16 +182,16 @@ pub fn Desk.delete(edit self, id: Int, now: Minute, zone: Zone) {
 
 // Takes in the misses that time alone has brought, while nobody was changing the desk.
 pub fn Desk.record_misses(edit self, now: Minute, zone: Zone) {
-  spec opening = Calendar { hours: old @hours, zone }
   claim identical(self, Desk { ..old self, tickets: @tickets })
   claim @tickets.size == old @tickets.size
   claim every i, was in old @tickets {
-    @tickets[i] == was.at(@tickets[i].as_of(), opening)
-      and @tickets[i].reply.miss == was.at(now, opening).reply.miss
-      and @tickets[i].solution.miss == was.at(now, opening).solution.miss
+    shown = was.at(now, @calendar(zone))
+    @tickets[i] == was.at(@tickets[i].as_of(), @calendar(zone))
+      and @tickets[i].reply.miss == shown.reply.miss
+      and @tickets[i].solution.miss == shown.solution.miss
   }
 
-  calendar = Calendar { hours: @hours, zone }
+  calendar = @calendar(zone)
   for edit ticket in @tickets { ticket.record_misses(now, calendar) }
 }
 

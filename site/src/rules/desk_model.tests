@@ -1,7 +1,7 @@
 // Compares a whole desk with a plain one that ticks once a minute. The plain one is written from
 // README.md, and calls none of the rules.
 import json
-import ./calendar { Calendar, DayHours, Holiday, nine_to_five }
+import ./calendar { DayHours, Holiday, nine_to_five }
 import ./columns { Column }
 import ./correction { Correction, LateDeed, LateEntry, miss_changes }
 import ./desk { Change, Desk }
@@ -340,7 +340,7 @@ fn Session.zone(self) -> Zone {
 }
 
 fn Session.shown(self, now: Int) -> List<Ticket> {
-  @desk.tickets.map(it => it.at(now, Calendar { hours: @desk.hours, zone: @zone() }))
+  @desk.tickets.map(it => it.at(now, @desk.calendar(@zone())))
 }
 
 fn Session.id_of(self, which: Few) -> Int { 101 + which % (@desk.next_id() - 101) }
@@ -401,8 +401,8 @@ fn expect_same_clock(timer: Timer, plain: PlainClock) {
 // Both desks begin on Monday at nine, with an urgent ticket.
 fn expect_agreement(steps: [(Pause, Step)]) {
   var plain = PlainDesk(), session = Session { desk: Desk("utc", nine_to_five()) }
-  opening: List<(Pause, Step)> = [(:no_time, :add(:urgent, :no_time, none))]
-  for (pause, step) in opening + steps {
+  first: List<(Pause, Step)> = [(:no_time, :add(:urgent, :no_time, none))]
+  for (pause, step) in first + steps {
     for _ in 0..pause.minutes { plain.tick() }
     expect session.take_step(step, plain.now) == plain.take_step(step)
     left = List.filled_by(plain.tickets.size, i => i).filter(i => not plain.deleted.has(i))

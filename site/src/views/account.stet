@@ -54,13 +54,13 @@ fn outlook(ticket: Ticket, goal: Goal) -> Text {
     return "Expired on {state.wall.stamp(at)}. {status}"
   }
 
-  expiry = timer.due_at(state.opening, state.horizon)
+  expiry = timer.due_at(state.calendar, state.horizon)
     else return "With these opening hours, it won't expire in the next two years."
   if is_paused {
     return "Paused. If resumed now, it would expire on {state.wall.stamp(expiry)}."
   }
 
-  if timer.is_owed_by_opening(state.opening) {
+  if timer.is_owed_by_opening(state.calendar) {
     return "Still owed. The last moment to keep it is {state.wall.stamp(expiry)}."
   }
 

@@ -35,7 +35,7 @@ pub view Card(ticket: Ticket) {
       <span><StateIcon clock={ticket.state(other)}/>"{other.title} "</span>
       <span>{reading(ticket, other)}</span>
     </p>
-    if ticket.state(other) == :running and ticket.timer(other).is_owed_by_opening(state.opening) {
+    if ticket.state(other) == :running and ticket.timer(other).is_owed_by_opening(state.calendar) {
       <p class="due">{due(ticket, other)}</p>
     }
     <Standstill ticket={ticket}/>
@@ -66,8 +66,8 @@ fn due(ticket: Ticket, goal: Goal) -> Text {
   if ticket.state(goal) == :paused { return "Paused until they answer" }
   if timer.expired_at() is some(at) { return "Expired {state.wall.brief(at)}" }
 
-  expiry = timer.due_at(state.opening, state.horizon) else return "No expiry in sight"
-  if timer.is_owed_by_opening(state.opening) { return "Still owed, by {state.wall.brief(expiry)}" }
+  expiry = timer.due_at(state.calendar, state.horizon) else return "No expiry in sight"
+  if timer.is_owed_by_opening(state.calendar) { return "Still owed, by {state.wall.brief(expiry)}" }
   "Expires {state.wall.brief(expiry)}"
 }
 

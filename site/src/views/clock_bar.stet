@@ -5,8 +5,8 @@ import ../desks
 import ../rules/minutes { day_length, hour }
 import ../state
 
-live status = state.opening.status_at(state.now)
-live next_change = state.opening.next_change(state.now, state.horizon)
+live status = state.calendar.status_at(state.now)
+live next_change = state.calendar.next_change(state.now, state.horizon)
 
 fn describe_status() -> Text {
   until = @next_change.map(at => " until {state.wall.brief(at)}") else ""

@@ -49,7 +49,7 @@ pub view NewTicket(on.close) {
         return
       }
 
-      trial = backdated(arrived, entries, state.now, state.opening)
+      trial = backdated(arrived, entries, state.now, state.calendar)
       spent = Goal.all.filter(goal => trial.is_out_of_time(goal))
       if spent.all(goal => agreed.has(goal)) {
         // It's only refused if the minute has just turned, and the next look then says why.

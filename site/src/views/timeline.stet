@@ -64,7 +64,7 @@ view Days(axis: Axis) {
 
 view Track(ticket: Ticket, goal: Goal, axis: Axis) {
   expiry = state.coming_expiry(ticket, goal)
-  forecast = ticket.at(expiry else ticket.as_of(), state.opening)
+  forecast = ticket.at(expiry else ticket.as_of(), state.calendar)
 
   <div class="track" id="track-{goal.name}">
     <b>{goal.title}</b>

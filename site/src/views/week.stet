@@ -20,7 +20,7 @@ data Pin { id: Int, subject: Text, goal: Goal, at: Minute, tone: Tone }
 // A promise that expires at midnight belongs to the day that used it up, and one that's still owed
 // at an opening belongs to the day that opens.
 fn Pin.last_minute(self) -> Minute {
-  if state.now < @at and state.opening.status_at(@at - 1) is :open { @at - 1 } else { @at }
+  if state.now < @at and state.calendar.status_at(@at - 1) is :open { @at - 1 } else { @at }
 }
 
 fn Pin.news(self) -> Text { "{@goal.title} for #{@id} expires {state.wall.brief(@at)}" }

@@ -10,25 +10,34 @@ spec fn reuses_no_number(before: Desk, after: Desk) -> Bool {
   }
 }
 
-// The desk refuses nothing but these.
-spec fn accepts(desk: Desk, change: Change, now: Minute, zone: Zone) -> Bool {
-  calendar = Calendar { hours: desk.hours, zone }
+// A change is made just if it passes these tests.
+spec fn is_made_just_if_allowed(
+  before: Desk,
+  change: Change,
+  is_made: Bool,
+  now: Minute,
+  zone: Zone,
+) -> Bool {
+  calendar = before.calendar(zone)
   match change {
-    :add_ticket(_, _, received_at, entries) => every entry in entries {
+    :add_ticket(_, _, received_at, entries) => is_made == every entry in entries {
       min(received_at, now) <= entry.at <= now and now - entry.at <= 30 * 24 * 60
     }
-    :act(id, _) => has_ticket(desk.tickets, id)
-    :add_holiday(added) => not is_holiday(desk.hours, added.day)
-    :correct(id, correction, agreed) => any was in desk.tickets {
-      was.id == id
-        and is_correctable(was.at(now, calendar), correction, agreed, now, desk.calendars(zone))
+    :act(id, _) => is_made == has_ticket(before.tickets, id)
+    :add_holiday(added) => is_made != is_holiday(before.hours, added.day)
+    :correct(id, _, _) if not has_ticket(before.tickets, id) => not is_made
+    :correct(id, correction, agreed) => every was in before.tickets {
+      current = was.at(now, calendar)
+      was.id != id
+        or is_made == is_correctable(current, correction, agreed, now, before.calendars(zone))
     }
-    :take_back(unslipped, slipped, version) => any was in desk.tickets {
-      has_new_hours = version != desk.hours_version
-      was.id == slipped.id
-        and is_undoable(was.at(now, calendar), unslipped, slipped, has_new_hours, calendar)
+    :take_back(_, slipped, _) if not has_ticket(before.tickets, slipped.id) => not is_made
+    :take_back(unslipped, slipped, version) => every was in before.tickets {
+      (current, has_new_hours) = (was.at(now, calendar), version != before.hours_version)
+      was.id != slipped.id
+        or is_made == is_undoable(current, unslipped, slipped, has_new_hours, calendar)
     }
-    else => true
+    else => is_made
   }
 }
 
@@ -75,7 +84,7 @@ spec fn changes_just_its_ticket(
   now: Minute,
   zone: Zone,
 ) -> Bool {
-  calendar = Calendar { hours: before.hours, zone }
+  calendar = before.calendar(zone)
   every i, was in before.tickets {
     ticket = after.tickets[i]
     match change {
@@ -99,7 +108,7 @@ spec fn adds_just_its_ticket(
   now: Minute,
   zone: Zone,
 ) -> Bool {
-  calendar = Calendar { hours: before.hours, zone }
+  calendar = before.calendar(zone)
   if is_made and change is :add_ticket(details, priority, received_at, entries) {
     received = Ticket(before.next_id(), details, priority, before.promises, min(received_at, now))
     after.tickets.size == before.tickets.size + 1
@@ -151,7 +160,7 @@ spec fn keeps_old_hours(before: Desk, after: Desk, zone: Zone) -> Bool {
   } else {
     after.eras.last() is some(era)
       and after.eras == before.eras + [era]
-      and era.calendar == Calendar { hours: before.hours, zone }
+      and era.calendar == before.calendar(zone)
       and era.end_for(after.next_id()) is none
       and every ticket in after.tickets { era.end_for(ticket.id) == ticket.as_of() }
   }

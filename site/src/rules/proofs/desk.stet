@@ -26,7 +26,7 @@ pub fn undo_leaves_no_trace(
   require index < desk.tickets.size and slipped_at <= undone_at
   claim result
 
-  calendar = Calendar { hours: desk.hours, zone }
+  calendar = desk.calendar(zone)
   hours_version = desk.hours_version
   before = desk.tickets[index].at(slipped_at, calendar)
   if not desk.apply(:act(before.id, slip), slipped_at, zone) { return false }
