@@ -5,6 +5,7 @@ import ./real_time
 import ./rules/correction { max_backdating_days }
 import ./rules/desk { Change }
 import ./rules/minutes { Minute, day_length }
+import ./rules/outlook { Outlook, outlook_of }
 import ./rules/promises { Goal }
 import ./rules/ticket { Ticket }
 import ./wall_clock { WallClock, minute_of, read_zone }
@@ -50,11 +51,8 @@ pub fn refresh() {
 
 pub fn find(id: Int) -> Ticket? { @tickets.first_where(it => it.id == id) }
 
-// When a running clock will run out, unless it already has.
-pub fn coming_expiry(ticket: Ticket, goal: Goal) -> Minute? {
-  timer = ticket.timer(goal)
-  if ticket.state(goal) != :running or timer.has_run_out() { return none }
-  timer.due_at(@calendar, @horizon)
+pub fn outlook(ticket: Ticket, goal: Goal) -> Outlook {
+  outlook_of(ticket, goal, @calendar, @horizon)
 }
 
 // Returns false if the change is refused.

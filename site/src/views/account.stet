@@ -2,8 +2,11 @@
 import fields { Fields }
 import extra/data_table
 import ../rules/ledger { Ledger, Stretch }
+import ../rules/minutes { Minute }
+import ../rules/outlook { expiry_of }
 import ../rules/promises { Goal }
 import ../rules/ticket { Ticket }
+import ../rules/timer { Timer }
 import ../state
 import ../wall_clock { span }
 import ../wording { Shade, explain, reading, shade, tone }
@@ -17,7 +20,7 @@ pub view Account(ticket: Ticket, goal: Goal) {
       <h3><StateIcon clock={ticket.state(goal)}/>"{goal.title} within {span(timer.allowed)}"</h3>
       <strong>{reading(ticket, goal)}</strong>
     </header>
-    <p class="outlook">{outlook(ticket, goal)}</p>
+    <p class="outlook">{describe_outlook(ticket, goal)}</p>
     if timer.miss is some(miss) {
       <p class="miss">
         "The {span(miss.allowed)} promise was missed on {state.wall.stamp(miss.at)}."
@@ -38,33 +41,35 @@ pub view Account(ticket: Ticket, goal: Goal) {
   </section>
 }
 
-fn outlook(ticket: Ticket, goal: Goal) -> Text {
+const no_expiry = "With these opening hours, it won't expire in the next two years."
+
+fn describe_outlook(ticket: Ticket, goal: Goal) -> Text {
   timer = ticket.timer(goal)
-  if ticket.finished_at(goal) is some(at) {
-    deed = if goal == :reply { "Replied" } else { "Solved" }
-    return "{deed} on {state.wall.stamp(at)}{if timer.miss is none { ", as promised" } else { "" }}."
+  match state.outlook(ticket, goal) {
+    :finished(at) => {
+      deed = if goal == :reply { "Replied" } else { "Solved" }
+      "{deed} on {state.wall.stamp(at)}{if timer.miss is none { ", as promised" } else { "" }}."
+    }
+    :paused => describe_pause(timer)
+    :running(:passed(at)) => describe_expired(timer, at, "Still running.")
+    :running(:coming(at)) => "Expires on {state.wall.stamp(at)}."
+    :running(:at_opening(at)) => "Still owed. The last moment to keep it is {state.wall.stamp(at)}."
+    :running(:out_of_sight) => no_expiry
   }
+}
 
-  is_paused = ticket.state(goal) == :paused
-  if timer.expired_at() is some(at) {
-    status = if is_paused { "Paused, with no time left." } else { "Still running." }
-
-    // The miss has its own line, which usually gives this moment.
-    if at == timer.miss?.at { return status }
-    return "Expired on {state.wall.stamp(at)}. {status}"
+fn describe_pause(timer: Timer) -> Text {
+  match expiry_of(timer, state.calendar, state.horizon) {
+    :passed(at) => describe_expired(timer, at, "Paused, with no time left.")
+    :coming(at) | :at_opening(at) =>
+      "Paused. If resumed now, it would expire on {state.wall.stamp(at)}."
+    :out_of_sight => no_expiry
   }
+}
 
-  expiry = timer.due_at(state.calendar, state.horizon)
-    else return "With these opening hours, it won't expire in the next two years."
-  if is_paused {
-    return "Paused. If resumed now, it would expire on {state.wall.stamp(expiry)}."
-  }
-
-  if timer.is_owed_by_opening(state.calendar) {
-    return "Still owed. The last moment to keep it is {state.wall.stamp(expiry)}."
-  }
-
-  "Expires on {state.wall.stamp(expiry)}."
+// The miss has its own line, which usually gives this moment.
+fn describe_expired(timer: Timer, at: Minute, status: Str) -> Text {
+  if at == timer.miss?.at { status } else { "Expired on {state.wall.stamp(at)}. {status}" }
 }
 
 data Row is Fields {

@@ -61,14 +61,14 @@ view ReplyButton(ticket: Ticket) {
 }
 
 fn due(ticket: Ticket, goal: Goal) -> Text {
-  timer = ticket.timer(goal)
-  if ticket.finished_at(goal) is some(at) { return "Solved {state.wall.brief(at)}" }
-  if ticket.state(goal) == :paused { return "Paused until they answer" }
-  if timer.expired_at() is some(at) { return "Expired {state.wall.brief(at)}" }
-
-  expiry = timer.due_at(state.calendar, state.horizon) else return "No expiry in sight"
-  if timer.is_owed_by_opening(state.calendar) { return "Still owed, by {state.wall.brief(expiry)}" }
-  "Expires {state.wall.brief(expiry)}"
+  match state.outlook(ticket, goal) {
+    :finished(at) => "Solved {state.wall.brief(at)}"
+    :paused => "Paused until they answer"
+    :running(:passed(at)) => "Expired {state.wall.brief(at)}"
+    :running(:coming(at)) => "Expires {state.wall.brief(at)}"
+    :running(:at_opening(at)) => "Still owed, by {state.wall.brief(at)}"
+    :running(:out_of_sight) => "No expiry in sight"
+  }
 }
 
 pub view Standstill(ticket: Ticket) {

@@ -17,7 +17,8 @@ fn Axis.percent(self, at: Minute) -> F64 {
 
 fn axis_for(ticket: Ticket) -> Axis {
   from = ticket.received_at()
-  var to = Goal.all.filter_map(goal => state.coming_expiry(ticket, goal)).max() else ticket.as_of()
+  var to = Goal.all.filter_map(goal => state.outlook(ticket, goal).coming_expiry()).max()
+    else ticket.as_of()
 
   // The weeks since a ticket was solved would crowd out its story.
   if ticket.finished_at(:solution) is some(solved) { to = min(to, solved + (solved - from) / 4) }
@@ -63,7 +64,7 @@ view Days(axis: Axis) {
 }
 
 view Track(ticket: Ticket, goal: Goal, axis: Axis) {
-  expiry = state.coming_expiry(ticket, goal)
+  expiry = state.outlook(ticket, goal).coming_expiry()
   forecast = ticket.at(expiry else ticket.as_of(), state.calendar)
 
   <div class="track" id="track-{goal.name}">

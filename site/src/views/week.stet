@@ -35,7 +35,7 @@ fn all_pins() -> List<Pin> {
   var pins = List<Pin>()
   for ticket in state.tickets {
     for goal in Goal.all {
-      at = state.coming_expiry(ticket, goal) else continue
+      at = state.outlook(ticket, goal).coming_expiry() else continue
       pins.push(Pin {
         id: ticket.id,
         subject: ticket.details.subject,
