@@ -4,7 +4,7 @@ import widgets/toasts
 import ./deletion
 import ./desks
 import ./rules/columns { Column }
-import ./rules/correction { Correction, MissChange }
+import ./rules/correction { Correction, LateEntry, MissChange }
 import ./rules/promises { Goal, Priority }
 import ./rules/ticket { Action, Details, Ticket }
 import ./state
@@ -17,6 +17,16 @@ var undo_id: Int? = none
 
 pub fn open(id: Int) { @opened_id = id }
 pub fn close() { @opened_id = none }
+
+// Adds the ticket that a trial showed. Returns false if it's refused.
+pub fn add(trial: Ticket, entries: [LateEntry]) -> Bool {
+  if not state.apply(:add_ticket(trial.details, trial.priority, trial.received_at(), entries)) {
+    return false
+  }
+
+  toasts.show("#{trial.id} is in {trial.column.title}.")
+  true
+}
 
 pub fn move(ticket: Ticket, to: Column) {
   if to != ticket.column {

@@ -1,8 +1,8 @@
 import widgets/dialog
-import widgets/toasts
+import ../agent
 import ../desks
-import ../rules/correction { backdated, bad_entry, max_backdating_days }
-import ../rules/minutes { day_length }
+import ../rules/arrival { Arrival }
+import ../rules/correction { max_backdating_days }
 import ../rules/promises { Goal, Priority }
 import ../rules/ticket { Details, Ticket }
 import ../state
@@ -26,45 +26,17 @@ pub view NewTicket(on.close) {
   action add() {
     skip if running
 
-    entries = read_entries(@rows) catch Problem(refused) {
+    is_added = await ask_and_add(Arrival {
+      details: @details.trimmed(),
+      priority: @priority,
+      received_at: @received.map(minute_of),
+      entries: read_entries(@rows),
+    }) catch Problem(refused) {
       @problem = refused.text
-      return
+      false
     }
 
-    // Another promise can run out while the question is up, so each answer is followed by a new
-    // look.
-    var agreed = List<Goal>()
-    loop {
-      state.refresh()
-      received_at = @received.map(minute_of) else state.now
-      if not 0 <= state.now - received_at <= max_backdating_days * day_length {
-        @problem = "Choose a time within the last {max_backdating_days} days, or leave it blank."
-        return
-      }
-
-      id = desks.current.next_id()
-      arrived = Ticket(id, @details.trimmed(), @priority, desks.current.promises, received_at)
-      if bad_entry(arrived, entries, state.now) is some(refusal) {
-        @problem = problem_for(refusal, arrived).text
-        return
-      }
-
-      trial = backdated(arrived, entries, state.now, state.calendar)
-      spent = Goal.all.filter(goal => trial.is_out_of_time(goal))
-      if spent.all(goal => agreed.has(goal)) {
-        // It's only refused if the minute has just turned, and the next look then says why.
-        is_added =
-          state.apply(:add_ticket(trial.details, trial.priority, received_at, copy entries))
-        if not is_added { continue }
-
-        toasts.show("#{id} is in {trial.column.title}.")
-        await on.close()
-        return
-      }
-
-      if not await confirm_late(trial, spent) { return }
-      agreed = spent
-    }
+    if is_added { await on.close() }
   }
 
   promise = desks.current.promises.get(@priority)
@@ -105,6 +77,36 @@ pub view NewTicket(on.close) {
       </footer>
     </form>
   </dialog.AlertDialog>
+}
+
+// Returns false if the agent declines. Another promise can run out while the question is up, so
+// each answer is followed by a new trial.
+fn ask_and_add(take arrival: Arrival) -> Bool {
+  var agreed = List<Goal>()
+  loop {
+    trial = fresh_trial(arrival)
+    spent = Goal.all.filter(goal => trial.is_out_of_time(goal))
+    if spent.any(goal => not agreed.has(goal)) {
+      if not await confirm_late(trial, spent) { return false }
+      agreed = spent
+      continue
+    }
+
+    // It's only refused if the minute has just turned, and the next trial then says why.
+    if agent.add(trial, arrival.entries) { return true }
+  }
+}
+
+fn fresh_trial(arrival: Arrival) -> Ticket {
+  state.refresh()
+  arrival.trial(desks.current, state.now, state.calendar) catch fault {
+    fail match fault {
+      :out_of_range => Problem {
+        text: "Choose a time within the last {max_backdating_days} days, or leave it blank.",
+      }
+      :bad_entry(refusal, received) => problem_for(refusal, received)
+    }
+  }
 }
 
 fn confirm_late(ticket: Ticket, spent: [Goal]) -> Bool {
