@@ -1,5 +1,3 @@
-import browser
-import page
 import text_search
 import extra/sortable
 import widgets/toasts
@@ -10,6 +8,7 @@ import ../rules/ticket { Ticket }
 import ../state
 import ../wording { tone }
 import ./card { Card }
+import ./dragging { drag_watch }
 
 const solved_shown_at_first = 5
 
@@ -32,33 +31,13 @@ pub view Board() {
     cards
   })
 
-  // Whether a card is held outside the board. The sortable board would give it to the nearest list.
-  var is_outside = false
-
-  // A drag keeps this height, or the card's gap would move the board's edge past the pointer.
-  var held_height: F64? = none
-
-  live board =
-    sortable.board(@lists, it => it.id, it => it.details.subject, on.move: drop(value, @is_outside))
-
-  // These capture, so as to hear the pointer before the sortable board acts on it.
-  fn watch_drags() {
-    window.on_pointermove(it => follow(it), capture: true)
-    window.on_pointerup(it => if @board.holding is not none { follow(it) }, capture: true)
-  }
-
-  fn follow(pointer: browser.PointerEvent) {
-    if not @board.is_pressed { return }
-    edges = page.rect(".board") else return
-    @held_height = @held_height else edges.height
-    @is_outside = not is_showing_at(edges, pointer.client_x, pointer.client_y)
-  }
-
-  task end_drag {
-    run while not @board.is_pressed
-
-    (@is_outside, @held_height) = (false, none)
-  }
+  live board = sortable.board(
+    @lists,
+    it => it.id,
+    it => it.details.subject,
+    on.move: drop(value, @drag.is_outside),
+  )
+  live drag = drag_watch(@board, ".board")
 
   <div class="above">
     <Summary/>
@@ -80,9 +59,9 @@ pub view Board() {
   </div>
   <div
     class="board"
-    class.outside={@is_outside}
-    style.height={if @held_height is some(height) { "{height}px" } else { none }}
-    on.mount={watch_drags()}
+    class.outside={@drag.is_outside}
+    style.height={if @drag.held_height is some(height) { "{height}px" } else { none }}
+    on.mount={@drag.listen()}
   >
     for index, column in Column.all key column {
       count = @found.count(ticket => ticket.column == column)
@@ -120,13 +99,6 @@ fn matches(ticket: Ticket, search: Str) -> Bool {
       "#{ticket.id} {ticket.details.subject} {ticket.details.customer}",
       search.trim(),
     )
-}
-
-// Whether a point is on a part of the box that's in the window.
-fn is_showing_at(box: page.Rect, x: F64, y: F64) -> Bool {
-  (width, height) = Window.size()
-  max(box.x, 0.0) <= x <= min(box.x + box.width, F64(width))
-    and max(box.y, 0.0) <= y <= min(box.y + box.height, F64(height))
 }
 
 fn drop(move: sortable.Move<Int>, is_outside: Bool) {
