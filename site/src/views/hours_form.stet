@@ -9,7 +9,7 @@ import ../rules/edits { merged, merged_rows }
 import ../rules/minutes { day_length }
 import ../state
 import ../wall_clock { is_plain_zone, minutes_of, time_of_day }
-import ./unsaved { UnsavedWork }
+import ./save_button { SaveButton }
 
 // These are only suggestions. Any place that the browser knows can be typed.
 const common_zones: List<Text> = [
@@ -109,12 +109,4 @@ view DayFields(day: Int, edit entry: DayEntry) {
     disabled={not @entry.is_open}
     value={edit @entry.closes}
   />
-}
-
-pub view SaveButton(label: Str, problem: Text?, is_changed: Bool) {
-  if problem is some(text) { <p class="alert danger" role="alert">{text}</p> }
-  <footer>
-    if is_changed { <span class="warning">"Not saved yet"</span><UnsavedWork/> }
-    <button disabled={problem is not none or not is_changed}>{label}</button>
-  </footer>
 }

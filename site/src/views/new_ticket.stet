@@ -7,6 +7,7 @@ import ../rules/promises { Goal, Priority }
 import ../rules/ticket { Details, Ticket }
 import ../state
 import ../wall_clock { minute_of, span }
+import ./detail_fields { DetailFields }
 import ./late_entries { EntryRow, EntryRows, Problem, problem_for, read_entries }
 import ./unsaved { UnsavedWork }
 
@@ -123,9 +124,4 @@ fn confirm_late(ticket: Ticket, spent: [Goal]) -> Bool {
     decline: "Go back",
     is_destructive: true,
   )
-}
-
-pub view DetailFields(edit details: Details) {
-  <label>"Subject" <input autofocus required value={edit @details.subject}/></label>
-  <label>"Customer" <input required value={edit @details.customer}/></label>
 }

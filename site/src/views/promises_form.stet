@@ -5,7 +5,7 @@ import ../rules/minutes { hour }
 import ../rules/promises { Priority, Promise, Promises }
 import ../rules/timer { Allowance, longest_promise }
 import ../state
-import ./hours_form { SaveButton }
+import ./save_button { SaveButton }
 
 // The hours as they're typed, where 0.25 is a quarter of an hour.
 data PromiseEntry { reply: F64?, solution: F64? }

@@ -9,8 +9,8 @@ import ../state
 import ./account { Account }
 import ./card { Marks, Standstill }
 import ./correction_form { CorrectionForm }
+import ./detail_fields { DetailFields }
 import ./history { History }
-import ./new_ticket { DetailFields }
 import ./timeline { Timeline }
 import ./unsaved { UnsavedWork }
 
