@@ -13,7 +13,7 @@ import ./views/board { Board }
 import ./views/clock_bar { ClockBar }
 import ./views/history
 import ./views/new_ticket { NewTicket }
-import ./views/report { Report }
+import ./views/record { Record }
 import ./views/settings { Settings }
 import ./views/ticket_dialog { TicketDialog }
 import ./views/unsaved { UnsavedWork }
@@ -73,7 +73,7 @@ view Page() {
           <Week/>
           <Board/>
         }
-        if @screen == :record { <Report/> }
+        if @screen == :record { <Record/> }
         // This is only hidden, so that a glance at the board doesn't lose a half-filled form.
         <div hidden={@screen != :settings}><Settings/></div>
       </tabs.Panel>

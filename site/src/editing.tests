@@ -5,7 +5,7 @@ import ./views/helpers { add_ticket, open_own_desk, press, saved_desk, typed, un
 
 with test_tabs
 
-test "a subject can be corrected, and an edit that's canceled is forgotten" {
+test "a subject can be edited, and an edit that's canceled is forgotten" {
   tab = open_own_desk()
   add_ticket(tab, "Pirnter")
   tab.click("Pirnter")
@@ -19,7 +19,7 @@ test "a subject can be corrected, and an edit that's canceled is forgotten" {
   expect tab.texts(css(".ticket h3, .who")) == ["Printer", "#101 · Ann"]
 }
 
-test "correcting a subject doesn't take back another tab's correction of the customer" {
+test "editing a subject doesn't take back another tab's edit of the customer" {
   first = open_own_desk()
   add_ticket(first, "Pirnter")
   second = open_tab("/")

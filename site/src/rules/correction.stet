@@ -13,6 +13,7 @@ import ./calendar { Calendar }
 
 pub const max_backdating_days = 30
 
+// history.stet says how this differs from a Deed.
 pub type LateDeed = reply | move(Column)
 
 pub data LateEntry { at: Minute, deed: LateDeed }

@@ -1,10 +1,20 @@
 // What has happened to a ticket. It has all that a recount needs to do each thing again.
+//
+// Four types describe what an agent did, since each has to hold something different:
+//
+// - An `Action`, in ticket.stet, is what an agent asks for now. It can be a new subject or
+//   customer, which the history leaves out, and its priority has no promises yet.
+// - A `LateDeed`, in correction.stet, is what may be logged after the event: just a reply or a
+//   move.
+// - A `Deed` is what both of those become, and what a recount does again. Its priority has the
+//   promises that it gave at the time, since the desk's may have changed.
+// - A `Happening` is what came of a deed, as the history shows it. One move can be a first reply
+//   too, or a reopening, or do nothing, and a recount can change which. An arrival is one as well.
 import json { Json }
 import ./columns { Column }
 import ./minutes { Minute }
 import ./promises { Priority, Promise }
 
-// Something that an agent did. A priority comes with the promises that it gave at the time.
 pub type Deed = move(Column) | reply | prioritize(Priority, Promise) | note(Text)
 pub Deed is Json
 

@@ -21,6 +21,7 @@ pub fn Details.trimmed(self) -> Details {
   Details { subject: @subject.trim(), customer: @customer.trim() }
 }
 
+// history.stet says how this differs from a Deed.
 pub type Action = move(Column) | reply | prioritize(Priority) | note(Text) | rename(Details)
 
 // How a ticket stood at the point from which it can be counted again. That's its arrival, unless it
@@ -316,7 +317,7 @@ pub fn Ticket.act(edit self, action: Action, promises: Promises) {
   claim if old @column == :solved { identical(@solution, old @solution) }
 
   claim action is :move(_) or @column == old @column
-  claim @details == (if action is :rename(corrected) { corrected } else { old @details })
+  claim @details == (if action is :rename(edited) { edited } else { old @details })
 
   // The history only grows, and has each note and the time of each solution.
   claim (old @history).is_prefix_of(@history)

@@ -26,7 +26,7 @@ pub view TicketDialog(ticket: Ticket) {
     if @is_editing {
       <DetailsForm ticket={ticket} on.done={@is_editing = false}/>
     } else {
-      <Heading ticket={ticket} on.correct={@is_editing = true}/>
+      <Heading ticket={ticket} on.edit_details={@is_editing = true}/>
     }
     <Controls ticket={ticket}/>
     <Standstill ticket={ticket}/>
@@ -38,7 +38,7 @@ pub view TicketDialog(ticket: Ticket) {
   </dialog.Sheet>
 }
 
-view Heading(ticket: Ticket, on.correct) {
+view Heading(ticket: Ticket, on.edit_details) {
   <header class="heading">
     <hgroup>
       <h2>{ticket.details.subject}</h2>
@@ -53,7 +53,7 @@ view Heading(ticket: Ticket, on.correct) {
       class="ghost icon"
       aria-label="Edit details"
       data-tip="Edit details"
-      on.click={on.correct()}
+      on.click={on.edit_details()}
     >
       <Icon name={icons.pencil}/>
     </button>
@@ -71,12 +71,12 @@ view DetailsForm(ticket: Ticket, on.done) {
     state.refresh()
     latest = state.find(ticket.id)?.details else return
     typed = @details.trimmed()
-    corrected = Details {
+    edited = Details {
       subject: merged(@original.subject, typed.subject, latest.subject),
       customer: merged(@original.customer, typed.customer, latest.customer),
     }
 
-    state.apply(:act(ticket.id, :rename(corrected)))
+    state.apply(:act(ticket.id, :rename(edited)))
     on.done()
   }
 

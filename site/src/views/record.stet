@@ -66,7 +66,7 @@ fn download(rows: [Row]) {
   Files.download(File(["\u{feff}", sheet.take_text()], "promises.csv"))
 }
 
-pub view Report() {
+pub view Record() {
   live columns = [
     data_table.column("number", "No."),
     data_table.column("subject", "Ticket", cell_class: "wrap", also_shows: ["customer"]),
