@@ -58,6 +58,8 @@ fn empty_desk() -> Desk {
 }
 
 live saved_mode = storage.slot("mode", Mode.practice)
+
+// The slots are only shared for deletion.stet. A claim in app.stet says who may save to them.
 pub live own = storage.slot(own_key, empty_desk(), area: own_place.area)
 
 pub live practice =

@@ -7,7 +7,7 @@ import ./eras { Calendars, Era }
 import ./ledger { stretches_stay }
 import ./minutes { Day, Minute, Zone }
 import ./misses { misses_stand, misses_stay_on_record, never_missed }
-import ./promises { Goal, Priority, Promises, usual_promises }
+import ./promises { Priority, Promises, usual_promises }
 import ./ticket { Action, Details, Ticket }
 
 part claims/desk, proofs/desk

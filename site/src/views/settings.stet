@@ -1,5 +1,4 @@
 import ../desks
-import ../state
 import ./holidays { Holidays }
 import ./hours_form { HoursForm }
 import ./promises_form { PromisesForm }
